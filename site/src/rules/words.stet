@@ -1,0 +1,21 @@
+// The built-in word list, in capitals.
+
+const building_text: Str = embed "building_words.txt"
+const other_text: Str = embed "other_words.txt"
+
+// Dams are built only from everyday words.
+pub const building_words: List<Text> = words_in(building_text)
+
+// A melt may also leave a plural or a rarer word. The shortest come first.
+pub const all_words: List<Text> =
+  (building_words + words_in(other_text)).sorted_by(word => (word.size, copy word))
+
+const word_set: Set<Text> = Set.of(all_words)
+
+fn words_in(text: Str) -> List<Text> {
+  var words = List<Text>()
+  for word in text.words() { words.push(word) }
+  words
+}
+
+pub fn is_word(letters: Str) -> Bool { word_set.has(letters) }
