@@ -39,6 +39,12 @@ pub fn Grid.at(self, spot: Spot) -> Tile {
   if @has(spot) { @rows[spot.row][spot.column] } else { :rock }
 }
 
+pub fn Grid.column(self, column: Size) -> List<Tile> {
+  require column < @width
+
+  @rows.map(row => row[column])
+}
+
 // Every spot, in reading order.
 pub fn Grid.spots(self) -> List<Spot> {
   claim every spot: Spot { result.has(spot) == @has(spot) }

@@ -1,5 +1,8 @@
+import ./dam { Dam }
 import ./grid { Grid, Spot }
 
 pub fn grid_of(picture: Str) -> Grid { Grid.read(picture) else panic("not a picture of a grid") }
 
 pub fn at(row: Int, column: Int) -> Spot { Spot { row, column } }
+
+pub fn dam_of(picture: Str) -> Dam { Dam.of(grid_of(picture)) else panic("not a crossword") }

@@ -1,0 +1,85 @@
+// A dam in play, and the one move that there is.
+import ./grid { Grid, Spot, share_an_edge }
+import ./runs { check_grid, check_line, is_crossword }
+import ./water { Reach, flood, is_flood }
+
+pub type Outcome = holding | drained | flooded
+
+// Why a square can't be melted.
+pub type Refusal = finished | not_a_letter | dry | breaks_a_word
+
+pub type Dam { pub readonly grid: Grid, pub readonly water: Reach, pub readonly melted: List<Spot> }
+  // Every run of two or more letters is in the word list.
+  claim is_crossword(@grid)
+  // The water is in exactly the gaps that are connected to the lake.
+  claim is_flood(@grid, :lake, @water)
+
+// Returns none if some run in the grid isn't a word.
+pub fn Dam.of(take grid: Grid) -> Dam? {
+  claim (result is not none) == is_crossword(grid)
+  claim if result is some(dam) { dam.grid == grid and dam.melted.is_empty() }
+
+  if not check_grid(grid) { return none }
+  Dam { water: flood(grid, :lake), grid, melted: [] }
+}
+
+pub spec fn Dam.has_wet(self, ground: grid.Tile) -> Bool {
+  any spot, _ in @water { @grid.at(spot) == ground }
+}
+
+// Water that gets to the valley and the village at once still floods the village.
+pub fn Dam.outcome(self) -> Outcome {
+  claim (result == :flooded) == @has_wet(:village)
+  claim (result == :drained) == (@has_wet(:valley) and not @has_wet(:village))
+
+  if @water.any((spot, _) => @grid.at(spot) == :village) { return :flooded }
+  if @water.any((spot, _) => @grid.at(spot) == :valley) { :drained } else { :holding }
+}
+
+pub fn Dam.touches_water(self, spot: Spot) -> Bool {
+  claim result == any wet, _ in @water { share_an_edge(spot, wet) }
+
+  spot.neighbors().any(neighbor => @water.has(neighbor))
+}
+
+fn with_gap(grid: Grid, spot: Spot) -> Grid {
+  var after = copy grid
+  after.put(spot, :gap)
+  after
+}
+
+pub spec fn Dam.allows(self, spot: Spot) -> Bool {
+  @outcome() == :holding
+    and @grid.at(spot).is_letter()
+    and (any wet, _ in @water { share_an_edge(spot, wet) })
+    and is_crossword(with_gap(@grid, spot))
+}
+
+// Only the letter's own row and column are checked, since no other can change.
+pub fn Dam.refusal(self, spot: Spot) -> Refusal? {
+  claim (result is none) == @allows(spot)
+
+  if @outcome() != :holding { return :finished }
+  if not @grid.at(spot).is_letter() { return :not_a_letter }
+  if not @touches_water(spot) { return :dry }
+  after = with_gap(@grid, spot)
+  is_sound = check_line(after.rows[spot.row]) and check_line(after.column(Size(spot.column)))
+  if is_sound { none } else { :breaks_a_word }
+}
+
+pub fn Dam.melt(edit self, spot: Spot) fails Refusal {
+  claim succeeds == (old self).allows(spot)
+  claim if fails { identical(self, old self) } else { @melted == old @melted + [spot] }
+
+  // One letter becomes a gap, and nothing else changes.
+  claim if succeeds {
+    every other: Spot {
+      @grid.at(other) == if other == spot { :gap } else { (old @grid).at(other) }
+    }
+  }
+
+  if @refusal(spot) is some(reason) { fail reason }
+  @grid = with_gap(@grid, spot)
+  @water = flood(@grid, :lake)
+  @melted.push(spot)
+}
