@@ -1,0 +1,35 @@
+// A dam together with an order of melting that's known to be safe.
+import ./dam { Dam }
+import ./grid { Spot }
+
+// Other files can't build one, so every Puzzle has been through `Puzzle.verify`.
+pub type Puzzle { pub readonly dam: Dam, pub readonly safe_order: List<Spot> }
+  // There's something to do.
+  claim @dam.outcome() == :holding and @dam.melted.is_empty()
+  // Every melt in the order is allowed. Water is then in the valley, and none is in the village.
+  claim replay(@dam, @safe_order) is some(end)
+    and end.has_wet(:valley)
+    and not end.has_wet(:village)
+
+// Returns none unless the order drains the dam safely.
+pub fn Puzzle.verify(take dam: Dam, take order: List<Spot>) -> Puzzle? {
+  if dam.outcome() != :holding or not dam.melted.is_empty() { return none }
+  end = try replay(dam, order)
+  if end.outcome() != :drained { return none }
+  Puzzle { dam, safe_order: order }
+}
+
+// The number of melts to aim for.
+pub fn Puzzle.par(self) -> Size { @safe_order.size }
+
+// The dam after these melts, or none if one of them is refused.
+pub fn replay(start: Dam, order: [Spot]) -> Dam? {
+  claim if result is some(end) { end.melted == start.melted + order }
+
+  var dam = copy start
+  for spot in order {
+    dam.melt(spot) catch _ { return none }
+  }
+
+  dam
+}
