@@ -1,0 +1,73 @@
+// Finds the shortest safe order of melting, by A*. It isn't proved, so what it finds goes through
+// the real rules before anyone relies on it.
+import ../rules/dam { Dam }
+import ../rules/grid { Spot }
+import ./model { Model }
+
+pub type Answer = found(List<Spot>) | impossible | gave_up
+
+// Some melts, and a number that the rest can't be fewer than.
+data Attempt { order: List<Size>, at_least: Int }
+
+// Of two attempts that look equally good, the one that's further along goes first.
+fn is_more_promising(a: Attempt, b: Attempt) -> Bool {
+  (total_a, total_b) = (a.order.size + a.at_least, b.order.size + b.at_least)
+  if total_a == total_b { a.at_least < b.at_least } else { total_a < total_b }
+}
+
+// Gives up after looking at `patience` positions.
+pub fn solve(dam: Dam, patience: Int) -> Answer {
+  match dam.outcome() {
+    :drained => return :found([])
+    :flooded => return :impossible
+    :holding => {}
+  }
+
+  model = Model(dam)
+  var attempts = Heap<Attempt>(), seen = Set<Text>()
+  attempts.push(Attempt { order: [], at_least: fewest_to_cross(model) }, is_more_promising)
+  for _ in 0..patience {
+    attempt = attempts.pop(is_more_promising) else return :impossible
+    if attempt.at_least > model.blocks.size { return :impossible }
+    if attempt.at_least == 0 { return :found(attempt.order.map(i => model.blocks[i].spot)) }
+    for (block, letters_beyond) in safe_melts(model, attempt.order) {
+      order = attempt.order + [block]
+      if not seen.add(position_key(order)) { continue }
+      at_least = min(attempt.at_least, letters_beyond)
+      attempts.push(Attempt { order, at_least }, is_more_promising)
+    }
+  }
+
+  :gave_up
+}
+
+fn fewest_to_cross(model: Model) -> Int {
+  distances = model.blocks.filter(block => block.starts_wet).filter_map(it => it.letters_beyond)
+  (distances.min() else model.blocks.size) + 1
+}
+
+// The blocks that could melt next without flooding the village, each with its `letters_beyond`.
+fn safe_melts(model: Model, order: [Size]) -> List<(Size, Int)> {
+  var is_melted = List.filled(model.blocks.size, false)
+  var is_wet = model.blocks.map(block => block.starts_wet)
+  for melted in order {
+    is_melted[melted] = true
+    for other in model.blocks[melted].exposes { is_wet[other] = true }
+  }
+
+  var melts = List<(Size, Int)>()
+  for i, block in model.blocks {
+    if is_melted[i] or not is_wet[i] { continue }
+    letters_beyond = block.letters_beyond else continue
+    if model.can_spare(i, is_melted) { melts.push((i, letters_beyond)) }
+  }
+
+  melts
+}
+
+// The same letters melted in any order leave the same dam.
+fn position_key(order: [Size]) -> Text {
+  var key = ""
+  for block in order.sorted() { key.add("{block},") }
+  key
+}

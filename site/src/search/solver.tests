@@ -1,0 +1,80 @@
+import random
+import ../rules/grid { Grid, Tile }
+import ../rules/helpers { at, dam_of }
+import ../rules/puzzle { Puzzle }
+
+test "a letter may have to go only to loosen another" {
+  // Only the R is over the valley, and it can't go while it would leave CA.
+  expect solve(dam_of("~~~~ CART ##_#"), 100) == :found([at(1, 0), at(1, 2)])
+}
+
+test "it won't go by way of the village" {
+  expect solve(dam_of("~~~~ CART ^#_^"), 100) == :impossible
+}
+
+test "it says when it has run out of patience" {
+  expect solve(dam_of("~~~~ CART ##_#"), 1) == :gave_up
+}
+
+test "a finished dam needs no search" {
+  expect solve(dam_of("~~ .A _^"), 1) == :impossible
+  expect solve(dam_of("~~~ .AT _#^"), 1) == :found([])
+}
+
+// Tries every melt by the real rules, a level at a time.
+fn plain_fewest_melts(start: Dam) -> Int? {
+  var level: List<Dam> = [copy start], seen = Set<Text>()
+  while not level.is_empty() {
+    if level.first_where(dam => dam.outcome() == :drained) is some(dam) { return dam.melted.size }
+    var next = List<Dam>()
+    for dam in level {
+      for spot in dam.grid.spots() {
+        var after = copy dam
+        after.melt(spot) catch _ { continue }
+        if seen.add(after.grid.picture()) { next.push(after) }
+      }
+    }
+
+    level = next
+  }
+
+  none
+}
+
+// Changes one square at a time, and keeps each change that leaves a crossword.
+fn small_dam(seed: Int) -> Dam {
+  var rng = random.new(seed)
+  var dam =
+    dam_of(if rng.chance(0.5) { "~~~~ .... .... .... __#^" } else { "~~~~ .... .... .... ^#_#" })
+  for _ in 0..300 {
+    var grid = copy dam.grid
+    spot = at(1 + rng.below(3), rng.below(4))
+    tile = if rng.chance(0.02) { Tile.rock } else { Tile.letter("AAEEOOINRSTHM"[rng.below(13)]) }
+    grid.put(spot, if rng.chance(0.02) { :gap } else { tile })
+    if Dam.of(grid) is some(changed) { dam = changed }
+  }
+
+  dam
+}
+
+test "it agrees with trying every melt by the real rules" {
+  var solved = 0, impossible = 0
+  for seed in 0..150 {
+    dam = small_dam(seed)
+    match solve(dam, 100_000) {
+      :found(order) => {
+        expect plain_fewest_melts(dam) == order.size
+        if order.is_empty() { continue }
+        expect Puzzle.verify(dam, order) is not none
+        solved += 1
+      }
+      :impossible => {
+        expect plain_fewest_melts(dam) is none
+        impossible += 1
+      }
+      :gave_up => panic("gave up on a small dam")
+    }
+  }
+
+  expect solved >= 30 and impossible >= 10
+}
