@@ -68,7 +68,7 @@ pub fn check_grid(grid: Grid) -> Bool {
 }
 
 // A run as the player sees it.
-pub data Run { spots: List<Spot>, letters: Text }
+pub data Run { direction: Direction, spots: List<Spot>, letters: Text }
 
 // A single letter may stand by itself.
 pub fn Run.is_allowed(self) -> Bool { @letters.size < 2 or is_word(@letters) }
@@ -83,7 +83,20 @@ pub fn run_through(grid: Grid, spot: Spot, direction: Direction) -> Run? {
     next = step(next, direction, 1)
   }
 
-  Run { spots, letters: spell(spots.map(it => grid.at(it))) }
+  Run { direction, spots, letters: spell(spots.map(it => grid.at(it))) }
+}
+
+// Every run of two or more letters, in the order that a crossword numbers them.
+pub fn all_runs(grid: Grid) -> List<Run> {
+  var runs = List<Run>()
+  for spot in grid.spots() {
+    for direction in Direction.all {
+      if grid.at(step(spot, direction, -1)).is_letter() { continue }
+      if run_through(grid, spot, direction) is some(run) and run.spots.size >= 2 { runs.push(run) }
+    }
+  }
+
+  runs
 }
 
 // What would be left of a run if this letter melted: nothing, one piece or two.

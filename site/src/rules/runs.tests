@@ -24,6 +24,8 @@ test "a melt trims a word, splits it or takes its only letter" {
 
 test "a run knows its squares" {
   expect run_through(grid_of(".OX#"), at(0, 2), :across)
-    == Run { spots: [at(0, 1), at(0, 2)], letters: "OX" }
+    == Run { direction: :across, spots: [at(0, 1), at(0, 2)], letters: "OX" }
   expect run_through(grid_of(".OX#"), at(0, 3), :across) is none
 }
+
+expect all_runs(grid_of("CAT.I .T.ON")).map(run => copy run.letters) == ["CAT", "AT", "IN", "ON"]

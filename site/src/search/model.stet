@@ -2,7 +2,7 @@
 // their order is worked out here, once.
 import ../rules/dam { Dam }
 import ../rules/grid { Grid, Spot }
-import ../rules/runs { Direction, run_through }
+import ../rules/runs { all_runs }
 import ../rules/water { flood }
 import ../rules/words { is_word }
 
@@ -77,17 +77,13 @@ fn shore_of(grid: Grid, start: Spot) -> List<Spot> {
 }
 
 fn Model.add_words(edit self, grid: Grid, numbers: Map<Spot, Size>) {
-  for spot, _ in numbers {
-    for direction in Direction.all {
-      run = run_through(grid, spot, direction) else continue
-      if run.spots[0] != spot or run.spots.size < 2 { continue }
-      blocks = run.spots.filter_map(it => numbers.get(it))
-      for offset, block in blocks {
-        @blocks[block].places.push(Place { word: @words.size, offset })
-      }
-
-      @words.push(Word { blocks, may_remain: parts_that_may_remain(run.letters) })
+  for run in all_runs(grid) {
+    blocks = run.spots.filter_map(spot => numbers.get(spot))
+    for offset, block in blocks {
+      @blocks[block].places.push(Place { word: @words.size, offset })
     }
+
+    @words.push(Word { blocks, may_remain: parts_that_may_remain(run.letters) })
   }
 }
 
@@ -121,4 +117,11 @@ pub fn Model.can_spare(self, block: Size, is_melted: [Bool]) -> Bool {
     while to < word.blocks.size and not is_melted[word.blocks[to]] { to += 1 }
     word.may_remain[from][place.offset] and word.may_remain[place.offset + 1][to]
   })
+}
+
+// The fewest letters between the water and the valley, whatever the words allow. It's more than
+// there are blocks if every way would flood the village.
+pub fn Model.fewest_to_cross(self) -> Int {
+  distances = @blocks.filter(block => block.starts_wet).filter_map(block => block.letters_beyond)
+  (distances.min() else out_of_reach) + 1
 }

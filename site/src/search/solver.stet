@@ -25,7 +25,7 @@ pub fn solve(dam: Dam, patience: Int) -> Answer {
 
   model = Model(dam)
   var attempts = Heap<Attempt>(), seen = Set<Text>()
-  attempts.push(Attempt { order: [], at_least: fewest_to_cross(model) }, is_more_promising)
+  attempts.push(Attempt { order: [], at_least: model.fewest_to_cross() }, is_more_promising)
   for _ in 0..patience {
     attempt = attempts.pop(is_more_promising) else return :impossible
     if attempt.at_least > model.blocks.size { return :impossible }
@@ -39,11 +39,6 @@ pub fn solve(dam: Dam, patience: Int) -> Answer {
   }
 
   :gave_up
-}
-
-fn fewest_to_cross(model: Model) -> Int {
-  distances = model.blocks.filter(block => block.starts_wet).filter_map(it => it.letters_beyond)
-  (distances.min() else model.blocks.size) + 1
 }
 
 // The blocks that could melt next without flooding the village, each with its `letters_beyond`.

@@ -1,0 +1,83 @@
+// Makes new dams. It fills a grid with words, and then keeps thawing and refilling a patch of it,
+// holding on to each change that makes a better puzzle.
+import random { Rng }
+import ../rules/dam { Dam }
+import ../rules/grid { Grid, Spot }
+import ../rules/puzzle { Puzzle }
+import ../rules/runs { all_runs }
+import ./crossword
+import ./model { Model }
+import ./solver { solve }
+
+// The size of the ice, and the par to aim for.
+pub data Recipe { width: Size, height: Size, par: Int }
+
+data Draft { grid: Grid, puzzle: Puzzle?, score: Int }
+
+// The work is done a round at a time, so that a page can go on drawing.
+pub type Freezer { recipe: Recipe, rng: Rng, best: Draft, rounds: Int = 0 }
+
+const usual_rounds = 250
+const solver_patience = 1500
+const worst_score = -1000
+
+// The same recipe and seed always give the same dam.
+pub fn Freezer.new(recipe: Recipe, seed: Int) -> Freezer {
+  var rng = random.new(seed)
+  grid = empty_grid(recipe, edit rng)
+  Freezer { recipe, rng, best: Draft { grid, puzzle: none, score: worst_score } }
+}
+
+// Returns the dam once it's ready.
+pub fn Freezer.work(edit self) -> Puzzle? {
+  center = Spot { row: 1 + @rng.below(@recipe.height), column: @rng.below(@recipe.width) }
+  var grid = crossword.thaw(@best.grid, center)
+  crossword.fill(edit grid, edit @rng, @recipe.width * @recipe.height * 16)
+  draft = judge(grid, @recipe)
+  if draft.score >= @best.score { @best = draft }
+  @rounds += 1
+  if @rounds < usual_rounds { none } else { copy @best.puzzle }
+}
+
+// The valley is at one side, and a spur of rock divides it from the village.
+fn empty_grid(recipe: Recipe, edit rng: Rng) -> Grid {
+  valley_width = recipe.width / 3 + rng.below(2)
+  var foot = "_".repeat(valley_width) + "#" + "^".repeat(recipe.width - valley_width - 1)
+  if rng.chance(0.5) { foot = foot.bytes.reversed().utf8_lossy() }
+  ice = (".".repeat(recipe.width) + " ").repeat(recipe.height)
+  Grid.read("{"~".repeat(recipe.width)} {ice} {foot}") else panic("the rows are all one width")
+}
+
+fn judge(take grid: Grid, recipe: Recipe) -> Draft {
+  puzzle = solved(grid)
+  score = if puzzle is some(it) { interest(it, recipe) + looks(grid) } else { worst_score }
+  Draft { grid, puzzle, score }
+}
+
+fn solved(grid: Grid) -> Puzzle? {
+  dam = try Dam.of(grid)
+  :found(order) = solve(dam, solver_patience) else return none
+  Puzzle.verify(dam, order)
+}
+
+// A good dam has the par that was asked for, needs some letters melted only to loosen others, and
+// would be quicker to open on the village's side.
+fn interest(puzzle: Puzzle, recipe: Recipe) -> Int {
+  par = Int(puzzle.par())
+  detours = min(par - Model(puzzle.dam).fewest_to_cross(), recipe.par / 2)
+  temptation = if has_easier_way_out(puzzle) { 30 } else { 0 }
+  temptation + detours * 8 - (par - recipe.par).abs() * 16
+}
+
+fn has_easier_way_out(puzzle: Puzzle) -> Bool {
+  careless = solved(Grid.read(puzzle.dam.grid.picture().replace("^", "_")) else return false)
+  careless is some(it) and it.par() < puzzle.par()
+}
+
+// A handsome dam is full of letters, has long words, and doesn't repeat itself.
+fn looks(grid: Grid) -> Int {
+  letters = grid.spots().count(spot => grid.at(spot).is_letter())
+  words = all_runs(grid).map(run => copy run.letters)
+  repeats = words.size - Set.of(words).size
+  letters * 3 + words.sum(word => min(Int(word.size), 5) - 3) - repeats * 12
+}
