@@ -1,0 +1,20 @@
+// Steps and questions that the page tests share.
+import test_tabs { BrowserTab, css, open_blank_tab }
+
+// The scene is slow to paint without a graphics card, so these tabs have few frames.
+pub fn open_game(address: Str = "/") -> BrowserTab {
+  tab = open_blank_tab()
+  tab.set_frame_rate(5)
+  tab.visit(address)
+  tab
+}
+
+// Rows and columns are as in the rules, where the lake is row 0 and the first column is 0.
+pub fn square(row: Int, column: Int) -> Text { css("#square-{row}-{column}") }
+
+// Clicks each square in turn. A square is written as its row and its column, as in "11 23".
+pub fn melt(tab: BrowserTab, squares: Str) {
+  for digits in squares.words() { tab.click(square(digits[0] - '0', digits[1] - '0')) }
+}
+
+pub fn message(tab: BrowserTab) -> Text { tab.texts(css("aside [role=status]")).join(" ") }

@@ -1,0 +1,33 @@
+.stage {
+  position: relative;
+  overflow: hidden;
+  background: #101c3d;
+  user-select: none;
+}
+
+canvas {
+  position: absolute;
+  inset: 0;
+  width: 100%;
+  height: 100%;
+}
+
+.squares {
+  position: absolute;
+  display: grid;
+  grid-auto-columns: 1fr;
+  grid-auto-rows: 1fr;
+}
+
+.squares button {
+  min-width: 0;
+  min-height: 0;
+  padding: 0;
+  border-radius: 12%;
+  background: none;
+  cursor: default;
+  touch-action: manipulation;
+  -webkit-tap-highlight-color: transparent;
+}
+
+.squares button.ice { cursor: pointer }

@@ -1,0 +1,72 @@
+// The picture, with an invisible button over each square for the pointer, the keyboard and screen
+// readers.
+import browser
+import ../game
+import ../notice { letter_at }
+import ../paint/brush
+import ../paint/frame { Frame, crest }
+import ../paint/wall
+import ../rules/dam { Dam }
+import ../rules/grid { Spot }
+
+var width = 0.0
+var height = 0.0
+
+live frame = Frame.fit(game.puzzle.dam.grid, @width, @height)
+
+fn follow_size(element: HTMLElement) {
+  ResizeObserver(_ => {
+    @width = F64(element.client_width)
+    @height = F64(element.client_height)
+  }).observe(element)
+}
+
+fn animate(canvas: HTMLCanvasElement) {
+  loop {
+    _ = await Window.next_frame()
+    pen = brush.pen_for(canvas, @frame) else return
+    wall.paint(pen, @frame, game.dam)
+  }
+}
+
+pub view Stage() {
+  <div class="stage" on.mount={follow_size(element)}>
+    <canvas id="scene" aria-hidden="true" on.mount={await animate(element)}></canvas>
+    <Squares/>
+  </div>
+}
+
+view Squares() {
+  live grid = game.dam.grid
+  live spots = @grid.spots().filter(spot => 0 < spot.row < @grid.height() - 1)
+
+  <div
+    class="squares"
+    role="group"
+    aria-label="The dam"
+    style.left="{-@frame.left * @frame.scale}px"
+    style.top="{(crest - @frame.top) * @frame.scale}px"
+    style.width="{@frame.width * @frame.scale}px"
+    style.height="{(@frame.foot - crest) * @frame.scale}px"
+  >
+    for spot in @spots key square_id(spot) {
+      <button
+        id="square-{spot.row}-{spot.column}"
+        class="plain"
+        class.ice={@grid.at(spot).is_letter()}
+        style.grid-row={spot.row}
+        style.grid-column={spot.column + 1}
+        aria-label="{describe(game.dam, spot)}, row {spot.row}, column {spot.column + 1}"
+        on.click={game.melt(spot)}
+      ></button>
+    }
+  </div>
+}
+
+fn square_id(spot: Spot) -> Text { "square-{spot.row}-{spot.column}" }
+
+fn describe(dam: Dam, spot: Spot) -> Text {
+  if dam.water.has(spot) { return "Water" }
+  if not dam.grid.at(spot).is_letter() { return "Dry gap" }
+  "{letter_at(dam.grid, spot)}, {if dam.touches_water(spot) { "wet" } else { "dry" }}"
+}
