@@ -3,7 +3,7 @@
 @palette { color: #4fd1e8; gray: cool }
 
 :root {
-  --background: #0d1730;
+  --background: light-dark(#ffffff, #0d1730);
   --radius: 10px;
   --font-heading: Rockwell, "Roboto Slab", Georgia, "DejaVu Serif", serif;
 }

@@ -5,6 +5,9 @@ import ../rules/grid { Grid }
 // The ice starts below the lake's row.
 pub const crest = 1.0
 
+// The lake's far shore.
+pub const horizon = -0.2
+
 const largest_square = 92.0
 const room_above = 2.5
 const room_below = 2.6

@@ -5,7 +5,7 @@ import ../game
 import ../notice { letter_at }
 import ../paint/brush
 import ../paint/frame { Frame, crest }
-import ../paint/wall
+import ../paint/scene
 import ../rules/dam { Dam }
 import ../rules/grid { Spot }
 
@@ -21,17 +21,33 @@ fn follow_size(element: HTMLElement) {
   }).observe(element)
 }
 
+fn pen_of(selector: Str) -> brush.Pen? {
+  canvas = try document.query_selector(selector)?.as<HTMLCanvasElement>()
+  brush.pen_for(canvas, @frame)
+}
+
 fn animate(canvas: HTMLCanvasElement) {
   loop {
     _ = await Window.next_frame()
     pen = brush.pen_for(canvas, @frame) else return
-    wall.paint(pen, @frame, game.dam)
+    scene.paint_middle(pen, @frame, game.dam)
   }
 }
 
 pub view Stage() {
+  task paint_scenery {
+    restart on @frame, game.puzzle
+
+    await next_draw()
+    grid = copy game.puzzle.dam.grid
+    if pen_of("canvas#back") is some(pen) { scene.paint_back(pen, @frame, grid) }
+    if pen_of("canvas#front") is some(pen) { scene.paint_front(pen, @frame, grid) }
+  }
+
   <div class="stage" on.mount={follow_size(element)}>
-    <canvas id="scene" aria-hidden="true" on.mount={await animate(element)}></canvas>
+    <canvas id="back" aria-hidden="true"></canvas>
+    <canvas id="middle" aria-hidden="true" on.mount={await animate(element)}></canvas>
+    <canvas id="front" aria-hidden="true"></canvas>
     <Squares/>
   </div>
 }
