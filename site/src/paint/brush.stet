@@ -24,11 +24,15 @@ pub fn pen_for(canvas: HTMLCanvasElement, frame: Frame) -> Pen? {
 
 // A number from 0 to 1 that looks random, and is always the same for the same two keys.
 pub fn noise(a: Int, b: Int) -> F64 {
-  wave = (F64(a) * 127.1 + F64(b) * 311.7 + 74.7).sin() * 43758.5453
-  wave - wave.floor()
+  fraction((F64(a) * 127.1 + F64(b) * 311.7 + 74.7).sin() * 43758.5453)
 }
 
 pub fn mix(from: F64, to: F64, share: F64) -> F64 { from + (to - from) * share }
+
+// Starts quickly and slows to a stop, as `share` goes from 0 to 1.
+pub fn ease(share: F64) -> F64 { 1.0 - (1.0 - share) * (1.0 - share) }
+
+pub fn fraction(number: F64) -> F64 { number - number.floor() }
 
 pub fn trace_shape(pen: Pen, points: [Point]) {
   pen.begin_path()

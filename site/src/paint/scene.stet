@@ -2,25 +2,38 @@
 import ../rules/dam { Dam }
 import ../rules/grid { Grid }
 import ./brush { Pen }
+import ./channels
 import ./frame { Frame }
+import ./gaps
 import ./glacier
+import ./ice
 import ./lake
 import ./lowland { Stretch }
+import ./motion { Motion }
+import ./outflow
 import ./sky
 import ./village
-import ./wall
 
 pub fn paint_back(pen: Pen, frame: Frame, grid: Grid) {
   sky.paint(pen, frame)
   lowland.paint_ground(pen, frame, grid)
-  wall.paint_gaps(pen, frame, grid)
+  gaps.paint(pen, frame, grid)
 }
 
-pub fn paint_middle(pen: Pen, frame: Frame, dam: Dam) {
-  lake.paint(pen, frame)
-  wall.paint_water(pen, frame, dam)
-  village.paint(pen, frame, Stretch.of(dam.grid, :village))
-  wall.paint_ice(pen, dam)
+// `whole` is the grid as it was before anything melted, and `time` is in seconds.
+pub fn paint_middle(pen: Pen, frame: Frame, whole: Grid, dam: Dam, motion: Motion, time: F64) {
+  lake.paint(pen, frame, max(motion.drain, motion.spill), time)
+  channels.paint(pen, frame, dam, motion, time)
+  outflow.paint_river(pen, frame, Stretch.of(whole, :valley), motion.drain, time)
+
+  streets = Stretch.of(whole, :village)
+  outflow.paint_flood(pen, frame, streets, motion.spill, 1.0)
+  village.paint(pen, frame, streets, motion.spill < 0.3)
+  outflow.paint_flood(pen, frame, streets, motion.spill, 0.4)
+  outflow.paint_flood_waves(pen, frame, streets, motion.spill, time)
+
+  ice.paint(pen, whole, motion)
+  outflow.paint_spray(pen, frame, dam, motion, time)
 }
 
 pub fn paint_front(pen: Pen, frame: Frame, grid: Grid) {

@@ -5,6 +5,7 @@ import ../game
 import ../notice { letter_at }
 import ../paint/brush
 import ../paint/frame { Frame, crest }
+import ../paint/motion { Motion }
 import ../paint/scene
 import ../rules/dam { Dam }
 import ../rules/grid { Spot }
@@ -26,14 +27,6 @@ fn pen_of(selector: Str) -> brush.Pen? {
   brush.pen_for(canvas, @frame)
 }
 
-fn animate(canvas: HTMLCanvasElement) {
-  loop {
-    _ = await Window.next_frame()
-    pen = brush.pen_for(canvas, @frame) else return
-    scene.paint_middle(pen, @frame, game.dam)
-  }
-}
-
 pub view Stage() {
   task paint_scenery {
     restart on @frame, game.puzzle
@@ -44,9 +37,26 @@ pub view Stage() {
     if pen_of("canvas#front") is some(pen) { scene.paint_front(pen, @frame, grid) }
   }
 
+  task animate {
+    restart on game.puzzle
+
+    var motion = Motion(), last_frame = await Window.next_frame()
+    loop {
+      now = await Window.next_frame()
+
+      // Someone who has asked for less motion sees each change finish at once.
+      is_still = Window.matches_media("(prefers-reduced-motion: reduce)")
+      motion.advance(game.dam, if is_still { 60.0 } else { (now - last_frame) / 1000.0 })
+      last_frame = now
+      pen = pen_of("canvas#middle") else continue
+      time = if is_still { 0.0 } else { now / 1000.0 }
+      scene.paint_middle(pen, @frame, game.puzzle.dam.grid, game.dam, motion, time)
+    }
+  }
+
   <div class="stage" on.mount={follow_size(element)}>
     <canvas id="back" aria-hidden="true"></canvas>
-    <canvas id="middle" aria-hidden="true" on.mount={await animate(element)}></canvas>
+    <canvas id="middle" aria-hidden="true"></canvas>
     <canvas id="front" aria-hidden="true"></canvas>
     <Squares/>
   </div>

@@ -1,0 +1,65 @@
+// The blocks of ice, and the splash that each makes as it goes.
+import browser
+import math { tau }
+import ../rules/grid { Grid, Spot }
+import ./brush { Pen, disc, fade, line, noise, polygon, write }
+import ./motion { Motion, seconds_to_melt }
+
+const seconds_of_splash = 0.7
+
+table Finish | top: Str  | bottom: Str | edge: Str | ink: Str {
+  dry        | "#b3c9ea" | "#93b0db"   | "#6585ba" | "#233a69"
+  wet        | "#ffffff" | "#d9f4fd"   | "#8fcbe8" | "#0f2450"
+}
+
+// `whole` is the grid as it was before anything melted.
+pub fn paint(pen: Pen, whole: Grid, motion: Motion) {
+  for spot in whole.spots() {
+    :letter(letter) = whole.at(spot) else continue
+    size = 1.0 - (motion.melted_for.get(spot) else 0.0) / seconds_to_melt
+    if size <= 0.0 { continue }
+    pen.save()
+    pen.translate(F64(spot.column) + 0.5, F64(spot.row) + 0.5)
+    pen.scale(size, size)
+    block(pen, spot, letter, if motion.feeder_of(spot) is none { :dry } else { :wet })
+    pen.restore()
+  }
+
+  for spot, seconds in motion.melted_for {
+    if seconds < seconds_of_splash { splash(pen, spot, seconds) }
+  }
+}
+
+fn splash(pen: Pen, spot: Spot, seconds: F64) {
+  for i in 0..14 {
+    angle = tau * F64(i) / 14.0
+    distance = 0.25 + (0.7 + 1.2 * noise(i, spot.row + spot.column)) * seconds
+    x = F64(spot.column) + 0.5 + angle.cos() * distance
+    y = F64(spot.row) + 0.5 + angle.sin() * distance - seconds + 2.6 * seconds * seconds
+    color = if i % 2 == 0 { "#ffffff" } else { "#7fe3f5" }
+    disc(pen, color, x, y, 0.075 * (1.0 - seconds / seconds_of_splash))
+  }
+}
+
+// The block's middle is at the origin.
+fn block(pen: Pen, spot: Spot, letter: u8, finish: Finish) {
+  pen.fill_style = finish.edge
+  pen.begin_path()
+  pen.round_rect(-0.485, -0.485, 0.97, 0.97, 0.1)
+  pen.fill()
+  pen.fill_style = fade(pen, -0.5, 0.4, [finish.top, finish.bottom])
+  pen.begin_path()
+  pen.round_rect(-0.485, -0.485, 0.97, 0.89, 0.1)
+  pen.fill()
+
+  // No two blocks catch the light in quite the same way.
+  slant = 0.3 * noise(spot.row, spot.column)
+  polygon(pen, "#ffffff30", [
+    (-0.485, slant - 0.1),
+    (slant - 0.1, -0.485),
+    (slant + 0.08, -0.485),
+    (-0.485, slant + 0.08),
+  ])
+  line(pen, "#ffffff90", 0.025, [(-0.4, -0.26), (-0.4, -0.37), (-0.37, -0.4), (-0.2, -0.4)])
+  write(pen, "{Char(letter)}", finish.ink, 0.0, -0.04, 0.56)
+}

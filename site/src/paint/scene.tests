@@ -1,0 +1,56 @@
+import test_tabs { BrowserTab, TestColor, css, wait }
+import ../playing { melt, open_game, square }
+
+with test_tabs
+
+// The color near a square's bottom left corner, clear of its letter. The canvases start at the
+// window's corner.
+fn color_of(tab: BrowserTab, layer: Str, row: Int, column: Int) -> TestColor {
+  box = tab.bounding_box(square(row, column))
+  tab.color_at(css("canvas#{layer}"), box.x + box.width * 0.09, box.y + box.height * 0.75)
+}
+
+// Reads the first dam back from the pixels: `W` is wet ice, `D` dry ice, `~` water and `.` a gap.
+fn painted(tab: BrowserTab) -> Text {
+  var picture = ""
+  for row in 1..=4 {
+    for column in 0..6 {
+      color = color_of(tab, "middle", row, column)
+      picture.add(match color.r {
+        _ if color.a == 0 => "."
+        0..=100 => "~"
+        101..=199 => "D"
+        else => "W"
+      })
+    }
+
+    picture.add(" ")
+  }
+
+  picture.trim()
+}
+
+test "the canvas shows the ice, the wet letters and the water where the rules have them" {
+  tab = open_game()
+  wait(1s)
+  expect painted(tab) == "WWWWWW D..D.D D.DDDD DDDD.D"
+  melt(tab, "11")
+  wait(2s)
+  expect painted(tab) == "W~WWWW W~~W.D W~WDDD DWDD.D"
+}
+
+// Whether there's water on the ground just below a column.
+fn is_wet_below(tab: BrowserTab, column: Int) -> Bool {
+  box = tab.bounding_box(square(4, column))
+  color = tab.color_at(css("canvas#middle"), box.x + box.width * 0.6, box.y + box.height * 1.25)
+  color.a == 255 and color.b > 150
+}
+
+test "the water comes out on the side that was opened, and only there" {
+  tab = open_game()
+  melt(tab, each("11 23 34", "11 41"))
+  wait(4s)
+  is_drained = tab.name_of(square(3, 4)).starts_with("Water")
+  expect is_wet_below(tab, 4) == is_drained
+  expect is_wet_below(tab, 0) == not is_drained
+}
