@@ -1,15 +1,83 @@
 @import "stet/look";
 
-@palette { color: #4fd1e8; gray: cool }
+@palette { color: #4fd1e8 }
 
 :root {
   --background: light-dark(#ffffff, #0d1730);
+  --card: light-dark(#ffffff, #142142);
+  --popover: light-dark(#ffffff, #142142);
   --radius: 10px;
   --font-heading: Rockwell, "Roboto Slab", Georgia, "DejaVu Serif", serif;
 }
 
 main {
   display: grid;
-  grid-template-columns: minmax(0, 1fr) 23rem;
+  grid-template:
+    "stage header" auto
+    "stage aside" minmax(0, 1fr) / minmax(0, 1fr) 24rem;
   height: 100dvh;
+}
+
+main > header {
+  display: flex;
+  grid-area: header;
+  align-items: center;
+  padding: 1rem 1rem 0.75rem 1.5rem;
+}
+
+h1 {
+  margin-right: auto;
+  color: #a8e9f7;
+  font-size: 1.2rem;
+}
+
+aside {
+  display: flex;
+  grid-area: aside;
+  flex-direction: column;
+  gap: 1rem;
+  padding: 0.5rem 1.5rem 1.25rem;
+  overflow-y: auto;
+}
+
+aside > * { flex: none }
+
+.heading {
+  display: grid;
+  gap: 0.75rem;
+}
+
+.heading hgroup p {
+  color: var(--muted-foreground);
+  font-size: 0.72rem;
+  letter-spacing: 0.1em;
+  text-transform: uppercase;
+}
+
+.heading h2 { font-size: 1.75rem }
+
+/* On a phone the picture takes what the main controls leave, and the rest is scrolled to. */
+@media (max-width: 760px) {
+  main {
+    grid-template:
+      "header" auto
+      "stage" max(20rem, 100svh - 17.25rem)
+      "aside" auto / minmax(0, 1fr);
+    height: auto;
+  }
+
+  main > header { padding: 0.25rem 0.5rem 0.25rem 1rem }
+  h1 { font-size: 1.05rem }
+
+  aside {
+    gap: 0.6rem;
+    padding: 0.6rem 1rem 1.25rem;
+  }
+
+  .heading {
+    grid-template-columns: 1fr auto;
+    align-items: center;
+  }
+
+  .heading h2 { font-size: 1.1rem }
 }

@@ -1,20 +1,36 @@
 // The Crossword Dam: melt letters from a wall of words until the lake drains into the valley.
+import widgets/shortcuts
 import ./campaign
-import ./game
+import ./commands
+import ./views/panel { Controls, News, Score }
 import ./views/stage { Stage }
 
+var listener = shortcuts.Listener()
+
+fn press(event: KeyEvent) {
+  if @listener.press(event, commands.all + commands.alternatives) is some(action) {
+    commands.run(action)
+  } else {
+    stage.move_by_arrow(event)
+  }
+}
+
 view Page() {
-  <main class="dark">
+  <main class="dark" on.keydown={press(event)}>
+    <header>
+      <h1>"The Crossword Dam"</h1>
+    </header>
     <Stage/>
     <aside>
-      <h1>"The Crossword Dam"</h1>
-      <p role="status">
-        match game.dam.outcome() {
-          :holding => <span>{game.notice.text(game.dam) else campaign.levels[0].tip}</span>
-          :drained => "The lake is free"
-          :flooded => "The village is flooded"
-        }
-      </p>
+      <div class="heading">
+        <hgroup>
+          <p>"Dam 1 of {campaign.levels.size}"</p>
+          <h2>{campaign.levels[0].name}</h2>
+        </hgroup>
+        <Score/>
+      </div>
+      <News/>
+      <Controls/>
     </aside>
   </main>
 }

@@ -1,5 +1,5 @@
 import test_tabs
-import ./playing { melt, message, open_game, square }
+import ./playing { melt, message, open_game, score, square }
 
 with test_tabs
 
@@ -43,4 +43,49 @@ test "a channel to the village floods it, and nothing more melts" {
   melt(tab, "11 41 23")
   expect message(tab).starts_with("The village is flooded")
   expect tab.name_of(square(2, 3)) == "M, wet, row 2, column 4"
+}
+
+test "undo and redo step through the melts, and a refused one isn't a step" {
+  tab = open_game()
+  expect score(tab)[..2] == ["0", "3"] and tab.is_disabled("Undo") and tab.is_disabled("Redo")
+  melt(tab, "11 13 41")
+  expect score(tab)[0] == "2"
+  tab.click("Undo")
+  expect score(tab)[0] == "1" and tab.name_of(square(4, 1)) == "A, wet, row 4, column 2"
+  tab.click("Redo")
+  expect message(tab).starts_with("The village is flooded")
+  tab.click("Undo")
+  melt(tab, "23")
+  expect score(tab)[0] == "2" and tab.is_disabled("Redo")
+}
+
+test "starting over freezes everything again" {
+  tab = open_game()
+  melt(tab, "11 23 12")
+  tab.click("Start over")
+  expect score(tab)[0] == "0" and tab.is_disabled("Undo")
+  expect tab.name_of(square(2, 1)) == "Dry gap, row 2, column 2"
+  expect message(tab).starts_with("Melt a letter")
+}
+
+test "a double click melts once, and a click on a gap does nothing" {
+  tab = open_game()
+  tab.double_click(square(1, 1))
+  melt(tab, "24")
+  expect score(tab)[0] == "1" and message(tab).starts_with("Melt a letter")
+}
+
+test "a dam can be played by the keyboard alone, whose cursor stops at the edges" {
+  tab = open_game()
+  for key in "up left right enter down right right space down right enter".words() {
+    tab.press(key)
+  }
+
+  expect message(tab).starts_with("The lake is free")
+  tab.press("z")
+  tab.press("ctrl+z")
+  tab.press("y")
+  expect score(tab)[0] == "2" and tab.is_focused(square(3, 4))
+  tab.press("r")
+  expect score(tab)[0] == "0"
 }

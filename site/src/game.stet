@@ -1,17 +1,50 @@
 // The game that's being played.
+import extra/undo
 import ./campaign
 import ./notice { Notice }
+import ./rules/dam { Dam }
 import ./rules/grid { Spot }
 
 pub var puzzle = copy campaign.levels[0].puzzle
 pub var dam = copy campaign.levels[0].puzzle.dam
 pub var notice = Notice.nothing
 
+var history = undo.History<Dam>.new()
+
+pub live can_undo = @history.can_undo()
+pub live can_redo = @history.can_redo()
+
 pub fn melt(spot: Spot) {
+  before = copy @dam
   @dam.melt(spot) catch reason {
-    if reason is :dry | :breaks_a_word { @notice = :refused(spot, reason) }
+    if reason is :dry | :breaks_a_word { refuse(spot, reason) }
     return
   }
 
-  @notice = :nothing
+  @history.record(before)
+  after_move()
 }
+
+// The letter shudders for as long as this runs.
+pub action refuse(spot: Spot, reason: dam.Refusal) {
+  restart if running
+
+  @notice = :refused(spot, reason)
+  await sleep(300ms)
+}
+
+pub fn go_back() {
+  if @history.undo(edit @dam) { after_move() }
+}
+
+pub fn go_forward() {
+  if @history.redo(edit @dam) { after_move() }
+}
+
+pub fn start_over() {
+  @dam = copy @puzzle.dam
+  @history.clear()
+  after_move()
+}
+
+fn after_move() { @notice = :nothing }

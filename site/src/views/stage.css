@@ -1,4 +1,5 @@
 .stage {
+  grid-area: stage;
   position: relative;
   overflow: hidden;
   background: #101c3d;
@@ -31,3 +32,8 @@ canvas {
 }
 
 .squares button.ice { cursor: pointer }
+
+.squares button:focus-visible {
+  outline: 3px solid #ffd76a;
+  outline-offset: 0;
+}

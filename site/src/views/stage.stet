@@ -13,7 +13,31 @@ import ../rules/grid { Spot }
 var width = 0.0
 var height = 0.0
 
+// The one square that Tab stops at. The arrow keys move it.
+var cursor = Spot { row: 1, column: 0 }
+
 live frame = Frame.fit(game.puzzle.dam.grid, @width, @height)
+
+fn inside_the_ice(spot: Spot) -> Spot {
+  grid = game.puzzle.dam.grid
+  Spot { row: spot.row.clamp(1, grid.height() - 2), column: spot.column.clamp(0, grid.width - 1) }
+}
+
+pub fn move_by_arrow(event: KeyEvent) {
+  if event.alt or event.ctrl or event.meta { return }
+  (rows, columns) = match event.key {
+    "ArrowUp" => (-1, 0)
+    "ArrowDown" => (1, 0)
+    "ArrowLeft" => (0, -1)
+    "ArrowRight" => (0, 1)
+    else => return
+  }
+
+  event.prevent_default()
+  from = inside_the_ice(@cursor)
+  @cursor = inside_the_ice(Spot { row: from.row + rows, column: from.column + columns })
+  Window.focus(square_id(@cursor))
+}
 
 fn follow_size(element: HTMLElement) {
   ResizeObserver(_ => {
@@ -83,6 +107,8 @@ view Squares() {
         style.grid-row={spot.row}
         style.grid-column={spot.column + 1}
         aria-label="{describe(game.dam, spot)}, row {spot.row}, column {spot.column + 1}"
+        tabindex={if spot == inside_the_ice(@cursor) { 0 } else { -1 }}
+        on.focus={@cursor = spot}
         on.click={game.melt(spot)}
       ></button>
     }

@@ -1,0 +1,25 @@
+// What the buttons and the keyboard shortcuts do.
+import widgets/shortcuts { Command }
+import ./game
+
+pub type Action = undo | redo | start_over
+
+pub const all: List<Command<Action>> = [
+  Command { id: Action.undo, label: "Undo", keys: "z" },
+  Command { id: Action.redo, label: "Redo", keys: "y" },
+  Command { id: Action.start_over, label: "Start over", keys: "r" },
+]
+
+// These work too, but the help doesn't list them.
+pub const alternatives: List<Command<Action>> = [
+  Command { id: Action.undo, label: "Undo", keys: "mod+z" },
+  Command { id: Action.redo, label: "Redo", keys: "mod+shift+z" },
+]
+
+pub fn run(action: Action) {
+  match action {
+    :undo => game.go_back()
+    :redo => game.go_forward()
+    :start_over => game.start_over()
+  }
+}

@@ -1,0 +1,45 @@
+// The score, the latest news and the buttons.
+import icons { Icon }
+import ../campaign
+import ../game
+
+pub view Score() {
+  <dl class="score">
+    <div><dt>"Melts"</dt><dd>{game.dam.melted.size}</dd></div>
+    <div><dt>"Par"</dt><dd>{game.puzzle.par()}</dd></div>
+  </dl>
+}
+
+pub view News() {
+  live outcome = game.dam.outcome()
+
+  <div class="news {@outcome.name}" class.refused={game.notice is :refused(_, _)}>
+    <div role="status">
+      match @outcome {
+        :holding => <p>{game.notice.text(game.dam) else campaign.levels[0].tip}</p>
+        :drained => {
+          <h3>"The lake is free!"</h3>
+          <p>"It took {game.dam.melted.size.with_noun("melt", "melts")}."</p>
+        }
+        :flooded => {
+          <h3>"The village is flooded."</h3>
+          <p>"Everyone got up the hill in time. Undo, and find another way down."</p>
+        }
+      }
+    </div>
+  </div>
+}
+
+pub view Controls() {
+  <div class="controls">
+    <button disabled={not game.can_undo} on.click={game.go_back()}>
+      <Icon name={icons.undo_2}/>"Undo"
+    </button>
+    <button disabled={not game.can_redo} on.click={game.go_forward()}>
+      <Icon name={icons.redo_2}/>"Redo"
+    </button>
+    <button disabled={game.dam.melted.is_empty()} on.click={game.start_over()}>
+      <Icon name={icons.snowflake}/>"Start over"
+    </button>
+  </div>
+}
