@@ -6,9 +6,17 @@
   --background: light-dark(#ffffff, #0d1730);
   --card: light-dark(#ffffff, #142142);
   --popover: light-dark(#ffffff, #142142);
+  --secondary: light-dark(#e8eef8, #1f3059);
+  --muted: light-dark(#e8eef8, #1a2a50);
+  --accent: light-dark(#e8eef8, #27396a);
+  --border: light-dark(#d5deee, #2b3e70);
+  --muted-foreground: light-dark(#4a5878, #a5b5d8);
   --radius: 10px;
   --font-heading: Rockwell, "Roboto Slab", Georgia, "DejaVu Serif", serif;
 }
+
+h2, h3 { font-family: var(--font-heading) }
+h2, h3, p { margin: 0 }
 
 main {
   display: grid;

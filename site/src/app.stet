@@ -3,6 +3,7 @@ import widgets/shortcuts
 import ./campaign
 import ./commands
 import ./views/panel { Controls, News, Score }
+import ./views/preview { Preview }
 import ./views/stage { Stage }
 
 var listener = shortcuts.Listener()
@@ -31,6 +32,7 @@ view Page() {
       </div>
       <News/>
       <Controls/>
+      <Preview/>
     </aside>
   </main>
 }

@@ -9,10 +9,23 @@ pub var puzzle = copy campaign.levels[0].puzzle
 pub var dam = copy campaign.levels[0].puzzle.dam
 pub var notice = Notice.nothing
 
+// The square under the pointer or the keyboard's cursor.
+var pointed: Spot? = none
 var history = undo.History<Dam>.new()
 
 pub live can_undo = @history.can_undo()
 pub live can_redo = @history.can_redo()
+
+// The letter whose melt is being previewed. A finger can't point, so a refused letter counts too.
+pub live subject = if @dam.outcome() != :holding {
+  none
+} else if @pointed is some(spot) and @dam.grid.at(spot).is_letter() {
+  some(spot)
+} else {
+  @notice.refused_spot()
+}
+
+pub fn point_at(spot: Spot?) { @pointed = spot }
 
 pub fn melt(spot: Spot) {
   before = copy @dam

@@ -13,10 +13,14 @@ pub fn Notice.text(self, dam: Dam) -> Text? {
   }
 }
 
+pub fn Notice.refused_spot(self) -> Spot? {
+  if self is :refused(spot, _) { spot } else { none }
+}
+
 pub fn letter_at(grid: Grid, spot: Spot) -> Char { Char(grid.at(spot).symbol()) }
 
 // The pieces that would be left by melting this letter, and aren't words.
-pub fn broken_pieces(grid: Grid, spot: Spot) -> List<Run> {
+fn broken_pieces(grid: Grid, spot: Spot) -> List<Run> {
   Direction.all.flat_map(way => pieces_left(grid, spot, way)).filter(run => not run.is_allowed())
 }
 

@@ -3,6 +3,7 @@ import browser
 import math { tau }
 import ../rules/grid { Grid, Spot }
 import ./brush { Pen, disc, fade, line, noise, polygon, write }
+import ./marks { Marks }
 import ./motion { Motion, seconds_to_melt }
 
 const seconds_of_splash = 0.7
@@ -10,10 +11,12 @@ const seconds_of_splash = 0.7
 table Finish | top: Str  | bottom: Str | edge: Str | ink: Str {
   dry        | "#b3c9ea" | "#93b0db"   | "#6585ba" | "#233a69"
   wet        | "#ffffff" | "#d9f4fd"   | "#8fcbe8" | "#0f2450"
+  allowed    | "#d8fbe5" | "#a5edc1"   | "#55b884" | "#0c4028"
+  broken     | "#ffd9d5" | "#ffaaa6"   | "#d9686b" | "#73141c"
 }
 
 // `whole` is the grid as it was before anything melted.
-pub fn paint(pen: Pen, whole: Grid, motion: Motion) {
+pub fn paint(pen: Pen, whole: Grid, motion: Motion, marks: Marks, time: F64) {
   for spot in whole.spots() {
     :letter(letter) = whole.at(spot) else continue
     size = 1.0 - (motion.melted_for.get(spot) else 0.0) / seconds_to_melt
@@ -21,13 +24,31 @@ pub fn paint(pen: Pen, whole: Grid, motion: Motion) {
     pen.save()
     pen.translate(F64(spot.column) + 0.5, F64(spot.row) + 0.5)
     pen.scale(size, size)
-    block(pen, spot, letter, if motion.feeder_of(spot) is none { :dry } else { :wet })
+    if marks.shaking == spot { pen.rotate(0.09 * (time * 55.0).sin()) }
+    block(pen, spot, letter, finish_of(spot, motion, marks))
+    if marks.subject == spot { outline(pen, "#1583d6") }
     pen.restore()
   }
 
   for spot, seconds in motion.melted_for {
     if seconds < seconds_of_splash { splash(pen, spot, seconds) }
   }
+}
+
+fn finish_of(spot: Spot, motion: Motion, marks: Marks) -> Finish {
+  if marks.verdicts.get(spot) is some(is_allowed) {
+    return if is_allowed { :allowed } else { :broken }
+  }
+
+  if motion.feeder_of(spot) is none { :dry } else { :wet }
+}
+
+fn outline(pen: Pen, color: Str) {
+  pen.stroke_style = color
+  pen.line_width = 0.07
+  pen.begin_path()
+  pen.round_rect(-0.45, -0.45, 0.9, 0.9, 0.08)
+  pen.stroke()
 }
 
 fn splash(pen: Pen, spot: Spot, seconds: F64) {

@@ -9,6 +9,7 @@ import ./glacier
 import ./ice
 import ./lake
 import ./lowland { Stretch }
+import ./marks { Marks }
 import ./motion { Motion }
 import ./outflow
 import ./sky
@@ -21,7 +22,15 @@ pub fn paint_back(pen: Pen, frame: Frame, grid: Grid) {
 }
 
 // `whole` is the grid as it was before anything melted, and `time` is in seconds.
-pub fn paint_middle(pen: Pen, frame: Frame, whole: Grid, dam: Dam, motion: Motion, time: F64) {
+pub fn paint_middle(
+  pen: Pen,
+  frame: Frame,
+  whole: Grid,
+  dam: Dam,
+  motion: Motion,
+  marks: Marks,
+  time: F64,
+) {
   lake.paint(pen, frame, max(motion.drain, motion.spill), time)
   channels.paint(pen, frame, dam, motion, time)
   outflow.paint_river(pen, frame, Stretch.of(whole, :valley), motion.drain, time)
@@ -32,7 +41,7 @@ pub fn paint_middle(pen: Pen, frame: Frame, whole: Grid, dam: Dam, motion: Motio
   outflow.paint_flood(pen, frame, streets, motion.spill, 0.4)
   outflow.paint_flood_waves(pen, frame, streets, motion.spill, time)
 
-  ice.paint(pen, whole, motion)
+  ice.paint(pen, whole, motion, marks, time)
   outflow.paint_spray(pen, frame, dam, motion, time)
 }
 

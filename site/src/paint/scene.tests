@@ -54,3 +54,11 @@ test "the water comes out on the side that was opened, and only there" {
   expect is_wet_below(tab, 4) == is_drained
   expect is_wet_below(tab, 0) == not is_drained
 }
+
+test "pointing at a letter tints the pieces that it would leave" {
+  tab = open_game()
+  tab.hover(square(1, 2))
+  wait(1s)
+  (p, o) = (color_of(tab, "middle", 1, 1), color_of(tab, "middle", 1, 3))
+  expect p.r > p.g + 40 and o.g > o.r + 40
+}

@@ -5,6 +5,7 @@ import ../game
 import ../notice { letter_at }
 import ../paint/brush
 import ../paint/frame { Frame, crest }
+import ../paint/marks { Marks, verdicts_for }
 import ../paint/motion { Motion }
 import ../paint/scene
 import ../rules/dam { Dam }
@@ -17,6 +18,12 @@ var height = 0.0
 var cursor = Spot { row: 1, column: 0 }
 
 live frame = Frame.fit(game.puzzle.dam.grid, @width, @height)
+
+live marks = Marks {
+  subject: game.subject,
+  verdicts: verdicts_for(game.dam.grid, game.subject),
+  shaking: if game.refuse.running { game.notice.refused_spot() } else { none },
+}
 
 fn inside_the_ice(spot: Spot) -> Spot {
   grid = game.puzzle.dam.grid
@@ -74,7 +81,7 @@ pub view Stage() {
       last_frame = now
       pen = pen_of("canvas#middle") else continue
       time = if is_still { 0.0 } else { now / 1000.0 }
-      scene.paint_middle(pen, @frame, game.puzzle.dam.grid, game.dam, motion, time)
+      scene.paint_middle(pen, @frame, game.puzzle.dam.grid, game.dam, motion, @marks, time)
     }
   }
 
@@ -108,7 +115,13 @@ view Squares() {
         style.grid-column={spot.column + 1}
         aria-label="{describe(game.dam, spot)}, row {spot.row}, column {spot.column + 1}"
         tabindex={if spot == inside_the_ice(@cursor) { 0 } else { -1 }}
-        on.focus={@cursor = spot}
+        on.focus={
+          @cursor = spot
+          game.point_at(spot)
+        }
+        on.blur={game.point_at(none)}
+        on.pointerenter={game.point_at(spot)}
+        on.pointerleave={game.point_at(none)}
         on.click={game.melt(spot)}
       ></button>
     }
