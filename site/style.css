@@ -64,6 +64,12 @@ aside > * { flex: none }
 
 .heading h2 { font-size: 1.75rem }
 
+.dialog-title {
+  display: flex;
+  align-items: center;
+  justify-content: space-between;
+}
+
 /* On a phone the picture takes what the main controls leave, and the rest is scrolled to. */
 @media (max-width: 760px) {
   main {

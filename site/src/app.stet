@@ -1,11 +1,17 @@
 // The Crossword Dam: melt letters from a wall of words until the lake drains into the valley.
+import icons { Icon }
 import widgets/shortcuts
-import ./campaign
+import widgets/tooltips { Tooltips }
 import ./commands
+import ./game
 import ./views/panel { Controls, News, Score }
+import ./views/picker { Picker }
 import ./views/preview { Preview }
 import ./views/stage { Stage }
 
+type Overlay = picker
+
+var overlay: Overlay? = none
 var listener = shortcuts.Listener()
 
 fn press(event: KeyEvent) {
@@ -20,13 +26,14 @@ view Page() {
   <main class="dark" on.keydown={press(event)}>
     <header>
       <h1>"The Crossword Dam"</h1>
+      <HeaderButton label="Choose a dam" icon={icons.map} on.click={@overlay = :picker}/>
     </header>
     <Stage/>
     <aside>
       <div class="heading">
         <hgroup>
-          <p>"Dam 1 of {campaign.levels.size}"</p>
-          <h2>{campaign.levels[0].name}</h2>
+          <p>{game.choice.caption()}</p>
+          <h2>{game.choice.title()}</h2>
         </hgroup>
         <Score/>
       </div>
@@ -34,5 +41,11 @@ view Page() {
       <Controls/>
       <Preview/>
     </aside>
+    if @overlay == :picker { <Picker on.close={@overlay = none}/> }
+    <Tooltips/>
   </main>
+}
+
+view HeaderButton(label: Str, icon: icons.Drawing, ...button) {
+  <button class="ghost icon" aria-label={label} data-tip={label} ...><Icon name={icon}/></button>
 }

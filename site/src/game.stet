@@ -1,10 +1,13 @@
 // The game that's being played.
 import extra/undo
 import ./campaign
+import ./choice { Choice }
 import ./notice { Notice }
 import ./rules/dam { Dam }
 import ./rules/grid { Spot }
+import ./rules/puzzle { Puzzle }
 
+pub var choice = Choice.level(0)
 pub var puzzle = copy campaign.levels[0].puzzle
 pub var dam = copy campaign.levels[0].puzzle.dam
 pub var notice = Notice.nothing
@@ -23,6 +26,13 @@ pub live subject = if @dam.outcome() != :holding {
   some(spot)
 } else {
   @notice.refused_spot()
+}
+
+pub fn open(choice: Choice, puzzle: Puzzle) {
+  @choice = choice
+  @puzzle = copy puzzle
+  @pointed = none
+  start_over()
 }
 
 pub fn point_at(spot: Spot?) { @pointed = spot }

@@ -1,7 +1,7 @@
 // The score, the latest news and the buttons.
 import icons { Icon }
-import ../campaign
 import ../game
+import ../travel
 
 pub view Score() {
   <dl class="score">
@@ -16,7 +16,7 @@ pub view News() {
   <div class="news {@outcome.name}" class.refused={game.notice is :refused(_, _)}>
     <div role="status">
       match @outcome {
-        :holding => <p>{game.notice.text(game.dam) else campaign.levels[0].tip}</p>
+        :holding => <p>{game.notice.text(game.dam) else game.choice.tip()}</p>
         :drained => {
           <h3>"The lake is free!"</h3>
           <p>"It took {game.dam.melted.size.with_noun("melt", "melts")}."</p>
@@ -27,6 +27,11 @@ pub view News() {
         }
       }
     </div>
+    if @outcome == :drained and game.choice.next() is some(next) {
+      <button class="primary" on.click={travel.go_to(next)}>
+        "Next dam" <Icon name={icons.arrow_right}/>
+      </button>
+    }
   </div>
 }
 

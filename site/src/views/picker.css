@@ -1,0 +1,52 @@
+.picker {
+  width: 46rem;
+  max-width: calc(100vw - 1.5rem);
+}
+
+.levels {
+  display: grid;
+  grid-template-columns: repeat(auto-fill, minmax(13rem, 1fr));
+  gap: 0.5rem;
+  margin: 0;
+  padding: 0;
+  list-style: none;
+}
+
+.levels li { margin: 0 }
+
+.dam {
+  display: grid;
+  grid-template-columns: auto 1fr;
+  align-items: center;
+  gap: 0 0.7rem;
+  width: 100%;
+  padding: 0.5rem 0.6rem;
+  border-radius: var(--radius);
+  background: var(--secondary);
+  text-align: left;
+}
+
+.dam:hover { background: var(--accent) }
+.dam[aria-current="true"] { box-shadow: inset 0 0 0 2px #4fd1e8 }
+
+.ordinal {
+  display: grid;
+  grid-row: span 2;
+  place-items: center;
+  width: 2.4rem;
+  height: 2.4rem;
+  border-radius: 6px;
+  background: linear-gradient(#fff, #d9f4fd);
+  box-shadow: inset 0 -3px #8fcbe8;
+  color: #0f2450;
+  font: 700 1.1rem var(--font-heading);
+}
+
+.name { font-weight: 600 }
+
+small {
+  display: flex;
+  align-items: center;
+  justify-content: space-between;
+  color: var(--muted-foreground);
+}
