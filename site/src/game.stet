@@ -3,9 +3,11 @@ import extra/undo
 import ./campaign
 import ./choice { Choice }
 import ./notice { Notice }
+import ./progress { Attempt, Stars, stars_for }
 import ./rules/dam { Dam }
 import ./rules/grid { Spot }
 import ./rules/puzzle { Puzzle }
+import ./saved
 
 pub var choice = Choice.level(0)
 pub var puzzle = copy campaign.levels[0].puzzle
@@ -15,6 +17,12 @@ pub var notice = Notice.nothing
 // The square under the pointer or the keyboard's cursor.
 var pointed: Spot? = none
 var history = undo.History<Dam>.new()
+
+pub live stars: Stars = if @dam.outcome() == :drained {
+  stars_for(@dam.melted.size, @puzzle.par(), false)
+} else {
+  0
+}
 
 pub live can_undo = @history.can_undo()
 pub live can_redo = @history.can_redo()
@@ -28,24 +36,36 @@ pub live subject = if @dam.outcome() != :holding {
   @notice.refused_spot()
 }
 
+// If this is the dam that was open last, its melts are made again.
 pub fn open(choice: Choice, puzzle: Puzzle) {
   @choice = choice
   @puzzle = copy puzzle
   @pointed = none
-  start_over()
+  refreeze()
+  if saved.attempt.dam == choice.key() {
+    for (row, column) in saved.attempt.melts {
+      melt_and_record(Spot { row, column }) catch _ { break }
+    }
+  }
+
+  after_move()
 }
 
 pub fn point_at(spot: Spot?) { @pointed = spot }
 
 pub fn melt(spot: Spot) {
-  before = copy @dam
-  @dam.melt(spot) catch reason {
+  melt_and_record(spot) catch reason {
     if reason is :dry | :breaks_a_word { refuse(spot, reason) }
     return
   }
 
-  @history.record(before)
   after_move()
+}
+
+fn melt_and_record(spot: Spot) {
+  before = copy @dam
+  @dam.melt(spot)
+  @history.record(before)
 }
 
 // The letter shudders for as long as this runs.
@@ -65,9 +85,17 @@ pub fn go_forward() {
 }
 
 pub fn start_over() {
-  @dam = copy @puzzle.dam
-  @history.clear()
+  refreeze()
   after_move()
 }
 
-fn after_move() { @notice = :nothing }
+fn refreeze() {
+  @dam = copy @puzzle.dam
+  @history.clear()
+}
+
+fn after_move() {
+  @notice = :nothing
+  melts = @dam.melted.map(spot => (spot.row, spot.column))
+  saved.record(Attempt { dam: @choice.key(), melts }, @stars)
+}

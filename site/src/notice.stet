@@ -17,6 +17,11 @@ pub fn Notice.refused_spot(self) -> Spot? {
   if self is :refused(spot, _) { spot } else { none }
 }
 
+pub fn result_text(melts: Size, par: Size) -> Text {
+  standing = if melts > par { "{melts - par} over par" } else { "right on par" }
+  "{melts.with_noun("melt", "melts")}, {standing}."
+}
+
 pub fn letter_at(grid: Grid, spot: Spot) -> Char { Char(grid.at(spot).symbol()) }
 
 // The pieces that would be left by melting this letter, and aren't words.

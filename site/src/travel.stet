@@ -3,6 +3,7 @@ import router
 import ./campaign
 import ./choice { Choice }
 import ./game
+import ./saved
 
 live requested = Choice.from_key(router.query("dam") else "")
 
@@ -12,7 +13,8 @@ task open_requested {
   restart on @requested
 
   choice = @requested else {
-    router.replace("?dam=1")
+    last = Choice.from_key(saved.attempt.dam) else Choice.level(0)
+    router.replace("?dam={last.key()}")
     return
   }
 

@@ -4,6 +4,7 @@
   margin: 0;
 }
 
+.score dd :global(.stars) { font-size: 0.75em }
 .score div { display: block }
 
 .score dt {

@@ -1,12 +1,16 @@
 // The score, the latest news and the buttons.
 import icons { Icon }
 import ../game
+import ../notice { result_text }
+import ../saved
 import ../travel
+import ./stars { Stars }
 
 pub view Score() {
   <dl class="score">
     <div><dt>"Melts"</dt><dd>{game.dam.melted.size}</dd></div>
     <div><dt>"Par"</dt><dd>{game.puzzle.par()}</dd></div>
+    <div><dt>"Best"</dt><dd><Stars count={saved.best_on(game.choice)}/></dd></div>
   </dl>
 }
 
@@ -18,8 +22,8 @@ pub view News() {
       match @outcome {
         :holding => <p>{game.notice.text(game.dam) else game.choice.tip()}</p>
         :drained => {
-          <h3>"The lake is free!"</h3>
-          <p>"It took {game.dam.melted.size.with_noun("melt", "melts")}."</p>
+          <h3>"The lake is free! " <Stars count={game.stars}/></h3>
+          <p>{result_text(game.dam.melted.size, game.puzzle.par())}</p>
         }
         :flooded => {
           <h3>"The village is flooded."</h3>

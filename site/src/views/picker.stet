@@ -3,8 +3,10 @@ import widgets/dialog { Dialog }
 import ../campaign { levels }
 import ../choice { Choice }
 import ../game
+import ../saved
 import ../travel
 import ./dialogs { DialogTitle }
+import ./stars { Stars }
 
 pub view Picker(on.close) {
   fn pick(choice: Choice) {
@@ -26,7 +28,7 @@ pub view Picker(on.close) {
           >
             <span class="ordinal">{i + 1}</span>
             <span class="name">{level.name}</span>
-            <small>"Par {level.puzzle.par()}"</small>
+            <small>"Par {level.puzzle.par()}" <Stars count={saved.best_on(choice)}/></small>
           </button>
         </li>
       }

@@ -1,0 +1,57 @@
+import test_tabs { BrowserTab, css }
+import ./playing { melt, message, open_game, score, square }
+
+with test_tabs
+
+fn best(tab: BrowserTab) -> Text { tab.name_of(css(".score .stars")) }
+
+test "stars go by the number of melts, and the best are kept" {
+  tab = open_game()
+  expect best(tab) == "0 of 3 stars"
+  melt(tab, "11 10 30 20 23 34")
+  expect best(tab) == "1 of 3 stars" and tab.has_text(css(".news"), "6 melts, 3 over par.")
+  tab.click("Start over")
+  melt(tab, "11 23 34")
+  expect best(tab) == "3 of 3 stars" and tab.has_text(css(".news"), "3 melts, right on par.")
+  tab.click("Start over")
+  melt(tab, "11 10 23 34")
+  expect tab.name_of(css(".news .stars")) == "2 of 3 stars" and best(tab) == "3 of 3 stars"
+
+  tab.reload()
+  tab.click("Choose a dam")
+  expect tab.name_of(css(".levels li:nth-child(1) .stars")) == "3 of 3 stars"
+  expect tab.name_of(css(".levels li:nth-child(2) .stars")) == "0 of 3 stars"
+}
+
+test "a flooded village earns nothing" {
+  tab = open_game()
+  melt(tab, "11 41")
+  expect best(tab) == "0 of 3 stars" and not tab.is_visible("Next dam")
+}
+
+test "a later visit picks up where this one stopped, and can still undo" {
+  tab = open_game("/?dam=2")
+  melt(tab, "12 30")
+  tab.visit("/")
+  expect tab.address() == "/?dam=2" and score(tab)[0] == "2"
+  tab.click("Undo")
+  expect tab.name_of(square(3, 0)) == "R, wet, row 3, column 1"
+}
+
+test "saved melts are held to the rules" {
+  tab = open_game()
+  saved = `{"best":{},"attempt":{"dam":"1","melts":[[1,1],[3,4],[99,-5]],"had_help":false}}`
+  tab.store(:local, "crossword-dam", saved)
+  tab.reload()
+  expect score(tab)[0] == "1" and best(tab) == "0 of 3 stars"
+}
+
+test "two tabs keep each other's stars, and their own games" {
+  (first, second) = (open_game("/?dam=1"), open_game("/?dam=2"))
+  melt(first, "11 23")
+  melt(second, "12 30 40")
+  expect score(first)[0] == "2"
+  melt(first, "34")
+  second.reload()
+  expect best(first) == "3 of 3 stars" and best(second) == "3 of 3 stars"
+}
