@@ -9,6 +9,7 @@
   --secondary: light-dark(#e8eef8, #1f3059);
   --muted: light-dark(#e8eef8, #1a2a50);
   --accent: light-dark(#e8eef8, #27396a);
+  --input: light-dark(#6b7896, #8094c4);
   --border: light-dark(#d5deee, #2b3e70);
   --muted-foreground: light-dark(#4a5878, #a5b5d8);
   --radius: 10px;

@@ -1,10 +1,11 @@
 // The Crossword Dam: melt letters from a wall of words until the lake drains into the valley.
 import icons { Icon }
+import widgets/dialog { ConfirmDialog }
 import widgets/shortcuts
 import widgets/tooltips { Tooltips }
 import ./commands
 import ./game
-import ./views/panel { Controls, News, Score }
+import ./views/panel { Controls, News, SafeOrderOffer, Score }
 import ./views/picker { Picker }
 import ./views/preview { Preview }
 import ./views/stage { Stage }
@@ -40,8 +41,10 @@ view Page() {
       <News/>
       <Controls/>
       <Preview/>
+      <SafeOrderOffer/>
     </aside>
     if @overlay == :picker { <Picker on.close={@overlay = none}/> }
+    <ConfirmDialog/>
     <Tooltips/>
   </main>
 }

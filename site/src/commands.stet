@@ -2,12 +2,13 @@
 import widgets/shortcuts { Command }
 import ./game
 
-pub type Action = undo | redo | start_over
+pub type Action = undo | redo | start_over | hint
 
 pub const all: List<Command<Action>> = [
   Command { id: Action.undo, label: "Undo", keys: "z" },
   Command { id: Action.redo, label: "Redo", keys: "y" },
   Command { id: Action.start_over, label: "Start over", keys: "r" },
+  Command { id: Action.hint, label: "Hint", keys: "h" },
 ]
 
 // These work too, but the help doesn't list them.
@@ -21,5 +22,6 @@ pub fn run(action: Action) {
     :undo => game.go_back()
     :redo => game.go_forward()
     :start_over => game.start_over()
+    :hint => game.ask_for_hint()
   }
 }

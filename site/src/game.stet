@@ -8,18 +8,22 @@ import ./rules/dam { Dam }
 import ./rules/grid { Spot }
 import ./rules/puzzle { Puzzle }
 import ./saved
+import ./search/advice { advise }
 
 pub var choice = Choice.level(0)
 pub var puzzle = copy campaign.levels[0].puzzle
 pub var dam = copy campaign.levels[0].puzzle.dam
 pub var notice = Notice.nothing
 
+// Whether the player has had a hint or seen the safe order, since last starting over.
+pub var had_help = false
+
 // The square under the pointer or the keyboard's cursor.
 var pointed: Spot? = none
 var history = undo.History<Dam>.new()
 
 pub live stars: Stars = if @dam.outcome() == :drained {
-  stars_for(@dam.melted.size, @puzzle.par(), false)
+  stars_for(@dam.melted.size, @puzzle.par(), @had_help)
 } else {
   0
 }
@@ -43,6 +47,7 @@ pub fn open(choice: Choice, puzzle: Puzzle) {
   @pointed = none
   refreeze()
   if saved.attempt.dam == choice.key() {
+    @had_help = saved.attempt.had_help
     for (row, column) in saved.attempt.melts {
       melt_and_record(Spot { row, column }) catch _ { break }
     }
@@ -72,6 +77,7 @@ fn melt_and_record(spot: Spot) {
 pub action refuse(spot: Spot, reason: dam.Refusal) {
   restart if running
 
+  demonstrate.stop()
   @notice = :refused(spot, reason)
   await sleep(300ms)
 }
@@ -89,13 +95,44 @@ pub fn start_over() {
   after_move()
 }
 
+pub fn ask_for_hint() {
+  if @dam.outcome() != :holding { return }
+  demonstrate.stop()
+  advice = advise(@dam)
+  @notice = :advised(advice)
+  if advice is :follow(_) {
+    @had_help = true
+    save()
+  }
+}
+
+// Plays the verified order from the start. It earns no stars, and any move interrupts it.
+pub action demonstrate() {
+  restart if running
+
+  refreeze()
+  @had_help = true
+  @notice = :demonstration
+  save()
+  for spot in copy @puzzle.safe_order {
+    await sleep(1100ms)
+    melt_and_record(spot) catch _ { panic("the safe order has been verified") }
+  }
+}
+
 fn refreeze() {
   @dam = copy @puzzle.dam
+  @had_help = false
   @history.clear()
 }
 
 fn after_move() {
+  demonstrate.stop()
   @notice = :nothing
+  save()
+}
+
+fn save() {
   melts = @dam.melted.map(spot => (spot.row, spot.column))
-  saved.record(Attempt { dam: @choice.key(), melts }, @stars)
+  saved.record(Attempt { dam: @choice.key(), melts, had_help: @had_help }, @stars)
 }

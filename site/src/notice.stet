@@ -2,24 +2,42 @@
 import ./rules/dam { Dam, Refusal }
 import ./rules/grid { Grid, Spot }
 import ./rules/runs { Direction, Run, pieces_left }
+import ./search/advice { Advice }
 
-pub type Notice = nothing | refused(spot: Spot, reason: Refusal)
+pub type Notice = nothing | refused(spot: Spot, reason: Refusal) | advised(Advice) | demonstration
 
 pub fn Notice.text(self, dam: Dam) -> Text? {
   match self {
+    :nothing if is_stuck(dam) => "No letter can melt now. Undo, or start over."
     :nothing => none
     :refused(spot, :dry) => "That {letter_at(dam.grid, spot)} isn’t touching the water yet."
     :refused(spot, _) => broken_words_text(dam.grid, spot)
+    :advised(:follow(order)) => hint_text(dam.grid, order)
+    :advised(:dead_end) => "There’s no safe way through from here. Undo, and ask again."
+    :advised(:unsure) => "No way through could be found from here. Undo, and ask again."
+    :demonstration => "This is the safe order. Make any move to take over."
   }
+}
+
+fn is_stuck(dam: Dam) -> Bool { dam.grid.spots().all(spot => dam.refusal(spot) is not none) }
+
+fn hint_text(grid: Grid, order: [Spot]) -> Text {
+  spot = order[0]
+  rest = if order.size == 1 { "It’s the last one." } else { "That leaves {order.size - 1} to go." }
+  "Melt the {letter_at(grid, spot)} in row {spot.row}, column {spot.column + 1}. {rest}"
+}
+
+pub fn Notice.hinted_spot(self) -> Spot? {
+  if self is :advised(:follow(order)) { order.first() } else { none }
 }
 
 pub fn Notice.refused_spot(self) -> Spot? {
   if self is :refused(spot, _) { spot } else { none }
 }
 
-pub fn result_text(melts: Size, par: Size) -> Text {
+pub fn result_text(melts: Size, par: Size, had_help: Bool) -> Text {
   standing = if melts > par { "{melts - par} over par" } else { "right on par" }
-  "{melts.with_noun("melt", "melts")}, {standing}."
+  "{melts.with_noun("melt", "melts")}, {standing}{if had_help { ", with help" } else { "" }}."
 }
 
 pub fn letter_at(grid: Grid, spot: Spot) -> Char { Char(grid.at(spot).symbol()) }

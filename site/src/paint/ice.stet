@@ -13,6 +13,7 @@ table Finish | top: Str  | bottom: Str | edge: Str | ink: Str {
   wet        | "#ffffff" | "#d9f4fd"   | "#8fcbe8" | "#0f2450"
   allowed    | "#d8fbe5" | "#a5edc1"   | "#55b884" | "#0c4028"
   broken     | "#ffd9d5" | "#ffaaa6"   | "#d9686b" | "#73141c"
+  hinted     | "#fff3b8" | "#ffd24d"   | "#d99a1c" | "#4d3300"
 }
 
 // `whole` is the grid as it was before anything melted.
@@ -30,12 +31,18 @@ pub fn paint(pen: Pen, whole: Grid, motion: Motion, marks: Marks, time: F64) {
     pen.restore()
   }
 
+  if marks.hinted is some(spot) {
+    (x, y) = (F64(spot.column) + 0.5, F64(spot.row) + 0.5)
+    brush.glow(pen, "255 215 106", 0.3 + 0.15 * (time * 4.0).sin(), x, y, 1.1)
+  }
+
   for spot, seconds in motion.melted_for {
     if seconds < seconds_of_splash { splash(pen, spot, seconds) }
   }
 }
 
 fn finish_of(spot: Spot, motion: Motion, marks: Marks) -> Finish {
+  if marks.hinted == spot { return :hinted }
   if marks.verdicts.get(spot) is some(is_allowed) {
     return if is_allowed { :allowed } else { :broken }
   }

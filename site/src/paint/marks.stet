@@ -7,6 +7,7 @@ pub data Marks {
   subject: Spot? = none,
   // The letters that melting it would leave in its row and column, and whether they'd be allowed.
   verdicts: Map<Spot, Bool> = Map(),
+  hinted: Spot? = none,
   shaking: Spot? = none,
 }
 

@@ -62,3 +62,10 @@ test "pointing at a letter tints the pieces that it would leave" {
   (p, o) = (color_of(tab, "middle", 1, 1), color_of(tab, "middle", 1, 3))
   expect p.r > p.g + 40 and o.g > o.r + 40
 }
+
+test "the hinted letter is gold" {
+  tab = open_game()
+  tab.click("Hint")
+  wait(1s)
+  expect color_of(tab, "middle", 1, 1).b < 130 and color_of(tab, "middle", 1, 4).b > 200
+}

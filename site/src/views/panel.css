@@ -58,6 +58,14 @@
   font-size: 0.82rem;
 }
 
+.verified {
+  display: flex;
+  align-items: center;
+  gap: 0.5rem;
+  margin-top: auto;
+  color: var(--muted-foreground);
+}
+
 @media (max-width: 760px) {
   .score { gap: 1rem }
   .score dd { font-size: 1.25rem }

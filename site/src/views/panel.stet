@@ -1,5 +1,6 @@
 // The score, the latest news and the buttons.
 import icons { Icon }
+import widgets/dialog
 import ../game
 import ../notice { result_text }
 import ../saved
@@ -21,9 +22,13 @@ pub view News() {
     <div role="status">
       match @outcome {
         :holding => <p>{game.notice.text(game.dam) else game.choice.tip()}</p>
+        :drained if game.notice == :demonstration => {
+          <h3>"That’s the safe order."</h3>
+          <p>"The numbers show it. Start over to try it yourself."</p>
+        }
         :drained => {
           <h3>"The lake is free! " <Stars count={game.stars}/></h3>
-          <p>{result_text(game.dam.melted.size, game.puzzle.par())}</p>
+          <p>{result_text(game.dam.melted.size, game.puzzle.par(), game.had_help)}</p>
         }
         :flooded => {
           <h3>"The village is flooded."</h3>
@@ -47,8 +52,31 @@ pub view Controls() {
     <button disabled={not game.can_redo} on.click={game.go_forward()}>
       <Icon name={icons.redo_2}/>"Redo"
     </button>
-    <button disabled={game.dam.melted.is_empty()} on.click={game.start_over()}>
+    <button
+      disabled={game.dam.melted.is_empty() and not game.had_help}
+      on.click={game.start_over()}
+    >
       <Icon name={icons.snowflake}/>"Start over"
     </button>
+    <button disabled={game.dam.outcome() != :holding} on.click={game.ask_for_hint()}>
+      <Icon name={icons.lightbulb}/>"Hint"
+    </button>
   </div>
+}
+
+pub view SafeOrderOffer() {
+  fn offer() {
+    detail = "This starts the dam over, and plays the answer from beginning to end."
+    if await dialog.confirm("Show the safe order?", detail: detail, accept: "Show me") {
+      game.demonstrate()
+    }
+  }
+
+  <p class="verified">
+    <Icon name={icons.shield_check}/>
+    <span>
+      "This dam has a verified safe order. "
+      <button class="link" on.click={await offer()}>"Watch it"</button>
+    </span>
+  </p>
 }

@@ -22,6 +22,7 @@ live frame = Frame.fit(game.puzzle.dam.grid, @width, @height)
 live marks = Marks {
   subject: game.subject,
   verdicts: verdicts_for(game.dam.grid, game.subject),
+  hinted: game.notice.hinted_spot(),
   shaking: if game.refuse.running { game.notice.refused_spot() } else { none },
 }
 
