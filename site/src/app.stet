@@ -5,6 +5,8 @@ import widgets/shortcuts
 import widgets/tooltips { Tooltips }
 import ./commands
 import ./game
+import ./travel
+import ./views/dialogs { Freezing }
 import ./views/panel { Controls, News, SafeOrderOffer, Score }
 import ./views/picker { Picker }
 import ./views/preview { Preview }
@@ -44,6 +46,7 @@ view Page() {
       <SafeOrderOffer/>
     </aside>
     if @overlay == :picker { <Picker on.close={@overlay = none}/> }
+    if travel.freezing is some(share) { <Freezing share={share} on.cancel={travel.stay_here()}/> }
     <ConfirmDialog/>
     <Tooltips/>
   </main>

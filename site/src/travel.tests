@@ -1,4 +1,4 @@
-import test_tabs { css }
+import test_tabs { BrowserTab, becomes_true, css, wait }
 import ./playing { melt, message, open_game, score, square }
 
 with test_tabs
@@ -43,4 +43,50 @@ test "going to a smaller dam leaves nothing pointing outside it" {
   expect message(tab).starts_with("Melt a letter")
   tab.press("left")
   expect tab.is_focused(square(4, 4))
+}
+
+fn wait_for_ice(tab: BrowserTab) { expect becomes_true(5s, () => tab.count(css("dialog")) == 0) }
+
+fn some_squares(tab: BrowserTab) -> List<Text> {
+  [1, 2, 3, 4, 5].map(row => tab.name_of(square(row, row)))
+}
+
+test "a wild dam comes with a safe order, and its link gives the same dam again" {
+  set_time_limit(120s)
+  tab = open_game()
+  tab.click("Choose a dam")
+  tab.click(css(".dam", showing: "Brook"))
+  wait_for_ice(tab)
+  expect tab.is_visible("Wild Brook") and tab.address().starts_with("/?dam=brook-")
+  before = some_squares(tab)
+
+  tab.click("Watch it")
+  tab.click("Show me")
+  wait(9s)
+  expect message(tab).starts_with("That’s the safe order.")
+
+  tab.reload()
+  wait_for_ice(tab)
+  expect some_squares(tab) == before
+}
+
+test "today's dam goes by the date" {
+  set_time_limit(120s)
+  tab = open_game()
+  tab.click("Choose a dam")
+  tab.click(css(".dam", showing: "Today’s dam"))
+  wait_for_ice(tab)
+  expect tab.address() == "/?dam=2027-03-01" and tab.is_visible("The Daily Dam")
+  expect tab.count(css(".squares button")) == 56
+}
+
+test "canceling a new dam leaves the old game as it was" {
+  tab = open_game("/?dam=2")
+  melt(tab, "12")
+  tab.click("Choose a dam")
+  tab.click(css(".dam", showing: "Torrent"))
+  tab.press("r")
+  tab.click("Cancel")
+  wait(1s)
+  expect tab.address() == "/?dam=2" and tab.is_visible("Hornet Gap") and score(tab)[0] == "1"
 }

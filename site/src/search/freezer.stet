@@ -39,6 +39,9 @@ pub fn Freezer.work(edit self) -> Puzzle? {
   if @rounds < usual_rounds { none } else { copy @best.puzzle }
 }
 
+// From 0 to 1. Now and then a dam takes some more rounds after this has reached 1.
+pub fn Freezer.progress(self) -> F64 { min(F64(@rounds) / F64(usual_rounds), 1.0) }
+
 // The valley is at one side, and a spur of rock divides it from the village.
 fn empty_grid(recipe: Recipe, edit rng: Rng) -> Grid {
   valley_width = recipe.width / 3 + rng.below(2)

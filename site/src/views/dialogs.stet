@@ -1,5 +1,6 @@
-// What the dialogs have in common.
+// The small dialogs, and what the larger ones have in common.
 import icons { Icon }
+import widgets/dialog { AlertDialog }
 
 pub view DialogTitle(text: Str, on.close) {
   <div class="dialog-title">
@@ -8,4 +9,14 @@ pub view DialogTitle(text: Str, on.close) {
       <Icon name={icons.x}/>
     </button>
   </div>
+}
+
+// It's modal, so that nobody goes on playing a dam that's about to be replaced.
+pub view Freezing(share: F64, on.cancel) {
+  <AlertDialog class="freezing" aria-label="Freezing a new dam" on.close={on.cancel()}>
+    <h2>"Freezing a new dam…"</h2>
+    <p class="muted">"Laying the words, and making sure that there’s a safe way through."</p>
+    <progress aria-label="Progress" max="1" value={share}></progress>
+    <button on.click={on.cancel()}>"Cancel"</button>
+  </AlertDialog>
 }

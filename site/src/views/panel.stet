@@ -36,8 +36,8 @@ pub view News() {
         }
       }
     </div>
-    if @outcome == :drained and game.choice.next() is some(next) {
-      <button class="primary" on.click={travel.go_to(next)}>
+    if @outcome == :drained {
+      <button class="primary" on.click={travel.go_to(game.choice.next(travel.new_seed()))}>
         "Next dam" <Icon name={icons.arrow_right}/>
       </button>
     }

@@ -3,6 +3,17 @@
   max-width: calc(100vw - 1.5rem);
 }
 
+h3 {
+  color: var(--muted-foreground);
+  font-size: 0.95rem;
+}
+
+.fresh {
+  display: grid;
+  grid-template-columns: repeat(auto-fill, minmax(9.5rem, 1fr));
+  gap: 0.5rem;
+}
+
 .levels {
   display: grid;
   grid-template-columns: repeat(auto-fill, minmax(13rem, 1fr));

@@ -1,7 +1,8 @@
 // The list of dams to choose from.
+import icons { Icon }
 import widgets/dialog { Dialog }
 import ../campaign { levels }
-import ../choice { Choice }
+import ../choice { Choice, Wilderness }
 import ../game
 import ../saved
 import ../travel
@@ -9,13 +10,31 @@ import ./dialogs { DialogTitle }
 import ./stars { Stars }
 
 pub view Picker(on.close) {
+  var today = travel.todays_dam()
+
   fn pick(choice: Choice) {
-    if choice != game.choice { travel.go_to(choice) }
+    travel.go_to(choice)
     on.close()
   }
 
   <Dialog class="picker" aria-label="Choose a dam" on.close={on.close()}>
     <DialogTitle text="Choose a dam" on.close={on.close()}/>
+    <h3>"Freshly frozen"</h3>
+    <div class="fresh">
+      <button class="plain dam" aria-current={@today == game.choice} on.click={pick(@today)}>
+        <span class="ordinal"><Icon name={icons.sunrise}/></span>
+        <span class="name">"Today’s dam"</span>
+        <small><Stars count={saved.best_on(@today)}/></small>
+      </button>
+      for kind in Wilderness.all {
+        <button class="plain dam" on.click={pick(:wild(kind, travel.new_seed()))}>
+          <span class="ordinal"><Icon name={icons.dices}/></span>
+          <span class="name">{kind.title}</span>
+          <small>"Random, {kind.recipe.width} × {kind.recipe.height}"</small>
+        </button>
+      }
+    </div>
+    <h3>"The long gorge"</h3>
     <ol class="levels">
       for i, level in levels key i {
         choice = Choice.level(i)
