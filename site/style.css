@@ -17,7 +17,7 @@
 }
 
 h2, h3 { font-family: var(--font-heading) }
-h2, h3, p { margin: 0 }
+aside :is(h2, h3, p) { margin-block: 0 }
 
 main {
   display: grid;
@@ -31,13 +31,14 @@ main > header {
   display: flex;
   grid-area: header;
   align-items: center;
+  gap: 0.15rem;
   padding: 1rem 1rem 0.75rem 1.5rem;
 }
 
 h1 {
-  margin-right: auto;
+  margin: 0 auto 0 0;
   color: #a8e9f7;
-  font-size: 1.2rem;
+  font-size: 1.05rem;
 }
 
 aside {
@@ -82,7 +83,6 @@ aside > * { flex: none }
   }
 
   main > header { padding: 0.25rem 0.5rem 0.25rem 1rem }
-  h1 { font-size: 1.05rem }
 
   aside {
     gap: 0.6rem;

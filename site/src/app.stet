@@ -7,12 +7,14 @@ import ./commands
 import ./game
 import ./travel
 import ./views/dialogs { Freezing }
+import ./views/help { Help }
 import ./views/panel { Controls, News, SafeOrderOffer, Score }
 import ./views/picker { Picker }
 import ./views/preview { Preview }
 import ./views/stage { Stage }
+import ./views/word_list { ShortestWords, WordList }
 
-type Overlay = picker
+type Overlay = picker | word_list | help
 
 var overlay: Overlay? = none
 var listener = shortcuts.Listener()
@@ -29,7 +31,12 @@ view Page() {
   <main class="dark" on.keydown={press(event)}>
     <header>
       <h1>"The Crossword Dam"</h1>
-      <HeaderButton label="Choose a dam" icon={icons.map} on.click={@overlay = :picker}/>
+      <button class="small" on.click={@overlay = :picker}><Icon name={icons.map}/>"Dams"</button>
+      <HeaderButton
+        label="How to play"
+        icon={icons.circle_question_mark}
+        on.click={@overlay = :help}
+      />
     </header>
     <Stage/>
     <aside>
@@ -43,9 +50,16 @@ view Page() {
       <News/>
       <Controls/>
       <Preview/>
+      <ShortestWords on.look_up={@overlay = :word_list}/>
       <SafeOrderOffer/>
     </aside>
-    if @overlay == :picker { <Picker on.close={@overlay = none}/> }
+    if @overlay is some(overlay) {
+      match overlay {
+        :picker => <Picker on.close={@overlay = none}/>
+        :word_list => <WordList on.close={@overlay = none}/>
+        :help => <Help on.close={@overlay = none}/>
+      }
+    }
     if travel.freezing is some(share) { <Freezing share={share} on.cancel={travel.stay_here()}/> }
     <ConfirmDialog/>
     <Tooltips/>

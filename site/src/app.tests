@@ -1,4 +1,4 @@
-import test_tabs
+import test_tabs { css }
 import ./playing { melt, message, open_game, score, square }
 
 with test_tabs
@@ -65,14 +65,14 @@ test "starting over freezes everything again" {
   tab.click("Start over")
   expect score(tab)[0] == "0" and tab.is_disabled("Undo")
   expect tab.name_of(square(2, 1)) == "Dry gap, row 2, column 2"
-  expect message(tab).starts_with("Melt a letter")
+  expect message(tab).starts_with("Let the lake")
 }
 
 test "a double click melts once, and a click on a gap does nothing" {
   tab = open_game()
   tab.double_click(square(1, 1))
   melt(tab, "24")
-  expect score(tab)[0] == "1" and message(tab).starts_with("Melt a letter")
+  expect score(tab)[0] == "1" and message(tab).starts_with("The water has reached")
 }
 
 test "a dam can be played by the keyboard alone, whose cursor stops at the edges" {
@@ -88,4 +88,12 @@ test "a dam can be played by the keyboard alone, whose cursor stops at the edges
   expect score(tab)[0] == "2" and tab.is_focused(square(3, 4))
   tab.press("r")
   expect score(tab)[0] == "0"
+}
+
+test "the help opens and closes" {
+  tab = open_game()
+  tab.click("How to play")
+  expect tab.has_text(css("dialog"), "come within 2 of it for two")
+  tab.click("Close")
+  expect tab.count(css("dialog")) == 0
 }

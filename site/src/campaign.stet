@@ -18,7 +18,7 @@ fn level(name: Str, tip: Str, picture: Str, order: Str) -> Level {
 pub const levels: List<Level> = [
   level(
     "First Thaw",
-    "Melt a letter that touches the water, leaving only real words. "
+    "Let the lake into the valley by melting wet letters. Only real words may remain. "
       + "Try the P: SPROUT becomes S and ROUT.",
     "~~~~~~ SPROUT L..M.E A.HIDE BAIT.N ^^#___",
     "11 23 34",
@@ -126,3 +126,6 @@ pub const levels: List<Level> = [
     "26 10 12 14 24 52 44 54 55 25 45 47 48 58",
   ),
 ]
+
+// This replaces the first dam's tip once the player has taken it.
+pub const second_tip = "The water has reached more letters. Head for the green gap over the valley, and keep the village dry."

@@ -61,8 +61,9 @@ pub fn Choice.title(self) -> Text {
   }
 }
 
-pub fn Choice.tip(self) -> Text {
+pub fn Choice.tip(self, has_begun: Bool) -> Text {
   match self {
+    :level(0) if has_begun => campaign.second_tip
     :level(index) => copy levels[index].tip
     :daily(_) => "Everyone gets the same dam on the same day. {aim}"
     :wild(_, _) => "This dam has only just frozen. {aim}"

@@ -64,7 +64,7 @@ test "any move, or another dam, interrupts the safe order" {
     2 => tab.click("Undo")
     3 => tab.click("Hint")
     else => {
-      tab.click("Choose a dam")
+      tab.click("Dams")
       tab.click(css(".dam", showing: "Hornet Gap"))
     }
   }

@@ -18,7 +18,7 @@ test "stars go by the number of melts, and the best are kept" {
   expect tab.name_of(css(".news .stars")) == "2 of 3 stars" and best(tab) == "3 of 3 stars"
 
   tab.reload()
-  tab.click("Choose a dam")
+  tab.click("Dams")
   expect tab.name_of(css(".levels li:nth-child(1) .stars")) == "3 of 3 stars"
   expect tab.name_of(css(".levels li:nth-child(2) .stars")) == "0 of 3 stars"
 }

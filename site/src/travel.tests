@@ -17,7 +17,7 @@ test "the next dam is offered once this one is drained, and Back returns" {
 
 test "any dam can be picked from the list" {
   tab = open_game()
-  tab.click("Choose a dam")
+  tab.click("Dams")
   expect tab.count(css(".levels button")) == 18
   tab.click(css(".dam", showing: "Blue Lagoon"))
   expect tab.is_visible("Dam 10 of 18") and score(tab)[1] == "9"
@@ -27,7 +27,7 @@ test "any dam can be picked from the list" {
 test "picking the dam that's open doesn't lose its melts" {
   tab = open_game()
   melt(tab, "11")
-  tab.click("Choose a dam")
+  tab.click("Dams")
   tab.click(css(".dam", showing: "First Thaw"))
   expect score(tab)[0] == "1"
 }
@@ -36,11 +36,11 @@ test "a link to no dam opens the first" { expect open_game("/?dam=99").address()
 
 test "going to a smaller dam leaves nothing pointing outside it" {
   tab = open_game("/?dam=1")
-  tab.click("Choose a dam")
+  tab.click("Dams")
   tab.click(css(".dam", showing: "The Last Lake"))
   melt(tab, "87")
   tab.back()
-  expect message(tab).starts_with("Melt a letter")
+  expect message(tab).starts_with("Let the lake")
   tab.press("left")
   expect tab.is_focused(square(4, 4))
 }
@@ -54,7 +54,7 @@ fn some_squares(tab: BrowserTab) -> List<Text> {
 test "a wild dam comes with a safe order, and its link gives the same dam again" {
   set_time_limit(120s)
   tab = open_game()
-  tab.click("Choose a dam")
+  tab.click("Dams")
   tab.click(css(".dam", showing: "Brook"))
   wait_for_ice(tab)
   expect tab.is_visible("Wild Brook") and tab.address().starts_with("/?dam=brook-")
@@ -73,7 +73,7 @@ test "a wild dam comes with a safe order, and its link gives the same dam again"
 test "today's dam goes by the date" {
   set_time_limit(120s)
   tab = open_game()
-  tab.click("Choose a dam")
+  tab.click("Dams")
   tab.click(css(".dam", showing: "Today’s dam"))
   wait_for_ice(tab)
   expect tab.address() == "/?dam=2027-03-01" and tab.is_visible("The Daily Dam")
@@ -83,7 +83,7 @@ test "today's dam goes by the date" {
 test "canceling a new dam leaves the old game as it was" {
   tab = open_game("/?dam=2")
   melt(tab, "12")
-  tab.click("Choose a dam")
+  tab.click("Dams")
   tab.click(css(".dam", showing: "Torrent"))
   tab.press("r")
   tab.click("Cancel")

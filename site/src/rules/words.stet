@@ -19,3 +19,7 @@ fn words_in(text: Str) -> List<Text> {
 }
 
 pub fn is_word(letters: Str) -> Bool { word_set.has(letters) }
+
+pub fn words_starting_with(letters: Str) -> List<Text> {
+  all_words.filter(word => word.starts_with(letters))
+}

@@ -21,7 +21,7 @@ pub view News() {
   <div class="news {@outcome.name}" class.refused={game.notice is :refused(_, _)}>
     <div role="status">
       match @outcome {
-        :holding => <p>{game.notice.text(game.dam) else game.choice.tip()}</p>
+        :holding => <p>{game.notice.text(game.dam) else game.choice.tip(game.can_undo)}</p>
         :drained if game.notice == :demonstration => {
           <h3>"That’s the safe order."</h3>
           <p>"The numbers show it. Start over to try it yourself."</p>

@@ -4,6 +4,7 @@
 }
 
 h3 {
+  margin: 1rem 0 0.5rem;
   color: var(--muted-foreground);
   font-size: 0.95rem;
 }
