@@ -5,6 +5,7 @@ import widgets/shortcuts
 import widgets/tooltips { Tooltips }
 import ./commands
 import ./game
+import ./sound
 import ./travel
 import ./views/dialogs { Freezing }
 import ./views/help { Help }
@@ -36,6 +37,11 @@ view Page() {
         label="How to play"
         icon={icons.circle_question_mark}
         on.click={@overlay = :help}
+      />
+      <HeaderButton
+        label={if sound.is_muted { "Turn sound on" } else { "Turn sound off" }}
+        icon={if sound.is_muted { icons.volume_x } else { icons.volume_2 }}
+        on.click={sound.toggle()}
       />
     </header>
     <Stage/>

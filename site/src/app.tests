@@ -97,3 +97,11 @@ test "the help opens and closes" {
   tab.click("Close")
   expect tab.count(css("dialog")) == 0
 }
+
+test "sound can be turned off, and stays off" {
+  tab = open_game()
+  tab.click("Turn sound off")
+  tab.reload()
+  tab.click("Turn sound on")
+  expect tab.is_visible("Turn sound off")
+}

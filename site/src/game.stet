@@ -9,6 +9,7 @@ import ./rules/grid { Spot }
 import ./rules/puzzle { Puzzle }
 import ./saved
 import ./search/advice { advise }
+import ./sound
 
 pub var choice = Choice.level(0)
 pub var puzzle = copy campaign.levels[0].puzzle
@@ -64,7 +65,17 @@ pub fn melt(spot: Spot) {
     return
   }
 
+  sound_the_melt()
   after_move()
+}
+
+fn sound_the_melt() {
+  sound.play(:drip(@dam.melted.size))
+  match @dam.outcome() {
+    :holding => {}
+    :drained => sound.play(:release)
+    :flooded => sound.play(:flood)
+  }
 }
 
 fn melt_and_record(spot: Spot) {
@@ -79,6 +90,7 @@ pub action refuse(spot: Spot, reason: dam.Refusal) {
 
   demonstrate.stop()
   @notice = :refused(spot, reason)
+  sound.play(:knock)
   await sleep(300ms)
 }
 
@@ -117,6 +129,7 @@ pub action demonstrate() {
   for spot in copy @puzzle.safe_order {
     await sleep(1100ms)
     melt_and_record(spot) catch _ { panic("the safe order has been verified") }
+    sound_the_melt()
   }
 }
 
