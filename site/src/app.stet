@@ -2,6 +2,7 @@
 import icons { Icon }
 import widgets/dialog { ConfirmDialog }
 import widgets/shortcuts
+import widgets/toasts { ToastList }
 import widgets/tooltips { Tooltips }
 import ./commands
 import ./game
@@ -68,6 +69,7 @@ view Page() {
     }
     if travel.freezing is some(share) { <Freezing share={share} on.cancel={travel.stay_here()}/> }
     <ConfirmDialog/>
+    <ToastList/>
     <Tooltips/>
   </main>
 }

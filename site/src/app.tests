@@ -105,3 +105,12 @@ test "sound can be turned off, and stays off" {
   tab.click("Turn sound on")
   expect tab.is_visible("Turn sound off")
 }
+
+test "a result can be copied, with a link to its dam" {
+  tab = open_game("/?dam=2")
+  melt(tab, "12 30 40")
+  tab.click("Challenge a friend")
+  copied = tab.copied() else ""
+  expect copied.starts_with("I drained Hornet Gap: 3 melts, right on par. Can you? http")
+  expect copied.ends_with("/?dam=2")
+}

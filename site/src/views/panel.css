@@ -26,7 +26,7 @@
   display: grid;
   align-content: center;
   gap: 0.6rem;
-  min-height: 9.25rem;
+  min-height: 8.25rem;
   padding: 0.8rem 1rem;
   border: 1px solid color-mix(in srgb, var(--tone) 35%, transparent);
   border-radius: var(--radius);
@@ -41,6 +41,17 @@
 .news h3 {
   color: var(--tone);
   font-size: 1.15rem;
+}
+
+.onward {
+  display: flex;
+  flex-wrap: wrap;
+  gap: 0.5rem;
+}
+
+.onward button {
+  flex: auto;
+  font-size: 0.875rem;
 }
 
 .controls {

@@ -1,6 +1,8 @@
 // The score, the latest news and the buttons.
+import browser
 import icons { Icon }
 import widgets/dialog
+import widgets/toasts
 import ../game
 import ../notice { result_text }
 import ../saved
@@ -36,12 +38,33 @@ pub view News() {
         }
       }
     </div>
-    if @outcome == :drained {
-      <button class="primary" on.click={travel.go_to(game.choice.next(travel.new_seed()))}>
-        "Next dam" <Icon name={icons.arrow_right}/>
-      </button>
+    if @outcome == :drained { <Onward/> }
+  </div>
+}
+
+view Onward() {
+  <div class="onward">
+    <button class="primary" on.click={travel.go_to(game.choice.next(travel.new_seed()))}>
+      "Next dam" <Icon name={icons.arrow_right}/>
+    </button>
+    if game.notice != :demonstration {
+      <button on.click={await share()}><Icon name={icons.link}/>"Challenge a friend"</button>
     }
   </div>
+}
+
+fn share() {
+  result = result_text(game.dam.melted.size, game.puzzle.par(), game.had_help)
+  if await Clipboard.write(
+    "I drained {game.choice.title()}: {result} Can you? {window.location.href}"
+  ) {
+    toasts.show("Your result and a link to this dam are ready to paste.", kind: :success)
+  } else {
+    toasts.show(
+      "This browser wouldn’t copy it. The page’s address leads to this dam.",
+      kind: :error,
+    )
+  }
 }
 
 pub view Controls() {
