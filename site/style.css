@@ -81,13 +81,15 @@ aside > * { flex: none }
       "aside" auto / minmax(0, 1fr);
     height: auto;
   }
+}
 
-  main > header { padding: 0.25rem 0.5rem 0.25rem 1rem }
-
+@media (max-width: 760px), (max-height: 520px) {
   aside {
     gap: 0.6rem;
     padding: 0.6rem 1rem 1.25rem;
   }
+
+  main > header { padding: 0.25rem 0.5rem 0.25rem 1rem }
 
   .heading {
     grid-template-columns: 1fr auto;

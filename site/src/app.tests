@@ -1,4 +1,4 @@
-import test_tabs { css }
+import test_tabs { css, wait }
 import ./playing { melt, message, open_game, score, square }
 
 with test_tabs
@@ -113,4 +113,22 @@ test "a result can be copied, with a link to its dam" {
   copied = tab.copied() else ""
   expect copied.starts_with("I drained Hornet Gap: 3 melts, right on par. Can you? http")
   expect copied.ends_with("/?dam=2")
+}
+
+test "the largest dam and the main buttons fit on a phone, and take taps" {
+  tab = open_game("/?dam=18")
+  tab.resize(360, 700)
+  wait(1s)
+  expect not tab.overflows_horizontally(css("html"))
+  corner = tab.bounding_box(square(8, 8))
+  expect corner.width >= 30.0 and corner.x + corner.width <= 360.0
+  hint = tab.bounding_box("Hint")
+  expect hint.y + hint.height <= 700.0
+  tab.tap(square(2, 6))
+  expect score(tab)[0] == "1"
+}
+
+test "nothing that a restless player does breaks the page" {
+  set_time_limit(120s)
+  open_game("/?dam=3").run_random_steps(60)
 }

@@ -24,7 +24,9 @@ pub fn paint(pen: Pen, frame: Frame, dam: Dam, motion: Motion, time: F64) {
 
   // Each melt leaves its number behind, so that the order can be read afterward.
   for i, spot in dam.melted {
-    write(pen, "{i + 1}", "#ffffffb0", F64(spot.column) + 0.5, F64(spot.row) + 0.5, 0.28)
+    (x, y) = (F64(spot.column) + 0.5, F64(spot.row) + 0.5)
+    disc(pen, "#1677b8", x, y, 0.22)
+    write(pen, "{i + 1}", "#e6f9ff", x, y, 0.24)
   }
 }
 

@@ -12,6 +12,12 @@ pub fn paint(pen: Pen, frame: Frame, grid: Grid) {
   light_gaps(pen, frame, grid, :valley, ["#14503f", "#2f9466"])
   light_gaps(pen, frame, grid, :village, ["#7a3a1a", "#dd7a26"])
   for spot in grid.spots() {
+    // This shows in the seams between the blocks.
+    if grid.at(spot).is_letter() {
+      pen.fill_style = "#2c5d9b"
+      pen.fill_rect(spot.column, spot.row, 1, 1)
+    }
+
     above = Spot { ..spot, row: spot.row - 1 }
     if grid.at(spot) == :gap and grid.at(above).is_letter() { icicles(pen, spot) }
   }

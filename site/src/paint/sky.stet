@@ -18,7 +18,7 @@ fn stars(pen: Pen, frame: Frame) {
   for i in 0..70 {
     height = noise(i, 11)
     x = mix(frame.left, frame.right, noise(i, 10))
-    y = mix(frame.top, horizon - 0.7, height * height)
+    y = mix(frame.top, horizon - 0.6, height)
     disc(
       pen,
       "rgb(255 255 255 / {(0.9 - 0.8 * height).to_fixed(2)})",

@@ -7,15 +7,15 @@ import ./lowland { Stretch }
 const walls: [Str; _] = ["#e9d8c0", "#d9b8a0", "#c9cfdc", "#e6c78f"]
 const roofs: [Str; _] = ["#a8433c", "#7c3b45", "#b85f3a"]
 
+// Two streets, staggered, with a church at the far end of the nearer one.
 pub fn paint(pen: Pen, frame: Frame, village: Stretch, is_lit: Bool) {
+  count = (village.to - village.from).to_int_clamped(1, 20)
+  outermost = if village.outward < 0.0 { 0 } else { count - 1 }
   for street in 0..2 {
-    count = (village.to - village.from).to_int_clamped(1, 20) + street
-    outermost = if village.outward < 0.0 { 0 } else { count - 1 }
+    middle = village.middle() + village.outward * 0.42 * F64(street)
     for i in 0..count {
-      x = village.middle()
-        + (F64(i) - F64(count - 1) / 2.0) * 0.9
-        + village.outward * 0.45 * F64(street)
-      y = frame.foot + 1.35 + 0.8 * F64(street) + 0.14 * noise(i, street)
+      x = middle + (F64(i) - F64(count - 1) / 2.0) * 0.9
+      y = frame.foot + 1.3 + 0.9 * F64(street) + 0.14 * noise(i, street)
       pen.save()
       pen.translate(x, y)
       house(pen, i * 2 + street * 3, is_lit, has_tower: street == 1 and i == outermost)

@@ -77,7 +77,7 @@
   color: var(--muted-foreground);
 }
 
-@media (max-width: 760px) {
+@media (max-width: 760px), (max-height: 520px) {
   .score { gap: 1rem }
   .score dd { font-size: 1.25rem }
 

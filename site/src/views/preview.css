@@ -30,3 +30,9 @@ b {
 
 .allowed { background: #bdf5d2; color: #0c4028 }
 .broken { background: #ffc4c0; color: #73141c }
+
+/* A finger can't point, so the preview only appears there after a refusal. */
+@media (hover: none) and (pointer: coarse) {
+  .preview { min-height: 0 }
+  .preview > .muted { display: none }
+}
