@@ -78,6 +78,9 @@ pub fn Dam.melt(edit self, spot: Spot) fails Refusal {
     }
   }
 
+  // Nobody can go on melting once the village is under water.
+  claim if (old self).has_wet(:village) { fails }
+
   if @refusal(spot) is some(reason) { fail reason }
   @grid = with_gap(@grid, spot)
   @water = flood(@grid, :lake)

@@ -41,6 +41,8 @@ pub fn Grid.at(self, spot: Spot) -> Tile {
 
 pub fn Grid.column(self, column: Size) -> List<Tile> {
   require column < @width
+  claim result.size == @rows.size
+  claim every row in 0..result.size { result[row] == @at(Spot { row, column }) }
 
   @rows.map(row => row[column])
 }
