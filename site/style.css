@@ -6,9 +6,9 @@
   --background: light-dark(#ffffff, #0d1730);
   --card: light-dark(#ffffff, #142142);
   --popover: light-dark(#ffffff, #142142);
-  --secondary: light-dark(#e8eef8, #1f3059);
+  --secondary: light-dark(#e8eef8, #1b2a50);
   --muted: light-dark(#e8eef8, #1a2a50);
-  --accent: light-dark(#e8eef8, #27396a);
+  --accent: light-dark(#e8eef8, #1d2d55);
   --input: light-dark(#6b7896, #8094c4);
   --border: light-dark(#d5deee, #2b3e70);
   --muted-foreground: light-dark(#4a5878, #a5b5d8);

@@ -12,6 +12,9 @@ const rounds_between_pauses = 10
 // How far along a new dam is, from 0 to 1, while one is being made.
 pub var freezing: F64? = none
 
+// Until this is true, the game only has the first dam as a stand-in.
+var has_opened = false
+
 live requested = Choice.from_key(router.query("dam") else "")
 
 pub fn go_to(choice: Choice) {
@@ -36,12 +39,14 @@ task open_requested {
     return
   }
 
+  if @has_opened and choice == game.choice { return }
   puzzle = match choice.source() {
     :ready(puzzle) => puzzle
     :to_freeze(freezer) => await freeze(freezer)
   }
 
   @freezing = none
+  @has_opened = true
   game.open(choice, puzzle)
 }
 

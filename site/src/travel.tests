@@ -90,3 +90,13 @@ test "canceling a new dam leaves the old game as it was" {
   wait(1s)
   expect tab.address() == "/?dam=2" and tab.is_visible("Hornet Gap") and score(tab)[0] == "1"
 }
+
+test "canceling goes straight back to a wild dam, without making it again" {
+  set_time_limit(120s)
+  tab = open_game("/?dam=brook-1")
+  wait_for_ice(tab)
+  tab.click("Dams")
+  tab.click(css(".dam", showing: "Torrent"))
+  tab.click("Cancel")
+  expect tab.count(css("dialog")) == 0 and tab.address() == "/?dam=brook-1"
+}

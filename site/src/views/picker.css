@@ -38,7 +38,7 @@ h3 {
   text-align: left;
 }
 
-.dam:hover { background: var(--accent) }
+.dam:hover { background: #27396a }
 .dam[aria-current="true"] { box-shadow: inset 0 0 0 2px #4fd1e8 }
 
 .ordinal {
