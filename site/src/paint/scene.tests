@@ -69,3 +69,31 @@ test "the hinted letter is gold" {
   wait(1s)
   expect color_of(tab, "middle", 1, 1).b < 130 and color_of(tab, "middle", 1, 4).b > 200
 }
+
+// Names the glow in a gap of the third dam, whose valley is on the left and village on the right.
+fn glow_in(tab: BrowserTab, row: Int, column: Int) -> Text {
+  color = color_of(tab, "back", row, column)
+  if color.r > 100 { "orange" } else if color.g > 70 { "green" } else { "dark" }
+}
+
+test "gaps glow green toward the valley and orange toward the village, and are otherwise dark" {
+  tab = open_game("/?dam=3")
+  wait(1s)
+  gaps = [(5, 1), (4, 2), (5, 5), (4, 4), (2, 2), (2, 4)]
+  expect gaps.map(((row, column)) => glow_in(tab, row, column))
+    == ["green", "green", "orange", "orange", "dark", "dark"]
+}
+
+test "the line under each column says which side it's above" {
+  tab = open_game("/?dam=3")
+  wait(1s)
+  var sides = ""
+  for column in [0, 2, 4, 5] {
+    box = tab.bounding_box(square(5, column))
+    x = box.x + box.width * if column == 2 or column == 5 { 0.85 } else { 0.15 }
+    color = tab.color_at(css("canvas#front"), x, box.y + box.height * 1.21)
+    sides.add(if color.a < 200 { "?" } else if color.r > color.g { "^" } else { "_" })
+  }
+
+  expect sides == "__^^"
+}
