@@ -19,6 +19,7 @@ test "any dam can be picked from the list" {
   tab = open_game()
   tab.click("Dams")
   expect tab.count(css(".levels button")) == 18
+  expect tab.texts(css(".dam", showing: "Blue Lagoon")) == ["10 Blue Lagoon Par 9"]
   tab.click(css(".dam", showing: "Blue Lagoon"))
   expect tab.is_visible("Dam 10 of 18") and score(tab)[1] == "9"
   expect tab.count(css("dialog")) == 0 and tab.count(css(".squares button")) == 49

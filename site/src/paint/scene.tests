@@ -84,16 +84,38 @@ test "gaps glow green toward the valley and orange toward the village, and are o
     == ["green", "green", "orange", "orange", "dark", "dark"]
 }
 
-test "the line under each column says which side it's above" {
-  tab = open_game("/?dam=3")
-  wait(1s)
+// Reads the signs under some columns of a row, as `_` for the valley and `^` for the village.
+fn sides_under(tab: BrowserTab, row: Int, columns: [Int]) -> Text {
   var sides = ""
-  for column in [0, 2, 4, 5] {
-    box = tab.bounding_box(square(5, column))
-    x = box.x + box.width * if column == 2 or column == 5 { 0.85 } else { 0.15 }
+  for column in columns {
+    box = tab.bounding_box(square(row, column))
+    x = box.x + box.width * if column == 0 { 0.15 } else { 0.85 }
     color = tab.color_at(css("canvas#front"), x, box.y + box.height * 1.21)
     sides.add(if color.a < 200 { "?" } else if color.r > color.g { "^" } else { "_" })
   }
 
-  expect sides == "__^^"
+  sides
+}
+
+test "the signs say which side is which, and change over with a dam of the same size" {
+  tab = open_game()
+  wait(1s)
+  expect sides_under(tab, 4, [0, 1, 3, 5]) == "^^__"
+  melt(tab, "11 23 34")
+  tab.click("Next dam")
+  wait(1s)
+  expect sides_under(tab, 4, [0, 1, 3, 5]) == "__^^"
+}
+
+fn has_ink_in_the_middle(tab: BrowserTab, row: Int, column: Int) -> Bool {
+  box = tab.bounding_box(square(row, column))
+  tab.color_at(css("canvas#middle"), box.x + box.width * 0.5, box.y + box.height * 0.46).r < 90
+}
+
+test "each block has its own letter: O and U are hollow, and T and I aren't" {
+  tab = open_game()
+  wait(1s)
+  blocks = [(1, 3), (1, 4), (1, 5), (3, 3)]
+  expect blocks.map(((row, column)) => has_ink_in_the_middle(tab, row, column))
+    == [false, false, true, true]
 }
