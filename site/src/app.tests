@@ -132,3 +132,10 @@ test "nothing that a restless player does breaks the page" {
   set_time_limit(120s)
   open_game("/?dam=3").run_random_steps(60)
 }
+
+test "a screen reader is told which squares open onto each side" {
+  tab = open_game()
+  expect tab.attribute(square(4, 1), "aria-description") == "Opens onto the village"
+  expect tab.attribute(square(3, 4), "aria-description") == "Opens onto the valley"
+  expect tab.attribute(square(4, 2), "aria-description") is none
+}

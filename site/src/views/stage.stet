@@ -10,6 +10,7 @@ import ../paint/motion { Motion }
 import ../paint/scene
 import ../rules/dam { Dam }
 import ../rules/grid { Spot }
+import ../rules/water { flood }
 
 var width = 0.0
 var height = 0.0
@@ -18,6 +19,9 @@ var height = 0.0
 var cursor = Spot { row: 1, column: 0 }
 
 live frame = Frame.fit(game.puzzle.dam.grid, @width, @height)
+
+live village_side = flood(game.puzzle.dam.grid, :village)
+live valley_side = flood(game.puzzle.dam.grid, :valley)
 
 live marks = Marks {
   subject: game.subject,
@@ -115,6 +119,7 @@ view Squares() {
         style.grid-row={spot.row}
         style.grid-column={spot.column + 1}
         aria-label="{describe(game.dam, spot)}, row {spot.row}, column {spot.column + 1}"
+        aria-description={where_it_leads(spot)}
         tabindex={if spot == inside_the_ice(@cursor) { 0 } else { -1 }}
         on.focus={
           @cursor = spot
@@ -135,4 +140,11 @@ fn describe(dam: Dam, spot: Spot) -> Text {
   if dam.water.has(spot) { return "Water" }
   if not dam.grid.at(spot).is_letter() { return "Dry gap" }
   "{letter_at(dam.grid, spot)}, {if dam.touches_water(spot) { "wet" } else { "dry" }}"
+}
+
+// Says in words what the glow in the gaps and the signs under the dam show.
+fn where_it_leads(spot: Spot) -> Text? {
+  neighbors = spot.neighbors()
+  if neighbors.any(neighbor => @village_side.has(neighbor)) { return "Opens onto the village" }
+  if neighbors.any(neighbor => @valley_side.has(neighbor)) { "Opens onto the valley" } else { none }
 }
