@@ -107,15 +107,13 @@ pub fn start_over() {
   after_move()
 }
 
+// Any answer is help, since hearing that there's no way through rules a melt out.
 pub fn ask_for_hint() {
   if @dam.outcome() != :holding { return }
   demonstrate.stop()
-  advice = advise(@dam)
-  @notice = :advised(advice)
-  if advice is :follow(_) {
-    @had_help = true
-    save()
-  }
+  @notice = :advised(advise(@dam))
+  @had_help = true
+  save()
 }
 
 // Plays the verified order from the start. It earns no stars, and any move interrupts it.

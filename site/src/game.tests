@@ -37,6 +37,17 @@ test "a hint says so when the player has gone wrong" {
   expect message(tab).starts_with("There’s no safe way through from here.")
 }
 
+test "a hint that finds no way through still costs a star, even after a reload" {
+  tab = open_game("/?dam=15")
+  playing.melt(tab, "14")
+  tab.click("Hint")
+  if each(false, true) { tab.reload() }
+  tab.click("Undo")
+  playing.melt(tab, "37 46 44 26 24 22 21 20 30 50 60 70")
+  expect tab.has_text(css(".news"), "12 melts, right on par, with help.")
+  expect tab.name_of(css(".score .stars")) == "2 of 3 stars"
+}
+
 test "the safe order plays from the start, and earns no stars" {
   tab = open_game()
   playing.melt(tab, "11")
