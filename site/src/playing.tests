@@ -1,5 +1,5 @@
 // Steps and questions that the page tests share.
-import test_tabs { BrowserTab, css, open_blank_tab }
+import test_tabs { BrowserTab, becomes_true, css, open_blank_tab }
 
 // The scene is slow to paint without a graphics card, so these tabs have few frames.
 pub fn open_game(address: Str = "/") -> BrowserTab {
@@ -8,6 +8,8 @@ pub fn open_game(address: Str = "/") -> BrowserTab {
   tab.visit(address)
   tab
 }
+
+pub fn wait_for_ice(tab: BrowserTab) { expect becomes_true(5s, () => tab.count(css("dialog")) == 0) }
 
 // Rows and columns are as in the rules, where the lake is row 0 and the first column is 0.
 pub fn square(row: Int, column: Int) -> Text { css("#square-{row}-{column}") }

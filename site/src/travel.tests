@@ -1,5 +1,5 @@
-import test_tabs { BrowserTab, becomes_true, css, wait }
-import ./playing { melt, message, open_game, score, square }
+import test_tabs { BrowserTab, css, wait }
+import ./playing { melt, message, open_game, score, square, wait_for_ice }
 
 with test_tabs
 
@@ -45,8 +45,6 @@ test "going to a smaller dam leaves nothing pointing outside it" {
   tab.press("left")
   expect tab.is_focused(square(4, 4))
 }
-
-fn wait_for_ice(tab: BrowserTab) { expect becomes_true(5s, () => tab.count(css("dialog")) == 0) }
 
 fn some_squares(tab: BrowserTab) -> List<Text> {
   [1, 2, 3, 4, 5].map(row => tab.name_of(square(row, row)))
