@@ -1,10 +1,17 @@
 import ./rules/helpers { at }
+import ./search/plain_search { plain_fewest_melts }
 import ./search/solver { solve }
 
 expect levels.map(level => level.puzzle.par())
   == [3, 3, 4, 5, 5, 6, 7, 7, 8, 9, 9, 10, 10, 11, 12, 12, 14, 14]
 
-test "no dam can be drained in fewer melts than its par" {
+test "no dam can be drained in fewer melts than its par, by trying every melt" {
+  set_time_limit(120s)
+  puzzle = levels[each(0..levels.size)].puzzle
+  expect plain_fewest_melts(puzzle.dam) == puzzle.par()
+}
+
+test "the solver finds each dam's par" {
   for level in levels {
     expect solve(level.puzzle.dam, 100_000) is :found(order) and order.size == level.puzzle.par()
   }

@@ -1,3 +1,6 @@
+import ./freezing { puzzle_behind }
+import ./search/plain_search { plain_fewest_melts }
+
 expect Choice.from_key("1") == :level(0) and Choice.from_key("18") == :level(17)
 expect Choice.from_key("river-42") == :wild(:river, 42)
 expect Choice.from_key(each("", "0", "19", "-1", "one", "sea-1", "river-", "river--1")) is none
@@ -24,5 +27,14 @@ test "every kind of dam freezes without delay, and isn't trivial" {
       while freezer.progress() < 1.0 { _ = freezer.work() }
       expect freezer.work() is some(puzzle) and puzzle.par() >= 4
     }
+  }
+}
+
+test "no daily or wild dam can be drained in fewer melts than its par, by trying every melt" {
+  set_time_limit(120s)
+  prefix = each("brook-", "river-", "torrent-", "2027-02-")
+  for number in 10..15 {
+    puzzle = puzzle_behind("{prefix}{number}")
+    expect plain_fewest_melts(puzzle.dam) == puzzle.par()
   }
 }

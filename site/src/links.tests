@@ -5,24 +5,9 @@ import codec
 import sha256 { sha256 }
 import test_tabs
 import ./campaign { levels }
-import ./choice { Choice }
+import ./freezing { puzzle_behind }
 import ./playing { open_game, wait_for_ice }
-import ./rules/puzzle { Puzzle }
 import ./rules/words { all_words, building_words }
-
-fn puzzle_behind(key: Str) -> Puzzle {
-  match Choice.from_key(key)?.source() else panic("{key} names no dam") {
-    :ready(puzzle) => puzzle
-    :to_freeze(start) => {
-      var freezer = start
-      for _ in 0..500 {
-        if freezer.work() is some(puzzle) { return puzzle }
-      }
-
-      panic("no dam came of {key}")
-    }
-  }
-}
 
 fn dam_behind(key: Str) -> Text {
   puzzle = puzzle_behind(key)

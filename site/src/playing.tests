@@ -9,7 +9,9 @@ pub fn open_game(address: Str = "/") -> BrowserTab {
   tab
 }
 
-pub fn wait_for_ice(tab: BrowserTab) { expect becomes_true(5s, () => tab.count(css("dialog")) == 0) }
+pub fn wait_for_ice(tab: BrowserTab) {
+  expect becomes_true(5s, () => tab.count(css("dialog")) == 0)
+}
 
 // Rows and columns are as in the rules, where the lake is row 0 and the first column is 0.
 pub fn square(row: Int, column: Int) -> Text { css("#square-{row}-{column}") }

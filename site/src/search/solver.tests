@@ -2,6 +2,7 @@ import random
 import ../rules/grid { Grid, Tile }
 import ../rules/helpers { at, dam_of }
 import ../rules/puzzle { Puzzle }
+import ./plain_search { plain_fewest_melts }
 
 test "a letter may have to go only to loosen another" {
   // Only the R is over the valley, and it can't go while it would leave CA.
@@ -19,26 +20,6 @@ test "it says when it has run out of patience" {
 test "a finished dam needs no search" {
   expect solve(dam_of("~~ .A _^"), 1) == :impossible
   expect solve(dam_of("~~~ .AT _#^"), 1) == :found([])
-}
-
-// Tries every melt by the real rules, a level at a time.
-fn plain_fewest_melts(start: Dam) -> Int? {
-  var level: List<Dam> = [copy start], seen = Set<Text>()
-  while not level.is_empty() {
-    if level.first_where(dam => dam.outcome() == :drained) is some(dam) { return dam.melted.size }
-    var next = List<Dam>()
-    for dam in level {
-      for spot in dam.grid.spots() {
-        var after = copy dam
-        after.melt(spot) catch _ { continue }
-        if seen.add(after.grid.picture()) { next.push(after) }
-      }
-    }
-
-    level = next
-  }
-
-  none
 }
 
 // Changes one square at a time, and keeps each change that leaves a crossword.
