@@ -42,27 +42,31 @@ pub fn Dam.touches_water(self, spot: Spot) -> Bool {
   spot.neighbors().any(neighbor => @water.has(neighbor))
 }
 
-fn with_gap(grid: Grid, spot: Spot) -> Grid {
-  var after = copy grid
-  after.put(spot, :gap)
-  after
-}
-
 pub spec fn Dam.allows(self, spot: Spot) -> Bool {
   @outcome() == :holding
     and @grid.at(spot).is_letter()
     and (any wet, _ in @water { share_an_edge(spot, wet) })
-    and is_crossword(with_gap(@grid, spot))
+    and is_crossword(@grid.with_gap(spot))
 }
 
 // Only the letter's own row and column are checked, since no other can change.
 pub fn Dam.refusal(self, spot: Spot) -> Refusal? {
   claim (result is none) == @allows(spot)
 
+  // The reason is the first of these that applies.
+  spec is_on = not @has_wet(:valley) and not @has_wet(:village)
+  spec is_letter = @grid.at(spot) is :letter(_)
+  spec is_wet = any wet, _ in @water { share_an_edge(spot, wet) }
+  claim (result == :finished) == not is_on
+  claim (result == :not_a_letter) == (is_on and not is_letter)
+  claim (result == :dry) == (is_on and is_letter and not is_wet)
+  claim (result == :breaks_a_word)
+    == (is_on and is_letter and is_wet and not is_crossword(@grid.with_gap(spot)))
+
   if @outcome() != :holding { return :finished }
   if not @grid.at(spot).is_letter() { return :not_a_letter }
   if not @touches_water(spot) { return :dry }
-  after = with_gap(@grid, spot)
+  after = @grid.with_gap(spot)
   is_sound = check_line(after.rows[spot.row]) and check_line(after.column(Size(spot.column)))
   if is_sound { none } else { :breaks_a_word }
 }
@@ -70,6 +74,7 @@ pub fn Dam.refusal(self, spot: Spot) -> Refusal? {
 pub fn Dam.melt(edit self, spot: Spot) fails Refusal {
   claim succeeds == (old self).allows(spot)
   claim if fails { identical(self, old self) } else { @melted == old @melted + [spot] }
+  claim if fails reason { (old self).refusal(spot) == reason }
 
   // One letter becomes a gap, and nothing else changes.
   claim if succeeds {
@@ -82,7 +87,7 @@ pub fn Dam.melt(edit self, spot: Spot) fails Refusal {
   claim if (old self).has_wet(:village) { fails }
 
   if @refusal(spot) is some(reason) { fail reason }
-  @grid = with_gap(@grid, spot)
+  @grid = @grid.with_gap(spot)
   @water = flood(@grid, :lake)
   @melted.push(spot)
 }

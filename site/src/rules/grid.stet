@@ -69,6 +69,18 @@ pub fn Grid.put(edit self, spot: Spot, tile: Tile) {
   @rows[spot.row][spot.column] = tile
 }
 
+pub fn Grid.with_gap(self, spot: Spot) -> Grid {
+  require @has(spot)
+  claim result.width == @width and result.rows.size == @rows.size
+  claim every other: Spot {
+    result.at(other) == if other == spot { :gap } else { @at(other) }
+  }
+
+  var after = copy self
+  after.put(spot, :gap)
+  after
+}
+
 // Returns none unless the rows make a rectangle.
 pub fn Grid.of(take rows: List<List<Tile>>) -> Grid? {
   width = (try rows.first()).size

@@ -13,6 +13,10 @@ pub type Puzzle { pub readonly dam: Dam, pub readonly safe_order: List<Spot> }
 
 // Returns none unless the order drains the dam safely.
 pub fn Puzzle.verify(take dam: Dam, take order: List<Spot>) -> Puzzle? {
+  claim (result is not none)
+    == (dam.outcome() == :holding
+      and dam.melted.is_empty()
+      and replay(dam, order)?.outcome() == :drained)
   claim if result is some(puzzle) { puzzle.dam == dam and puzzle.safe_order == order }
 
   if dam.outcome() != :holding or not dam.melted.is_empty() { return none }
