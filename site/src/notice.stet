@@ -1,7 +1,6 @@
 // What the page says about the latest move.
 import ./rules/dam { Dam, Refusal }
 import ./rules/grid { Grid, Spot }
-import ./rules/runs { Direction, Run, pieces_left }
 import ./search/advice { Advice }
 
 pub type Notice = nothing | refused(spot: Spot, reason: Refusal) | advised(Advice) | demonstration
@@ -11,7 +10,7 @@ pub fn Notice.text(self, dam: Dam) -> Text? {
     :nothing if is_stuck(dam) => "No letter can melt now. Undo, or start over."
     :nothing => none
     :refused(spot, :dry) => "That {letter_at(dam.grid, spot)} isn’t touching the water yet."
-    :refused(spot, _) => broken_words_text(dam.grid, spot)
+    :refused(spot, _) => broken_words_text(dam, spot)
     :advised(:follow(order)) => hint_text(dam.grid, order)
     :advised(:dead_end) => "There’s no safe way through from here. Undo, and ask again."
     :advised(:unsure) => "No way through could be found from here. Undo, and ask again."
@@ -42,15 +41,10 @@ pub fn result_text(melts: Size, par: Size, had_help: Bool) -> Text {
 
 pub fn letter_at(grid: Grid, spot: Spot) -> Char { Char(grid.at(spot).symbol()) }
 
-// The pieces that would be left by melting this letter, and aren't words.
-fn broken_pieces(grid: Grid, spot: Spot) -> List<Run> {
-  Direction.all.flat_map(way => pieces_left(grid, spot, way)).filter(run => not run.is_allowed())
-}
-
-fn broken_words_text(grid: Grid, spot: Spot) -> Text {
-  pieces = broken_pieces(grid, spot).map(run => copy run.letters)
+fn broken_words_text(dam: Dam, spot: Spot) -> Text {
+  pieces = dam.broken_pieces(spot).map(run => copy run.letters)
   verb = if pieces.size == 1 { "isn’t" } else { "aren’t" }
-  "Melting that {letter_at(grid, spot)} would leave {in_a_sentence(pieces)}, "
+  "Melting that {letter_at(dam.grid, spot)} would leave {in_a_sentence(pieces)}, "
     + "which {verb} in the word list."
 }
 

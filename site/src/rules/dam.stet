@@ -1,7 +1,8 @@
 // A dam in play, and the one move that there is.
 import ./grid { Grid, Spot, share_an_edge }
-import ./runs { check_grid, check_line, is_crossword }
+import ./runs { Direction, Run, check_grid, check_line, is_crossword, pieces_left }
 import ./water { Reach, flood, is_flood }
+import ./words { is_word }
 
 pub type Outcome = holding | drained | flooded
 
@@ -67,8 +68,25 @@ pub fn Dam.refusal(self, spot: Spot) -> Refusal? {
   if not @grid.at(spot).is_letter() { return :not_a_letter }
   if not @touches_water(spot) { return :dry }
   after = @grid.with_gap(spot)
+  proof runs.only_two_lines_change(@grid, spot)
   is_sound = check_line(after.rows[spot.row]) and check_line(after.column(Size(spot.column)))
   if is_sound { none } else { :breaks_a_word }
+}
+
+// The pieces that would be left by melting this letter, and aren't words. The preview marks these,
+// and a refusal names them.
+pub fn Dam.broken_pieces(self, spot: Spot) -> List<Run> {
+  require @grid.has(spot)
+  claim every run in result { run.spots.size >= 2 and not is_word(run.letters) }
+
+  // They agree with the melt itself, which goes by `check_line`.
+  claim result.is_empty() == is_crossword(@grid.with_gap(spot))
+  claim if @refusal(spot) is none { result.is_empty() }
+  claim if @refusal(spot) == :breaks_a_word { not result.is_empty() }
+
+  proof runs.only_two_lines_change(@grid, spot)
+  pieces = pieces_left(@grid, spot, :across) + pieces_left(@grid, spot, :down)
+  pieces.filter(run => not run.is_allowed())
 }
 
 pub fn Dam.melt(edit self, spot: Spot) fails Refusal {

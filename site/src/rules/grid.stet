@@ -76,6 +76,11 @@ pub fn Grid.with_gap(self, spot: Spot) -> Grid {
     result.at(other) == if other == spot { :gap } else { @at(other) }
   }
 
+  claim every row in 0..@rows.size { row == spot.row or result.rows[row] == @rows[row] }
+  claim every column in 0..@width {
+    column == spot.column or result.column(column) == @column(column)
+  }
+
   var after = copy self
   after.put(spot, :gap)
   after

@@ -71,19 +71,72 @@ pub fn check_grid(grid: Grid) -> Bool {
 pub data Run { direction: Direction, spots: List<Spot>, letters: Text }
 
 // A single letter may stand by itself.
-pub fn Run.is_allowed(self) -> Bool { @letters.size < 2 or is_word(@letters) }
+pub fn Run.is_allowed(self) -> Bool { @spots.size < 2 or is_word(@letters) }
+
+// The row or the column that a spot is in.
+pub spec fn line_through(grid: Grid, spot: Spot, direction: Direction) -> [Tile] {
+  require grid.has(spot)
+
+  if direction == :across { grid.rows[spot.row] } else { grid.column(Size(spot.column)) }
+}
+
+// How far along that line the spot is.
+pub spec fn offset(spot: Spot, direction: Direction) -> Int {
+  if direction == :across { spot.column } else { spot.row }
+}
+
+pub spec fn is_in_line(a: Spot, b: Spot, direction: Direction) -> Bool {
+  if direction == :across { a.row == b.row } else { a.column == b.column }
+}
+
+// Whether this has the squares and the spelling of a whole run, and `spot` is one of them.
+pub spec fn Run.is_run_through(self, grid: Grid, spot: Spot) -> Bool {
+  if not grid.has(spot) or @spots.is_empty() or not grid.has(@spots[0]) { return false }
+  line = line_through(grid, spot, @direction)
+  from = offset(@spots[0], @direction)
+  to = from + @spots.size
+  from <= offset(spot, @direction) < to <= line.size
+    and (every i, member in @spots {
+      is_in_line(member, spot, @direction) and offset(member, @direction) == from + i
+    })
+    and is_run(line, Span { from: Size(from), to: Size(to) })
+    and @letters == spell(line[from..to])
+}
 
 // The run that has this spot in it, or none if there's no letter there.
 pub fn run_through(grid: Grid, spot: Spot, direction: Direction) -> Run? {
+  claim (result is not none) == grid.at(spot).is_letter()
+  claim if result is some(run) {
+    run.direction == direction and run.is_run_through(grid, spot)
+  }
+
   if not grid.at(spot).is_letter() { return none }
   var next = spot, spots = List<Spot>()
-  while grid.at(step(next, direction, -1)).is_letter() { next = step(next, direction, -1) }
+  spec line = line_through(grid, spot, direction)
+  while grid.at(step(next, direction, -1)).is_letter() {
+    invariant is_in_line(next, spot, direction)
+    invariant 0 <= offset(next, direction) <= offset(spot, direction)
+    invariant every i in offset(next, direction)..=offset(spot, direction) { line[i].is_letter() }
+
+    next = step(next, direction, -1)
+  }
+
+  spec from = offset(next, direction)
   while grid.at(next).is_letter() {
+    invariant is_in_line(next, spot, direction)
+    invariant offset(next, direction) == from + spots.size <= line.size
+    invariant every i in from..from + spots.size { line[i].is_letter() }
+    invariant every i, member in spots {
+      is_in_line(member, spot, direction) and offset(member, direction) == from + i
+    }
+
     spots.push(next)
     next = step(next, direction, 1)
   }
 
-  Run { direction, spots, letters: spell(spots.map(it => grid.at(it))) }
+  tiles = spots.map(it => grid.at(it))
+  prove tiles == line[from..from + spots.size]
+  Run { direction, spots, letters: spell(tiles) }
 }
 
 // Every run of two or more letters, in the order that a crossword numbers them.
@@ -101,9 +154,40 @@ pub fn all_runs(grid: Grid) -> List<Run> {
 
 // What would be left of a run if this letter melted: nothing, one piece or two.
 pub fn pieces_left(grid: Grid, spot: Spot, direction: Direction) -> List<Run> {
-  var after = copy grid
-  after.put(spot, :gap)
+  require grid.has(spot)
+
+  // They're the runs that would be left on each side of the gap.
+  spec sides = [step(spot, direction, -1), step(spot, direction, 1)]
+  claim result.size == sides.count(side => grid.at(side).is_letter())
+  claim every run in result {
+    run.direction == direction
+      and any side in sides { run.is_run_through(grid.with_gap(spot), side) }
+  }
+
+  claim every side in sides {
+    if grid.at(side).is_letter() {
+      any run in result { run.is_run_through(grid.with_gap(spot), side) }
+    }
+  }
+
+  // They're all allowed exactly when the line that's left has only words.
+  claim if has_only_words(line_through(grid, spot, direction)) {
+    result.all(run => run.is_allowed())
+      == has_only_words(line_through(grid.with_gap(spot), spot, direction))
+  }
+
+  after = grid.with_gap(spot)
   [-1, 1].filter_map(side => run_through(after, step(spot, direction, side), direction))
+}
+
+// A new gap can only spoil its own row and column.
+pub proof fn only_two_lines_change(grid: Grid, spot: Spot) {
+  require is_crossword(grid) and grid.has(spot)
+
+  spec after = grid.with_gap(spot)
+  claim is_crossword(after)
+    == (has_only_words(line_through(after, spot, :across))
+      and has_only_words(line_through(after, spot, :down)))
 }
 
 pub fn step(spot: Spot, direction: Direction, distance: Int) -> Spot {
