@@ -23,6 +23,11 @@ pub fn Choice.key(self) -> Text {
   }
 }
 
+// No two dams share their stars or their saved melts.
+pub proof fn keys_differ(a: Choice, b: Choice) {
+  claim if a.key() == b.key() { a == b }
+}
+
 pub fn Choice.from_key(key: Str) -> Choice? {
   if Date.parse(key) is some(date) { return :daily(date) }
   if key.cut('-') is (name, some(seed)) {
@@ -33,15 +38,49 @@ pub fn Choice.from_key(key: Str) -> Choice? {
   if 1 <= number <= levels.size { :level(Size(number - 1)) } else { none }
 }
 
+// A puzzle and the choice that names it. Other files can't build one, so they can't file one dam's
+// stars under another's key.
+pub type Chosen { pub readonly choice: Choice, pub readonly puzzle: Puzzle }
+  claim if @choice is :level(index) {
+    index < levels.size and identical(@puzzle, levels[index].puzzle)
+  }
+
+pub const first_dam: Chosen = chosen_level(0)
+
+fn chosen_level(index: Size) -> Chosen {
+  Chosen { choice: :level(index), puzzle: copy levels[index].puzzle }
+}
+
+// A daily or wild dam that's being made.
+pub type Making { pub readonly choice: Choice, freezer: Freezer }
+  claim @choice is not :level(_)
+
+// Returns the dam once it's ready.
+pub fn Making.work(edit self) -> Chosen? {
+  claim @choice == old @choice
+  claim if result is some(chosen) { chosen.choice == @choice }
+
+  Chosen { choice: @choice, puzzle: try @freezer.work() }
+}
+
+pub fn Making.progress(self) -> F64 { @freezer.progress() }
+
 // A dam of the campaign is ready, and any other has to be made.
-pub type Source = ready(Puzzle) | to_freeze(Freezer)
+pub type Source = ready(Chosen) | to_freeze(Making)
 
 pub fn Choice.source(self) -> Source {
-  match self {
-    :level(index) => :ready(copy levels[index].puzzle)
-    :daily(date) => :to_freeze(Freezer(daily_recipe, date.day_number()))
-    :wild(kind, seed) => :to_freeze(Freezer(kind.recipe, seed))
+  claim match result {
+    :ready(chosen) => chosen.choice == self
+    :to_freeze(making) => making.choice == self
   }
+
+  freezer = match self {
+    :level(index) => return :ready(chosen_level(index))
+    :daily(date) => Freezer(daily_recipe, date.day_number())
+    :wild(kind, seed) => Freezer(kind.recipe, seed)
+  }
+
+  :to_freeze(Making { choice: self, freezer })
 }
 
 // The small line above its name.

@@ -1,4 +1,4 @@
-import ./freezing { puzzle_behind }
+import ./freezing { chosen_by }
 import ./search/plain_search { plain_fewest_melts }
 
 expect Choice.from_key("1") == :level(0) and Choice.from_key("18") == :level(17)
@@ -14,18 +14,18 @@ test "a key leads back to its dam" (date: Date, kind: Wilderness, seed: u32) {
   }
 }
 
-fn freezer_for(key: Str) -> Freezer {
-  :to_freeze(freezer) = Choice.from_key(key)?.source() else panic("{key} isn't made to order")
-  freezer
+fn making_of(key: Str) -> Making {
+  :to_freeze(making) = Choice.from_key(key)?.source() else panic("{key} isn't made to order")
+  making
 }
 
 test "every kind of dam freezes without delay, and isn't trivial" {
   set_time_limit(120s)
   for seed in 1..=5 {
     for key in ["brook-{seed}", "river-{seed}", "torrent-{seed}", "2027-01-0{seed}"] {
-      var freezer = freezer_for(key)
-      while freezer.progress() < 1.0 { _ = freezer.work() }
-      expect freezer.work() is some(puzzle) and puzzle.par() >= 4
+      var making = making_of(key)
+      while making.progress() < 1.0 { _ = making.work() }
+      expect making.work() is some(chosen) and chosen.puzzle.par() >= 4
     }
   }
 }
@@ -34,7 +34,7 @@ test "no daily or wild dam can be drained in fewer melts than its par, by trying
   set_time_limit(120s)
   prefix = each("brook-", "river-", "torrent-", "2027-02-")
   for number in 10..15 {
-    puzzle = puzzle_behind("{prefix}{number}")
+    puzzle = chosen_by("{prefix}{number}").puzzle
     expect plain_fewest_melts(puzzle.dam) == puzzle.par()
   }
 }

@@ -1,14 +1,13 @@
 // Makes the dam that a key names, for tests that have no page.
-import ./choice { Choice }
-import ./rules/puzzle { Puzzle }
+import ./choice { Choice, Chosen }
 
-pub fn puzzle_behind(key: Str) -> Puzzle {
+pub fn chosen_by(key: Str) -> Chosen {
   match Choice.from_key(key)?.source() else panic("{key} names no dam") {
-    :ready(puzzle) => puzzle
+    :ready(chosen) => chosen
     :to_freeze(start) => {
-      var freezer = start
+      var making = start
       for _ in 0..500 {
-        if freezer.work() is some(puzzle) { return puzzle }
+        if making.work() is some(chosen) { return chosen }
       }
 
       panic("no dam came of {key}")

@@ -1,19 +1,17 @@
 // The game that's being played.
 import extra/undo
-import ./campaign
-import ./choice { Choice }
+import ./choice { Chosen, first_dam }
 import ./notice { Notice }
 import ./progress { Attempt, Stars, stars_for }
 import ./rules/dam { Dam }
 import ./rules/grid { Spot }
-import ./rules/puzzle { Puzzle }
 import ./saved
 import ./search/advice { advise }
 import ./sound
 
-pub var choice = Choice.level(0)
-pub var puzzle = copy campaign.levels[0].puzzle
-pub var dam = copy campaign.levels[0].puzzle.dam
+pub var choice = first_dam.choice
+pub var puzzle = copy first_dam.puzzle
+pub var dam = copy first_dam.puzzle.dam
 pub var notice = Notice.nothing
 
 // Whether the player has had a hint or seen the safe order, since last starting over.
@@ -42,12 +40,12 @@ pub live subject = if @dam.outcome() != :holding {
 }
 
 // If this is the dam that was open last, its melts are made again.
-pub fn open(choice: Choice, puzzle: Puzzle) {
-  @choice = choice
-  @puzzle = copy puzzle
+pub fn open(chosen: Chosen) {
+  @choice = chosen.choice
+  @puzzle = copy chosen.puzzle
   @pointed = none
   refreeze()
-  if saved.attempt.dam == choice.key() {
+  if saved.attempt.dam == @choice.key() {
     @had_help = saved.attempt.had_help
     for (row, column) in saved.attempt.melts {
       melt_and_record(Spot { row, column }) catch _ { break }

@@ -5,12 +5,12 @@ import codec
 import sha256 { sha256 }
 import test_tabs
 import ./campaign { levels }
-import ./freezing { puzzle_behind }
+import ./freezing { chosen_by }
 import ./playing { open_game, wait_for_ice }
 import ./rules/words { all_words, building_words }
 
 fn dam_behind(key: Str) -> Text {
-  puzzle = puzzle_behind(key)
+  puzzle = chosen_by(key).puzzle
   "{puzzle.dam.grid.picture().replace("\n", " ")}, par {puzzle.par()}"
 }
 
@@ -58,7 +58,7 @@ test "a browser makes the same dams" with test_tabs {
   key = each("river-42", "2027-01-09")
   tab = open_game("/?dam={key}")
   wait_for_ice(tab)
-  grid = puzzle_behind(key).dam.grid
+  grid = chosen_by(key).puzzle.dam.grid
   for spot in grid.spots().filter(spot => 0 < spot.row < grid.height() - 1) {
     name = tab.name_of(playing.square(spot.row, spot.column))
     match grid.at(spot) {

@@ -1,11 +1,9 @@
 // Opens the dam that the address names, so that links and the Back button work.
 import locale
 import router
-import ./choice { Choice }
+import ./choice { Choice, Chosen, Making }
 import ./game
-import ./rules/puzzle { Puzzle }
 import ./saved
-import ./search/freezer { Freezer }
 
 const rounds_between_pauses = 10
 
@@ -40,23 +38,23 @@ task open_requested {
   }
 
   if @has_opened and choice == game.choice { return }
-  puzzle = match choice.source() {
-    :ready(puzzle) => puzzle
-    :to_freeze(freezer) => await freeze(freezer)
+  chosen = match choice.source() {
+    :ready(chosen) => chosen
+    :to_freeze(making) => await freeze(making)
   }
 
   @freezing = none
   @has_opened = true
-  game.open(choice, puzzle)
+  game.open(chosen)
 }
 
-fn freeze(take start: Freezer) -> Puzzle {
-  var freezer = start
+fn freeze(take start: Making) -> Chosen {
+  var making = start
   loop {
-    @freezing = freezer.progress()
+    @freezing = making.progress()
     await sleep(1ms)
     for _ in 0..rounds_between_pauses {
-      if freezer.work() is some(puzzle) { return puzzle }
+      if making.work() is some(chosen) { return chosen }
     }
   }
 }
