@@ -1,25 +1,23 @@
 // The game that's being played.
-import extra/undo
 import ./choice { Chosen, first_dam }
 import ./notice { Notice }
+import ./play { Play }
 import ./progress { Attempt, Stars, stars_for }
-import ./rules/dam { Dam }
+import ./rules/dam { Refusal }
 import ./rules/grid { Spot }
 import ./saved
-import ./search/advice { advise }
 import ./sound
 
-pub var choice = first_dam.choice
-pub var puzzle = copy first_dam.puzzle
-pub var dam = copy first_dam.puzzle.dam
+var play = Play(first_dam)
 pub var notice = Notice.nothing
-
-// Whether the player has had a hint or seen the safe order, since last starting over.
-pub var had_help = false
 
 // The square under the pointer or the keyboard's cursor.
 var pointed: Spot? = none
-var history = undo.History<Dam>.new()
+
+pub live choice = @play.chosen.choice
+pub live puzzle = @play.chosen.puzzle
+pub live dam = @play.dam
+pub live had_help = @play.had_help
 
 pub live stars: Stars = if @dam.outcome() == :drained {
   stars_for(@dam.melted.size, @puzzle.par(), @had_help)
@@ -27,8 +25,8 @@ pub live stars: Stars = if @dam.outcome() == :drained {
   0
 }
 
-pub live can_undo = @history.can_undo()
-pub live can_redo = @history.can_redo()
+pub live can_undo = @play.can_undo()
+pub live can_redo = @play.can_redo()
 
 // The letter whose melt is being previewed. A finger can't point, so a refused letter counts too.
 pub live subject = if @dam.outcome() != :holding {
@@ -41,24 +39,21 @@ pub live subject = if @dam.outcome() != :holding {
 
 // If this is the dam that was open last, its melts are made again.
 pub fn open(chosen: Chosen) {
-  @choice = chosen.choice
-  @puzzle = copy chosen.puzzle
-  @pointed = none
-  refreeze()
-  if saved.attempt.dam == @choice.key() {
-    @had_help = saved.attempt.had_help
-    for (row, column) in saved.attempt.melts {
-      melt_and_record(Spot { row, column }) catch _ { break }
-    }
+  @play = if saved.attempt.dam == chosen.choice.key() {
+    melts = saved.attempt.melts.map(((row, column)) => Spot { row, column })
+    Play.resume(chosen, melts, saved.attempt.had_help)
+  } else {
+    Play(chosen)
   }
 
+  @pointed = none
   after_move()
 }
 
 pub fn point_at(spot: Spot?) { @pointed = spot }
 
 pub fn melt(spot: Spot) {
-  melt_and_record(spot) catch reason {
+  @play.melt(spot) catch reason {
     if reason is :dry | :breaks_a_word { refuse(spot, reason) }
     return
   }
@@ -76,14 +71,8 @@ fn sound_the_melt() {
   }
 }
 
-fn melt_and_record(spot: Spot) {
-  before = copy @dam
-  @dam.melt(spot)
-  @history.record(before)
-}
-
 // The letter shudders for as long as this runs.
-pub action refuse(spot: Spot, reason: dam.Refusal) {
+pub action refuse(spot: Spot, reason: Refusal) {
   restart if running
 
   demonstrate.stop()
@@ -93,24 +82,22 @@ pub action refuse(spot: Spot, reason: dam.Refusal) {
 }
 
 pub fn go_back() {
-  if @history.undo(edit @dam) { after_move() }
+  if @play.undo() { after_move() }
 }
 
 pub fn go_forward() {
-  if @history.redo(edit @dam) { after_move() }
+  if @play.redo() { after_move() }
 }
 
 pub fn start_over() {
-  refreeze()
+  @play.start_over()
   after_move()
 }
 
-// Any answer is help, since hearing that there's no way through rules a melt out.
 pub fn ask_for_hint() {
   if @dam.outcome() != :holding { return }
   demonstrate.stop()
-  @notice = :advised(advise(@dam))
-  @had_help = true
+  @notice = :advised(@play.hint())
   save()
 }
 
@@ -118,21 +105,14 @@ pub fn ask_for_hint() {
 pub action demonstrate() {
   restart if running
 
-  refreeze()
-  @had_help = true
+  order = @play.reveal_safe_order()
   @notice = :demonstration
   save()
-  for spot in copy @puzzle.safe_order {
+  for spot in order {
     await sleep(1100ms)
-    melt_and_record(spot) catch _ { panic("the safe order has been verified") }
+    @play.melt(spot) catch _ { panic("the safe order has been verified") }
     sound_the_melt()
   }
-}
-
-fn refreeze() {
-  @dam = copy @puzzle.dam
-  @had_help = false
-  @history.clear()
 }
 
 fn after_move() {

@@ -39,6 +39,15 @@ test "the canvas shows the ice, the wet letters and the water where the rules ha
   expect painted(tab) == "W~WWWW W~~W.D W~WDDD DWDD.D"
 }
 
+test "a move doesn't make the water creep in from the lake all over again" {
+  tab = open_game()
+  melt(tab, "11")
+  wait(2s)
+  tab.click(each("Hint", square(1, 0)))
+  wait(400ms)
+  expect painted(tab).words().list()[2].starts_with("W~")
+}
+
 // Whether there's water on the ground just below a column.
 fn is_wet_below(tab: BrowserTab, column: Int) -> Bool {
   box = tab.bounding_box(square(4, column))

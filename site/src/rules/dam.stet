@@ -101,6 +101,8 @@ pub fn Dam.melt(edit self, spot: Spot) fails Refusal {
     }
   }
 
+  claim if succeeds { @is_one_melt_after(old self) }
+
   // Nobody can go on melting once the village is under water.
   claim if (old self).has_wet(:village) { fails }
 
@@ -108,4 +110,21 @@ pub fn Dam.melt(edit self, spot: Spot) fails Refusal {
   @grid = @grid.with_gap(spot)
   @water = flood(@grid, :lake)
   @melted.push(spot)
+}
+
+// Whether this dam is `start` after its further listed melts, each of which was allowed in its
+// turn.
+pub spec fn Dam.follows_from(self, start: Dam) -> Bool {
+  decreases @melted.size
+
+  identical(self, start) or any before: Dam {
+    before.melted.size < @melted.size and @is_one_melt_after(before) and before.follows_from(start)
+  }
+}
+
+pub spec fn Dam.is_one_melt_after(self, before: Dam) -> Bool {
+  spot = @melted.last() else return false
+  before.allows(spot) and @melted == before.melted + [spot] and every other: Spot {
+    @grid.at(other) == if other == spot { :gap } else { before.grid.at(other) }
+  }
 }

@@ -30,7 +30,15 @@ pub fn Puzzle.par(self) -> Size { @safe_order.size }
 
 // The dam after these melts, or none if one of them is refused.
 pub fn replay(start: Dam, order: [Spot]) -> Dam? {
-  claim if result is some(end) { end.melted == start.melted + order }
+  claim if result is some(end) {
+    end.melted == start.melted + order and end.follows_from(start)
+  }
+
+  claim if result is some(end) {
+    every spot: Spot {
+      end.grid.at(spot) == if order.has(spot) { :gap } else { start.grid.at(spot) }
+    }
+  }
 
   var dam = copy start
   for spot in order {
