@@ -43,8 +43,12 @@ test "a move doesn't make the water creep in from the lake all over again" {
   tab = open_game()
   melt(tab, "11")
   wait(2s)
-  tab.click(each("Hint", square(1, 0)))
+
+  // At fewer frames a second, a single frame would fill every gap again.
+  tab.set_frame_rate(20)
   wait(400ms)
+  tab.click(each("Hint", square(1, 0)))
+  wait(200ms)
   expect painted(tab).words().list()[2].starts_with("W~")
 }
 
