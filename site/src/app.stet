@@ -6,6 +6,9 @@ import widgets/toasts { ToastList }
 import widgets/tooltips { Tooltips }
 import ./commands
 import ./game
+import ./play
+import ./saved
+import ./search/advice
 import ./sound
 import ./travel
 import ./views/dialogs { Freezing }
@@ -15,6 +18,12 @@ import ./views/picker { Picker }
 import ./views/preview { Preview }
 import ./views/stage { Stage }
 import ./views/word_list { ShortestWords, WordList }
+
+// Whatever a handler does, storage changes only by recording a game or switching the sound.
+claim never uses Storage.set except [saved.record, sound.toggle]
+
+// The one way to a hint is the one that counts it as help.
+claim never uses advice.advise except [play.Play.hint]
 
 type Overlay = picker | word_list | help
 

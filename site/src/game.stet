@@ -2,7 +2,7 @@
 import ./choice { Chosen, first_dam }
 import ./notice { Notice }
 import ./play { Play }
-import ./progress { Attempt, Stars, stars_for }
+import ./progress { stars_of }
 import ./rules/dam { Refusal }
 import ./rules/grid { Spot }
 import ./saved
@@ -18,13 +18,7 @@ pub live choice = @play.chosen.choice
 pub live puzzle = @play.chosen.puzzle
 pub live dam = @play.dam
 pub live had_help = @play.had_help
-
-pub live stars: Stars = if @dam.outcome() == :drained {
-  stars_for(@dam.melted.size, @puzzle.par(), @had_help)
-} else {
-  0
-}
-
+pub live stars = stars_of(@play)
 pub live can_undo = @play.can_undo()
 pub live can_redo = @play.can_redo()
 
@@ -39,13 +33,7 @@ pub live subject = if @dam.outcome() != :holding {
 
 // If this is the dam that was open last, its melts are made again.
 pub fn open(chosen: Chosen) {
-  @play = if saved.attempt.dam == chosen.choice.key() {
-    melts = saved.attempt.melts.map(((row, column)) => Spot { row, column })
-    Play.resume(chosen, melts, saved.attempt.had_help)
-  } else {
-    Play(chosen)
-  }
-
+  @play = saved.open(chosen)
   @pointed = none
   after_move()
 }
@@ -98,7 +86,7 @@ pub fn ask_for_hint() {
   if @dam.outcome() != :holding { return }
   demonstrate.stop()
   @notice = :advised(@play.hint())
-  save()
+  saved.record(@play)
 }
 
 // Plays the verified order from the start. It earns no stars, and any move interrupts it.
@@ -107,7 +95,7 @@ pub action demonstrate() {
 
   order = @play.reveal_safe_order()
   @notice = :demonstration
-  save()
+  saved.record(@play)
   for spot in order {
     await sleep(1100ms)
     @play.melt(spot) catch _ { panic("the safe order has been verified") }
@@ -118,10 +106,5 @@ pub action demonstrate() {
 fn after_move() {
   demonstrate.stop()
   @notice = :nothing
-  save()
-}
-
-fn save() {
-  melts = @dam.melted.map(spot => (spot.row, spot.column))
-  saved.record(Attempt { dam: @choice.key(), melts, had_help: @had_help }, @stars)
+  saved.record(@play)
 }

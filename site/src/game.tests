@@ -64,6 +64,16 @@ test "the safe order plays from the start, and earns no stars" {
   expect tab.name_of(css(".score .stars")) == "0 of 3 stars"
 }
 
+test "taking over from the safe order earns two stars, even by undoing all of it" {
+  tab = open_game()
+  tab.click("Watch it")
+  tab.click("Show me")
+  wait(1500ms)
+  tab.click("Undo")
+  playing.melt(tab, "11 23 34")
+  expect tab.name_of(css(".score .stars")) == "2 of 3 stars"
+}
+
 test "any move, or another dam, interrupts the safe order" {
   tab = open_game()
   tab.click("Watch it")

@@ -31,13 +31,17 @@ pub fn Play.new(take chosen: Chosen) -> Play {
   Play { dam: copy chosen.puzzle.dam, chosen, had_help: false, history: undo.History.new() }
 }
 
-// Makes saved melts again, up to the first that's refused.
+// Whether these melts have been made, up to the first that's refused.
+pub spec fn Play.has_resumed(self, melts: [Spot]) -> Bool {
+  made = @dam.melted.size
+  made <= melts.size
+    and @dam.melted == melts[..made]
+    and (made == melts.size or not @dam.allows(melts[made]))
+}
+
 pub fn Play.resume(take chosen: Chosen, melts: [Spot], had_help: Bool) -> Play {
   claim identical(result.chosen, chosen) and result.had_help == had_help
-
-  spec made = result.dam.melted.size
-  claim made <= melts.size and result.dam.melted == melts[..made]
-  claim made == melts.size or not result.dam.allows(melts[made])
+  claim result.has_resumed(melts)
 
   var play = Play { ..Play(chosen), had_help }
   for spot in melts {

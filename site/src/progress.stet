@@ -1,5 +1,8 @@
 // What's kept between visits, and how a drained dam is scored.
 import json { Json }
+import ./choice { Chosen }
+import ./play { Play }
+import ./rules/grid { Spot }
 
 pub type Stars = Int where 0 <= it <= 3
 
@@ -14,22 +17,73 @@ pub fn stars_for(melts: Size, par: Size, had_help: Bool) -> Stars {
   if melts - leeway > Int(par) { 1 } else if melts > par or had_help { 2 } else { 3 }
 }
 
+// What a game has earned as it stands.
+pub fn stars_of(play: Play) -> Stars {
+  claim (result > 0) == (play.dam.has_wet(:valley) and not play.dam.has_wet(:village))
+
+  spec over_par = play.dam.melted.size - play.chosen.puzzle.safe_order.size
+  claim (result == 3) == (result > 0 and over_par <= 0 and not play.had_help)
+  claim (result == 1) == (result > 0 and over_par > 2)
+
+  if play.dam.outcome() != :drained { return 0 }
+  stars_for(play.dam.melted.size, play.chosen.puzzle.par(), play.had_help)
+}
+
 // The dam that was open last, by its key, and the row and column of each melt so far.
 pub data Attempt { dam: Text = "1", melts: List<(Int, Int)> = [], had_help: Bool = false }
 pub Attempt is Json
 
-pub data Progress { best: Map<Text, Stars> = Map(), attempt: Attempt = Attempt {} }
+spec fn Attempt.spots(self) -> [Spot] { @melts.map(((row, column)) => Spot { row, column }) }
+
+// Other files can only change one by `record`.
+pub type Progress { best: Map<Text, Stars> = Map(), pub readonly attempt: Attempt = Attempt {} }
+  // Nobody loses a star.
+  claim every method {
+    every key, earned in old @best { @stars(key) >= earned }
+  }
+
 pub Progress is Json
+
+pub fn Progress.new() -> Progress {
+  claim every key: Text { result.stars(key) == 0 }
+
+  Progress {}
+}
 
 pub fn Progress.stars(self, dam: Str) -> Stars { @best.get(dam) else 0 }
 
-pub fn Progress.award(edit self, dam: Str, stars: Stars) {
-  claim @stars(dam) == max(stars, (old self).stars(dam))
+pub fn Progress.record(edit self, play: Play) {
+  spec key = play.chosen.choice.key()
+  claim @stars(key) == max(stars_of(play), (old self).stars(key))
+  claim @attempt.dam == key
+    and @attempt.spots() == play.dam.melted
+    and @attempt.had_help == play.had_help
 
-  // Nobody loses a star, here or on any other dam.
-  claim every key, earned in old @best { @stars(key) >= earned }
+  // Stars are saved only for a drained dam, and only under that dam's key.
+  claim every other: Text {
+    if @best.get(other) != (old @best).get(other) {
+      other == key and play.dam.has_wet(:valley) and not play.dam.has_wet(:village)
+    }
+  }
 
+  dam = play.chosen.choice.key()
+  stars = stars_of(play)
   if stars > @stars(dam) { @best[dam] = stars }
+  melts = play.dam.melted.map(spot => (spot.row, spot.column))
+  @attempt = Attempt { dam, melts, had_help: play.had_help }
+}
+
+// If this is the dam that was open last, its melts are made again.
+pub fn Progress.open(self, take chosen: Chosen) -> Play {
+  claim identical(result.chosen, chosen)
+
+  spec is_last = @attempt.dam == (old chosen).choice.key()
+  claim result.had_help == (is_last and @attempt.had_help)
+  claim if is_last { result.has_resumed(@attempt.spots()) } else { result.dam.melted.is_empty() }
+
+  if @attempt.dam != chosen.choice.key() { return Play(chosen) }
+  melts = @attempt.melts.map(((row, column)) => Spot { row, column })
+  Play.resume(chosen, melts, @attempt.had_help)
 }
 
 expect [5, 6, 7, 8].map(melts => stars_for(Size(melts), 5, false)) == [3, 2, 2, 1]

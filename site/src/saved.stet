@@ -1,18 +1,16 @@
 // The player's progress, in this browser's storage.
 import storage
-import ./choice { Choice }
-import ./progress { Attempt, Progress, Stars }
+import ./choice { Choice, Chosen }
+import ./play { Play }
+import ./progress { Progress, Stars }
 
-live slot = storage.slot("crossword-dam", Progress {})
+live slot = storage.slot("crossword-dam", Progress())
 
-pub live attempt = @slot.value.attempt
+// The key of the dam that was open last.
+pub live last_dam = @slot.value.attempt.dam
 
 pub fn best_on(choice: Choice) -> Stars { @slot.value.stars(choice.key()) }
 
-// `stars` is 0 until the dam is drained.
-pub fn record(attempt: Attempt, stars: Stars) {
-  @slot.change(it => {
-    it.attempt = copy attempt
-    it.award(attempt.dam, stars)
-  })
-}
+pub fn open(chosen: Chosen) -> Play { @slot.value.open(chosen) }
+
+pub fn record(play: Play) { @slot.change(it => it.record(play)) }

@@ -55,3 +55,23 @@ test "two tabs keep each other's stars, and their own games" {
   second.reload()
   expect best(first) == "3 of 3 stars" and best(second) == "3 of 3 stars"
 }
+
+test "a win's stars and melts don't follow the player to the next dam" {
+  tab = open_game()
+  melt(tab, "11 23 34")
+  tab.click("Next dam")
+  melt(tab, "12")
+  expect tab.stored(:local, "crossword-dam")
+    == `{"best":{"1":3},"attempt":{"dam":"2","melts":[[1,2]],"had_help":false}}`
+}
+
+test "stars and help that an earlier version saved are read back" {
+  tab = open_game()
+  saved = `{"best":{"1":1,"2":3},"attempt":{"dam":"1","melts":[[1,1],[2,3]],"had_help":true}}`
+  tab.store(:local, "crossword-dam", saved)
+  tab.reload()
+  expect best(tab) == "1 of 3 stars"
+  melt(tab, "34")
+  expect tab.stored(:local, "crossword-dam")
+    == `{"best":{"1":2,"2":3},"attempt":{"dam":"1","melts":[[1,1],[2,3],[3,4]],"had_help":true}}`
+}

@@ -32,7 +32,7 @@ task open_requested {
 
   @freezing = none
   choice = @requested else {
-    last = Choice.from_key(saved.attempt.dam) else Choice.level(0)
+    last = Choice.from_key(saved.last_dam) else Choice.level(0)
     router.replace("?dam={last.key()}")
     return
   }
