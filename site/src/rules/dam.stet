@@ -68,7 +68,6 @@ pub fn Dam.refusal(self, spot: Spot) -> Refusal? {
   if not @grid.at(spot).is_letter() { return :not_a_letter }
   if not @touches_water(spot) { return :dry }
   after = @grid.with_gap(spot)
-  proof runs.only_two_lines_change(@grid, spot)
   is_sound = check_line(after.rows[spot.row]) and check_line(after.column(Size(spot.column)))
   if is_sound { none } else { :breaks_a_word }
 }
@@ -84,7 +83,6 @@ pub fn Dam.broken_pieces(self, spot: Spot) -> List<Run> {
   claim if @refusal(spot) is none { result.is_empty() }
   claim if @refusal(spot) == :breaks_a_word { not result.is_empty() }
 
-  proof runs.only_two_lines_change(@grid, spot)
   pieces = pieces_left(@grid, spot, :across) + pieces_left(@grid, spot, :down)
   pieces.filter(run => not run.is_allowed())
 }

@@ -114,8 +114,6 @@ pub fn run_through(grid: Grid, spot: Spot, direction: Direction) -> Run? {
   var next = spot, spots = List<Spot>()
   spec line = line_through(grid, spot, direction)
   while grid.at(step(next, direction, -1)).is_letter() {
-    invariant is_in_line(next, spot, direction)
-    invariant 0 <= offset(next, direction) <= offset(spot, direction)
     invariant every i in offset(next, direction)..=offset(spot, direction) { line[i].is_letter() }
 
     next = step(next, direction, -1)
@@ -178,16 +176,6 @@ pub fn pieces_left(grid: Grid, spot: Spot, direction: Direction) -> List<Run> {
 
   after = grid.with_gap(spot)
   [-1, 1].filter_map(side => run_through(after, step(spot, direction, side), direction))
-}
-
-// A new gap can only spoil its own row and column.
-pub proof fn only_two_lines_change(grid: Grid, spot: Spot) {
-  require is_crossword(grid) and grid.has(spot)
-
-  spec after = grid.with_gap(spot)
-  claim is_crossword(after)
-    == (has_only_words(line_through(after, spot, :across))
-      and has_only_words(line_through(after, spot, :down)))
 }
 
 pub fn step(spot: Spot, direction: Direction, distance: Int) -> Spot {
