@@ -75,3 +75,22 @@ test "stars and help that an earlier version saved are read back" {
   expect tab.stored(:local, "crossword-dam")
     == `{"best":{"1":2,"2":3},"attempt":{"dam":"1","melts":[[1,1],[2,3],[3,4]],"had_help":true}}`
 }
+
+fn saved_attempt(tab: BrowserTab) -> Text {
+  saved = tab.stored(:local, "crossword-dam") else ""
+  saved.cut_text(`"melts":`).1 else ""
+}
+
+test "undo, redo, a look at the safe order and starting over are each saved at once" {
+  tab = open_game()
+  melt(tab, "11 23")
+  tab.click("Undo")
+  expect saved_attempt(tab) == `[[1,1]],"had_help":false}}`
+  tab.click("Redo")
+  expect saved_attempt(tab) == `[[1,1],[2,3]],"had_help":false}}`
+  tab.click("Watch it")
+  tab.click("Show me")
+  expect saved_attempt(tab) == `[],"had_help":true}}`
+  tab.click("Start over")
+  expect saved_attempt(tab) == `[],"had_help":false}}`
+}

@@ -22,6 +22,19 @@ test "a finished dam needs no search" {
   expect solve(dam_of("~~~ .AT _#^"), 1) == :found([])
 }
 
+// The small dams below have too few letters to show this. The largest real one has room for 72.
+test "different melts are never taken for the same position" {
+  var keys = Set<Text>()
+  for second in 0..72 {
+    for first in 0..second {
+      key = position_key([Size(first), Size(second)])
+      expect keys.add(key) and key == position_key([Size(second), Size(first)])
+    }
+
+    expect keys.add(position_key([Size(second)]))
+  }
+}
+
 // Changes one square at a time, and keeps each change that leaves a crossword.
 fn small_dam(seed: Int) -> Dam {
   var rng = random.new(seed)
