@@ -179,6 +179,9 @@ pub fn pieces_left(grid: Grid, spot: Spot, direction: Direction) -> List<Run> {
 }
 
 pub fn step(spot: Spot, direction: Direction, distance: Int) -> Spot {
+  claim is_in_line(result, spot, direction)
+  claim offset(result, direction) == offset(spot, direction) + distance
+
   match direction {
     :across => Spot { ..spot, column: spot.column + distance }
     :down => Spot { ..spot, row: spot.row + distance }
