@@ -13,7 +13,7 @@ There are eighteen dams in order of difficulty, a dam for each day, and random o
 
 Click or tap a white letter to melt it. Point at any letter to see what it would leave. Green gaps lead to the valley, and orange ones to the village. The arrow keys and Enter work too, and Z, Y, R and H are undo, redo, start over and hint.
 
-Par is the fewest melts that will do. Matching it earns three stars, coming within two earns two, and any other win earns one. A hint or a look at the safe order limits you to two, until you start over. The browser keeps your stars, and your melts on the dam that you opened last. Each dam has its own address, so it can be sent to a friend.
+Par is the fewest melts that will do. Matching it earns three stars, coming within two earns two, and any other win earns one. A hint or a look at the safe order limits you to two, until you start over. That goes for a hint that finds no way through, too. The browser keeps your stars, and your melts on the dam that you opened last, so leaving for another dam starts this one over. Each dam has its own address, so it can be sent to a friend.
 
 ## The rules that it keeps
 
@@ -21,30 +21,42 @@ Par is the fewest melts that will do. Matching it earns three stars, coming with
 2. Only a letter that shares an edge with water can melt, and only if its row and its column still keep rule 1.
 3. Water is in exactly the gaps that are connected to the lake by shared edges.
 4. Each dam comes with a verified safe order of melting, which **Watch it** plays.
+5. Stars are saved only for a drained dam, under that dam's key, and are never taken away.
+6. A link goes on leading to the same dam.
 
 The brief left these open:
 
 - A melt that floods the village is allowed, and loses the game, even if it opens the valley too. It can be undone. A refused melt costs nothing.
 - The dam's sides are sealed, and a spur of rock divides the valley from the village.
 - The list has about 4,400 words and was written by hand, so it lacks some real ones. A single letter may always stand alone.
-- A daily or random dam is made from its date or seed, the word list and the freezer. Changing either of the last two changes those dams.
+- A daily or random dam is made from its date or seed, the word list and the freezer. Changing either of the last two changes those dams, and site/src/links.tests then fails.
 
 ## What's proved
 
 - **Rules 1 and 3** hold for every dam, after any melts.
 - **Rule 2.** A melt succeeds exactly when the game is still on, the letter touches water and every run that's left is a word. It turns that one letter into a gap, and a refused melt changes nothing.
+- **A refusal's reason** is the first of these that's true: the game is over, the square has no letter, the letter is dry, or a run that's left isn't a word.
+- **The preview agrees with the melt.** Its pieces are the runs that would be left on each side of the gap, and they're all allowed exactly when the dam would still keep rule 1. Drawing them, and wording a refusal from them, are only tested.
 - A game is won exactly when water is in the valley and none is in the village, and lost exactly when any is in the village.
-- A win earns the stars given above for its melts, par and help, and recording a result never takes a star away.
+- **The page's dam** is always its puzzle's dam after the listed melts, each allowed in its turn, whatever has been undone, redone or read from storage. Which melts undo and redo go back to is only tested.
+- **A game's stars** are none unless it's won, and then those given above for its melts, par and help. Any hint counts as help, and no move but starting over clears it.
+- **Rule 5.** Recording a game keeps the better of its stars and the old ones under its own key, and changes no other dam's. No two dams have the same key, and a numbered dam's key goes with that dam's puzzle. The compiler checks that nothing else writes to storage, apart from the sound's switch.
+- **Reopening the last dam** brings back its help, and makes its saved melts again up to the first that's refused. Any other dam starts fresh.
 
-**Rule 4 is checked on every dam,** by playing its order through the real rules: when the page is built for the eighteen, and in the browser for the rest. What's proved is that no dam can be made into a puzzle without passing. Each hint's route is checked in the same way.
+The proofs are about calls that return. They take on trust the word list, and a few short helpers that read a square, tell its kind and spell a run, which are tested. They stop at the browser's storage: writing and reading it are only tested, and stars or help that someone edits there are believed.
 
-The proofs are about calls that return. They take on trust the word list, and a few short helpers that read a square, tell its kind and spell a run, which are tested.
+## What's checked as it runs
+
+**Rule 4 is checked on every dam,** by playing its order through the real rules: when the page is built for the eighteen, and in the browser for the rest. What's proved is that no dam can be made into a puzzle without passing, and that every safe order passes. Each hint's route is checked in the same way, and so are the melts that undo and redo go back to.
 
 ## What's only tested
 
-- That par is the fewest melts, and that a hint is right to say there's no way through. The solver is compared with a search of every melt, on small dams.
+- **That par is the fewest melts.** A search of every melt confirms it for all eighteen dams, twenty daily and random ones, and 150 tiny ones.
+- **That a hint is a shortest way on, or is right to say there's none.** On eight of the eighteen dams, every position is listed, and a hint is tried at each dead end and at up to 300 or so of the others. A search that takes too long says that it couldn't find a way.
+- **Rule 6.** The tests pin the word list, the eighteen dams and some eighty daily and random ones, and make two of those in the browser too. A change to the freezer that alters none of them would get by.
 - That the freezer finishes, and makes dams of the right size and about the right par.
-- The page itself: clicks, keys and taps, the preview and the messages, undo, keeping track of help, saving, links, and fitting a phone. Tests read the ice, the water, the glow and the signs back from the canvas's pixels.
+- The trusted helpers, the preview's tints and the pieces that a refusal names, against the rules written a second time, in random games on the eighteen dams.
+- The page itself: clicks, keys and taps, the preview and the messages, undo and redo, that **Watch it** counts as help, that each move is saved, links, and fitting a phone. Tests read the ice, the water, the glow and the signs back from the canvas's pixels.
 
 The scenery has only been looked at. The sounds run in the tests, but nobody has listened to them.
 
@@ -54,7 +66,8 @@ The scenery has only been looked at. The sounds run in the tests, but nobody has
 |-|-|
 | rules/ | The grid, the words, the water, the melt and the verified puzzle, with their claims |
 | search/ | The solver, the hints, and the freezer that makes new dams |
-| campaign.stet, choice.stet, progress.stet, notice.stet | The eighteen dams, how a dam is named, the stars, and the messages |
+| campaign.stet, choice.stet, notice.stet | The eighteen dams, how a dam is named, and the messages |
+| play.stet, progress.stet | A game with its undo and its help, and the stars that it earns, with their claims |
 | game.stet, travel.stet, saved.stet, sound.stet | The page's state: the game, its address, storage and sound |
 | paint/ | The picture |
 | app.stet, commands.stet, views/ | The page, its shortcuts and its parts |
