@@ -94,3 +94,21 @@ test "undo, redo, a look at the safe order and starting over are each saved at o
   tab.click("Start over")
   expect saved_attempt(tab) == `[],"had_help":false}}`
 }
+
+test "a game outlasts a look at another dam, in this tab or in another" {
+  tab = open_game("/?dam=2")
+  melt(tab, "12 30")
+  tab.click("Hint")
+  if each(false, true) {
+    tab.click("Dams")
+    tab.click(css(".dam", showing: "Lamplight"))
+    tab.back()
+  } else {
+    _ = open_game("/?dam=3")
+    tab.reload()
+  }
+
+  expect score(tab)[0] == "2"
+  melt(tab, "40")
+  expect tab.has_text(css(".news"), "3 melts, right on par, with help.")
+}
