@@ -41,6 +41,12 @@ pub type Progress { best: Map<Text, Stars> = Map(), pub readonly attempt: Attemp
   claim every method {
     every key, earned in old @best { @stars(key) >= earned }
   }
+  // Opening or playing one dam never costs the melts, or clears the help, on another.
+  claim every method {
+    every dam: Text {
+      dam == @attempt.dam or @attempt_on(dam) == (old self).attempt_on(dam)
+    }
+  }
 
 pub Progress is Json
 
@@ -52,12 +58,15 @@ pub fn Progress.new() -> Progress {
 
 pub fn Progress.stars(self, dam: Str) -> Stars { @best.get(dam) else 0 }
 
+fn Progress.attempt_on(self, dam: Str) -> Attempt {
+  if @attempt.dam == dam { copy @attempt } else { Attempt { dam } }
+}
+
 pub fn Progress.record(edit self, play: Play) {
   spec key = play.chosen.choice.key()
   claim @stars(key) == max(stars_of(play), (old self).stars(key))
   claim @attempt.dam == key
-    and @attempt.spots() == play.dam.melted
-    and @attempt.had_help == play.had_help
+  claim @attempt_on(key).spots() == play.dam.melted and @attempt_on(key).had_help == play.had_help
 
   // Stars are saved only for a drained dam, and only under that dam's key.
   claim every other: Text {
@@ -73,17 +82,16 @@ pub fn Progress.record(edit self, play: Play) {
   @attempt = Attempt { dam, melts, had_help: play.had_help }
 }
 
-// If this is the dam that was open last, its melts are made again.
+// Makes the dam's saved melts again.
 pub fn Progress.open(self, take chosen: Chosen) -> Play {
   claim identical(result.chosen, chosen)
 
-  spec is_last = @attempt.dam == (old chosen).choice.key()
-  claim result.had_help == (is_last and @attempt.had_help)
-  claim if is_last { result.has_resumed(@attempt.spots()) } else { result.dam.melted.is_empty() }
+  spec saved = @attempt_on((old chosen).choice.key())
+  claim result.had_help == saved.had_help and result.has_resumed(saved.spots())
 
-  if @attempt.dam != chosen.choice.key() { return Play(chosen) }
-  melts = @attempt.melts.map(((row, column)) => Spot { row, column })
-  Play.resume(chosen, melts, @attempt.had_help)
+  attempt = @attempt_on(chosen.choice.key())
+  melts = attempt.melts.map(((row, column)) => Spot { row, column })
+  Play.resume(chosen, melts, attempt.had_help)
 }
 
 expect [5, 6, 7, 8].map(melts => stars_for(Size(melts), 5, false)) == [3, 2, 2, 1]
