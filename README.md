@@ -13,7 +13,7 @@ There are eighteen dams in order of difficulty, a dam for each day, and random o
 
 Click or tap a white letter to melt it. Point at any letter to see what it would leave. Green gaps lead to the valley, and orange ones to the village. The arrow keys and Enter work too, and Z, Y, R and H are undo, redo, start over and hint.
 
-Par is the fewest melts that will do. Matching it earns three stars, coming within two earns two, and any other win earns one. A hint or a look at the safe order limits you to two, until you start over. That goes for a hint that finds no way through, too. The browser keeps your stars, and your melts on the dam that you opened last, so leaving for another dam starts this one over. Each dam has its own address, so it can be sent to a friend.
+Par is the fewest melts that will do. Matching it earns three stars, coming within two earns two, and any other win earns one. A hint or a look at the safe order limits you to two, until you start over. That goes for a hint that finds no way through, too. The browser keeps your stars, and your melts and help on each dam, won or not, until you start that dam over. Each dam has its own address, so it can be sent to a friend.
 
 ## The rules that it keeps
 
@@ -41,7 +41,7 @@ The brief left these open:
 - **The page's dam** is always its puzzle's dam after the listed melts, each allowed in its turn, whatever has been undone, redone or read from storage. Which melts undo and redo go back to is only tested.
 - **A game's stars** are none unless it's won, and then those given above for its melts, par and help. Any hint counts as help, and no move but starting over clears it.
 - **Rule 5.** Recording a game keeps the better of its stars and the old ones under its own key, and changes no other dam's. No two dams have the same key, and a numbered dam's key goes with that dam's puzzle. The compiler checks that nothing else writes to storage, apart from the sound's switch.
-- **Reopening the last dam** brings back its help, and makes its saved melts again up to the first that's refused. Any other dam starts fresh.
+- **Each dam keeps its game.** Recording a game saves its melts and help, and changes no other dam's. Reopening a dam brings back its help, and makes its saved melts again up to the first that's refused.
 
 The proofs are about calls that return. They take on trust the word list, and a few short helpers that read a square, tell its kind and spell a run, which are tested. They stop at the browser's storage: writing and reading it are only tested, and stars or help that someone edits there are believed.
 

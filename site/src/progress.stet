@@ -29,14 +29,20 @@ pub fn stars_of(play: Play) -> Stars {
   stars_for(play.dam.melted.size, play.chosen.puzzle.par(), play.had_help)
 }
 
-// The dam that was open last, by its key, and the row and column of each melt so far.
+// A game on one dam: its key, and the row and column of each melt so far.
 pub data Attempt { dam: Text = "1", melts: List<(Int, Int)> = [], had_help: Bool = false }
 pub Attempt is Json
 
 spec fn Attempt.spots(self) -> [Spot] { @melts.map(((row, column)) => Spot { row, column }) }
 
 // Other files can only change one by `record`.
-pub type Progress { best: Map<Text, Stars> = Map(), pub readonly attempt: Attempt = Attempt {} }
+pub type Progress {
+  best: Map<Text, Stars> = Map(),
+  // The game on the dam that was open last.
+  pub readonly attempt: Attempt = Attempt {},
+  // The games on other dams, apart from those that were only looked at.
+  set_aside: Map<Text, Attempt> = Map(),
+}
   // Nobody loses a star.
   claim every method {
     every key, earned in old @best { @stars(key) >= earned }
@@ -59,7 +65,7 @@ pub fn Progress.new() -> Progress {
 pub fn Progress.stars(self, dam: Str) -> Stars { @best.get(dam) else 0 }
 
 fn Progress.attempt_on(self, dam: Str) -> Attempt {
-  if @attempt.dam == dam { copy @attempt } else { Attempt { dam } }
+  if @attempt.dam == dam { copy @attempt } else { @set_aside.get(dam) else Attempt { dam } }
 }
 
 pub fn Progress.record(edit self, play: Play) {
@@ -79,7 +85,14 @@ pub fn Progress.record(edit self, play: Play) {
   stars = stars_of(play)
   if stars > @stars(dam) { @best[dam] = stars }
   melts = play.dam.melted.map(spot => (spot.row, spot.column))
-  @attempt = Attempt { dam, melts, had_help: play.had_help }
+  left = replace(edit @attempt, Attempt { dam, melts, had_help: play.had_help })
+  if left.melts.is_empty() and not left.had_help {
+    _ = @set_aside.swap_remove(left.dam)
+  } else {
+    @set_aside[left.dam] = left
+  }
+
+  _ = @set_aside.swap_remove(dam)
 }
 
 // Makes the dam's saved melts again.

@@ -62,7 +62,8 @@ test "a win's stars and melts don't follow the player to the next dam" {
   tab.click("Next dam")
   melt(tab, "12")
   expect tab.stored(:local, "crossword-dam")
-    == `{"best":{"1":3},"attempt":{"dam":"2","melts":[[1,2]],"had_help":false}}`
+    == `{"best":{"1":3},"attempt":{"dam":"2","melts":[[1,2]],"had_help":false},`
+      + `"set_aside":{"1":{"dam":"1","melts":[[1,1],[2,3],[3,4]],"had_help":false}}}`
 }
 
 test "stars and help that an earlier version saved are read back" {
@@ -73,26 +74,27 @@ test "stars and help that an earlier version saved are read back" {
   expect best(tab) == "1 of 3 stars"
   melt(tab, "34")
   expect tab.stored(:local, "crossword-dam")
-    == `{"best":{"1":2,"2":3},"attempt":{"dam":"1","melts":[[1,1],[2,3],[3,4]],"had_help":true}}`
+    == `{"best":{"1":2,"2":3},"attempt":{"dam":"1","melts":[[1,1],[2,3],[3,4]],"had_help":true},`
+      + `"set_aside":{}}`
 }
 
 fn saved_attempt(tab: BrowserTab) -> Text {
   saved = tab.stored(:local, "crossword-dam") else ""
-  saved.cut_text(`"melts":`).1 else ""
+  (saved.cut_text(`"melts":`).1 else "").cut('}').0
 }
 
 test "undo, redo, a look at the safe order and starting over are each saved at once" {
   tab = open_game()
   melt(tab, "11 23")
   tab.click("Undo")
-  expect saved_attempt(tab) == `[[1,1]],"had_help":false}}`
+  expect saved_attempt(tab) == `[[1,1]],"had_help":false`
   tab.click("Redo")
-  expect saved_attempt(tab) == `[[1,1],[2,3]],"had_help":false}}`
+  expect saved_attempt(tab) == `[[1,1],[2,3]],"had_help":false`
   tab.click("Watch it")
   tab.click("Show me")
-  expect saved_attempt(tab) == `[],"had_help":true}}`
+  expect saved_attempt(tab) == `[],"had_help":true`
   tab.click("Start over")
-  expect saved_attempt(tab) == `[],"had_help":false}}`
+  expect saved_attempt(tab) == `[],"had_help":false`
 }
 
 test "a game outlasts a look at another dam, in this tab or in another" {
@@ -111,4 +113,14 @@ test "a game outlasts a look at another dam, in this tab or in another" {
   expect score(tab)[0] == "2"
   melt(tab, "40")
   expect tab.has_text(css(".news"), "3 melts, right on par, with help.")
+}
+
+test "a game that's set aside can be started over, and one that's only looked at takes no room" {
+  tab = open_game("/?dam=2")
+  melt(tab, "12")
+  for dam in [3, 2] { tab.visit("/?dam={dam}") }
+  tab.click("Start over")
+  for dam in [3, 2] { tab.visit("/?dam={dam}") }
+  expect tab.stored(:local, "crossword-dam")
+    == `{"best":{},"attempt":{"dam":"2","melts":[],"had_help":false},"set_aside":{}}`
 }
