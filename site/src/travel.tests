@@ -99,3 +99,26 @@ test "canceling goes straight back to a wild dam, without making it again" {
   tab.click("Cancel")
   expect tab.count(css("dialog")) == 0 and tab.address() == "/?dam=brook-1"
 }
+
+test "canceling a link's dam goes to the game that was last played, and Back has the link" {
+  tab = open_game("/?dam=2")
+  melt(tab, "12")
+  tab.visit("/?dam=torrent-5")
+  tab.click("Cancel")
+  expect tab.address() == "/?dam=2" and score(tab)[0] == "1"
+  tab.back()
+  expect tab.address() == "/?dam=torrent-5"
+}
+
+test "canceling the last dam itself opens the first, and Back has its melts" {
+  set_time_limit(120s)
+  tab = open_game("/?dam=brook-1")
+  wait_for_ice(tab)
+  melt(tab, "12")
+  tab.reload()
+  tab.press("escape")
+  expect tab.address() == "/?dam=1" and tab.count(css("dialog")) == 0
+  tab.back()
+  wait_for_ice(tab)
+  expect tab.address() == "/?dam=brook-1" and score(tab)[0] == "1"
+}
