@@ -122,3 +122,28 @@ test "canceling the last dam itself opens the first, and Back has its melts" {
   wait_for_ice(tab)
   expect tab.address() == "/?dam=brook-1" and score(tab)[0] == "1"
 }
+
+test "however a new dam was asked for, canceling it returns to the game as it was" {
+  set_time_limit(120s)
+  tab = open_game("/?dam=brook-1")
+  wait_for_ice(tab)
+  tab.click("Dams")
+  tab.click(css(".dam", showing: "The Last Lake"))
+  melt(tab, "26 10 12 14 24 52 44 54 55 25 45 47 48 58")
+  match each(0..5) {
+    0 => tab.click("Next dam")
+    1 => tab.back()
+    2 => tab.visit("/?dam=2027-01-09")
+    3 => {
+      tab.back()
+      tab.reload()
+    }
+    else => {
+      tab.click("Dams")
+      tab.click(css(".dam", showing: "Today’s dam"))
+    }
+  }
+
+  tab.click("Cancel")
+  expect tab.address() == "/?dam=18" and score(tab)[0] == "14" and tab.count(css("dialog")) == 0
+}
