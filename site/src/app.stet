@@ -76,7 +76,9 @@ view Page() {
         :help => <Help on.close={@overlay = none}/>
       }
     }
-    if travel.freezing is some(share) { <Freezing share={share} on.cancel={travel.stay_here()}/> }
+    if travel.freezing is some(share) {
+      <Freezing share={share} on.cancel={travel.cancel_freezing()}/>
+    }
     <ConfirmDialog/>
     <ToastList/>
     <Tooltips/>

@@ -14,12 +14,22 @@ pub var freezing: F64? = none
 var has_opened = false
 
 live requested = Choice.from_key(router.query("dam") else "")
+live last_played = Choice.from_key(saved.last_dam) else Choice.level(0)
 
 pub fn go_to(choice: Choice) {
   if choice != game.choice { router.push("?dam={choice.key()}") }
 }
 
-pub fn stay_here() { router.replace("?dam={game.choice.key()}") }
+// Returns to the player's game, without the dam that's being made.
+pub fn cancel_freezing() {
+  if @has_opened {
+    router.replace("?dam={game.choice.key()}")
+  } else {
+    // The address that the page came with may be the only way to its dam, so Back keeps it.
+    instead = if @requested == @last_played { Choice.level(0) } else { @last_played }
+    router.push("?dam={instead.key()}")
+  }
+}
 
 pub fn new_seed() -> u32 { u32(1 + Random.below(999_999)) }
 
@@ -32,8 +42,7 @@ task open_requested {
 
   @freezing = none
   choice = @requested else {
-    last = Choice.from_key(saved.last_dam) else Choice.level(0)
-    router.replace("?dam={last.key()}")
+    router.replace("?dam={@last_played.key()}")
     return
   }
 
