@@ -147,3 +147,27 @@ test "however a new dam was asked for, canceling it returns to the game as it wa
   tab.click("Cancel")
   expect tab.address() == "/?dam=18" and score(tab)[0] == "14" and tab.count(css("dialog")) == 0
 }
+
+test "canceling a new dam leaves no step for Back to stick on" {
+  tab = open_game("/?dam=1")
+  for name in ["Hornet Gap", "Torrent"] {
+    tab.click("Dams")
+    tab.click(css(".dam", showing: name))
+  }
+
+  tab.click("Cancel")
+  tab.back()
+  expect tab.address() == "/?dam=1"
+}
+
+test "canceling a dam that Back led to leaves it in the history" {
+  set_time_limit(120s)
+  tab = open_game("/?dam=brook-1")
+  wait_for_ice(tab)
+  tab.click("Dams")
+  tab.click(css(".dam", showing: "Hornet Gap"))
+  tab.back()
+  tab.click("Cancel")
+  tab.back()
+  expect tab.address() == "/?dam=brook-1"
+}
