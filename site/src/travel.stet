@@ -22,11 +22,18 @@ pub fn go_to(choice: Choice) {
 
 // Returns to the player's game, without the dam that's being made.
 pub fn cancel_freezing() {
-  if @has_opened {
-    router.replace("?dam={game.choice.key()}")
+  instead = if @has_opened {
+    game.choice
+  } else if @requested == @last_played {
+    Choice.level(0)
   } else {
-    // The address that the page came with may be the only way to its dam, so Back keeps it.
-    instead = if @requested == @last_played { Choice.level(0) } else { @last_played }
+    @last_played
+  }
+
+  // Unless it has just been picked, the address may be the only way to its dam, so Back keeps it.
+  if @has_opened and router.arrival == :pushed {
+    router.return_to("?dam={instead.key()}")
+  } else {
     router.push("?dam={instead.key()}")
   }
 }

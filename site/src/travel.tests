@@ -155,7 +155,8 @@ test "canceling a new dam leaves no step for Back to stick on" {
     tab.click(css(".dam", showing: name))
   }
 
-  tab.click("Cancel")
+  if each(false, true) { tab.double_click("Cancel") } else { tab.click("Cancel") }
+  expect tab.address() == "/?dam=2"
   tab.back()
   expect tab.address() == "/?dam=1"
 }
