@@ -1,4 +1,4 @@
-import test_tabs { BrowserTab, css }
+import test_tabs { BrowserTab, css, wait }
 import ./playing { melt, message, open_game, score, square }
 
 with test_tabs
@@ -123,4 +123,15 @@ test "a game that's set aside can be started over, and one that's only looked at
   for dam in [3, 2] { tab.visit("/?dam={dam}") }
   expect tab.stored(:local, "crossword-dam")
     == `{"best":{},"attempt":{"dam":"2","melts":[],"had_help":false},"set_aside":{}}`
+}
+
+test "taking over from the safe order with a refused melt keeps the melts so far" {
+  tab = open_game()
+  tab.click("Watch it")
+  tab.click("Show me")
+  wait(2500ms)
+  melt(tab, "15")
+  expect score(tab)[0] == "2"
+  tab.reload()
+  expect score(tab)[0] == "2"
 }
