@@ -1,3 +1,4 @@
+import json
 import test_tabs { BrowserTab, css, wait }
 import ./playing { melt, message, open_game, score, square }
 
@@ -134,4 +135,30 @@ test "taking over from the safe order with a refused melt keeps the melts so far
   expect score(tab)[0] == "2"
   tab.reload()
   expect score(tab)[0] == "2"
+}
+
+// Each kind of move: a melt that's allowed, dry, breaks a word or has no letter, and each shortcut.
+const moves: [Str; _] = ["23", "45", "15", "24", "z", "y", "r", "h"]
+
+test "after any move, what's saved is the game that's shown, unless the safe order is playing" {
+  set_time_limit(120s)
+  tab = open_game()
+  for is_watching in [false, true] {
+    for move in moves {
+      tab.press("r")
+      if is_watching {
+        tab.click("Watch it")
+        tab.click("Show me")
+        wait(1500ms)
+      } else {
+        melt(tab, "11 10")
+        tab.press("z")
+      }
+
+      if move.size == 2 { melt(tab, move) } else { tab.press(move) }
+      if message(tab).starts_with("This is the safe order") { continue }
+      saved = json.decode<Progress>(tab.stored(:local, "crossword-dam") else "")
+      expect "{move}: {saved.attempt.melts.size}" == "{move}: {score(tab)[0]}"
+    }
+  }
 }
