@@ -63,6 +63,8 @@ fn sound_the_melt() {
 pub action refuse(spot: Spot, reason: Refusal) {
   restart if running
 
+  // The melts that have been shown are the player's from here on.
+  if demonstrate.running { saved.record(@play) }
   demonstrate.stop()
   @notice = :refused(spot, reason)
   sound.play(:knock)
