@@ -4,11 +4,13 @@ import widgets/dialog { ConfirmDialog }
 import widgets/shortcuts
 import widgets/toasts { ToastList }
 import widgets/tooltips { Tooltips }
+import ./choice
 import ./commands
 import ./game
 import ./play
 import ./saved
 import ./search/advice
+import ./search/solver
 import ./sound
 import ./travel
 import ./views/dialogs { Freezing }
@@ -24,6 +26,7 @@ claim never uses Storage.set except [saved.record, sound.toggle]
 
 // The one way to a hint is the one that counts it as help.
 claim never uses advice.advise except [play.Play.hint]
+claim never uses solver.solve except [play.Play.hint, choice.Making.work]
 
 type Overlay = picker | word_list | help
 
