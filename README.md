@@ -9,11 +9,20 @@ There are eighteen dams in order of difficulty, a dam for each day, and random o
     stet prove
     stet release        # writes the site to site/dist
 
+## Questions for the owner
+
+The brief doesn't settle these.
+
+- **Should Start over be undoable?** One press of R clears the melts for good, without asking, and a player may well type R at a letter R. Undo could bring them back, along with any help.
+- **Should help outlast starting over?** Today anyone can watch the safe order, start over and copy it for three stars. Undo and then Redo at its end earns two, with no letter chosen. Help could instead stay with the dam for good.
+- **Should two tabs on the same dam share one game?** Each plays its own, and the later move replaces what the other saved, help included. Stars are kept from both.
+- **Should missing words be added?** Dam 11 refuses ASTERN, and daily and random dams can refuse HATCH, PATTER or UNLIT. Adding them may change pars, and the dams behind links that have been sent, unless links get a version.
+
 ## Playing
 
 Click or tap a white letter to melt it. Point at any letter to see what it would leave. Green gaps lead to the valley, and orange ones to the village. The arrow keys and Enter work too, and Z, Y, R and H are undo, redo, start over and hint.
 
-Par is the fewest melts that will do. Matching it earns three stars, coming within two earns two, and any other win earns one. A hint or a look at the safe order limits you to two, until you start over. That goes for a hint that finds no way through, too. The browser keeps your stars, and your melts and help on each dam, won or not, until you start that dam over. Each dam has its own address, so it can be sent to a friend.
+Par is the fewest melts that will do. Matching it earns three stars, coming within two earns two, and any other win earns one. A hint or a look at the safe order limits you to two, until you start over. That goes for a hint that finds no way through, too. The browser keeps your stars, and your melts and help on each dam, won or not, until you start that dam over. Each dam has its own address, so it can be sent to a friend. Canceling a dam while it freezes returns to your game, or opens the first dam if the canceled one is your game.
 
 ## The rules that it keeps
 
@@ -23,6 +32,7 @@ Par is the fewest melts that will do. Matching it earns three stars, coming with
 4. Each dam comes with a verified safe order of melting, which **Watch it** plays.
 5. Stars are saved only for a drained dam, under that dam's key, and are never taken away.
 6. A link goes on leading to the same dam.
+7. Opening or playing one dam never changes the game that's saved for another.
 
 The brief left these open:
 
@@ -41,9 +51,9 @@ The brief left these open:
 - **The page's dam** is always its puzzle's dam after the listed melts, each allowed in its turn, whatever has been undone, redone or read from storage. Which melts undo and redo go back to is only tested.
 - **A game's stars** are none unless it's won, and then those given above for its melts, par and help. Any hint counts as help, and no move but starting over clears it.
 - **Rule 5.** Recording a game keeps the better of its stars and the old ones under its own key, and changes no other dam's. No two dams have the same key, and a numbered dam's key goes with that dam's puzzle. The compiler checks that nothing else writes to storage, apart from the sound's switch.
-- **Each dam keeps its game.** Recording a game saves its melts and help, and changes no other dam's. Reopening a dam brings back its help, and makes its saved melts again up to the first that's refused.
+- **Rule 7.** Recording a game saves its melts and help, and changes no other dam's. Reopening a dam brings back its help, and makes its saved melts again up to the first that's refused.
 
-The proofs are about calls that return. They take on trust the word list, and a few short helpers that read a square, tell its kind and spell a run, which are tested. They stop at the browser's storage: writing and reading it are only tested, and stars or help that someone edits there are believed.
+The proofs are about calls that return. They take on trust the word list, and a few short helpers that read a square, tell its kind and spell a run, which are tested. They stop at the browser's storage: writing and reading it are only tested, as is that a game is recorded into the progress that was there, and stars or help that someone edits there are believed.
 
 ## What's checked as it runs
 
@@ -56,7 +66,7 @@ The proofs are about calls that return. They take on trust the word list, and a 
 - **Rule 6.** The tests pin the word list, the eighteen dams and some eighty daily and random ones, and make two of those in the browser too. A change to the freezer that alters none of them would get by.
 - That the freezer finishes, and makes dams of the right size and about the right par.
 - The trusted helpers, the preview's tints and the pieces that a refusal names, against the rules written a second time, in random games on the eighteen dams.
-- The page itself: clicks, keys and taps, the preview and the messages, undo and redo, that **Watch it** counts as help, that each move is saved, links, and fitting a phone. Tests read the ice, the water, the glow and the signs back from the canvas's pixels.
+- The page itself: clicks, keys and taps, the preview and the messages, undo and redo, that **Watch it** counts as help, that each move is saved, links, where Cancel and Back lead, and fitting a phone. Tests read the ice, the water, the glow and the signs back from the canvas's pixels.
 
 The scenery has only been looked at. The sounds run in the tests, but nobody has listened to them.
 
