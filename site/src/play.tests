@@ -61,3 +61,30 @@ test "resuming stops at a refused melt, even if later ones would be allowed" {
   play = Play.resume(chosen_by("1"), [at(1, 1), at(1, 1), at(2, 3)], false)
   expect play.dam.melted == [at(1, 1)]
 }
+
+// Makes a move as the page would.
+fn Play.make(edit self, step: Step) {
+  match step {
+    :melt(_) | :poke(_) => if spot_for(step, @dam) is some(spot) and @dam.refusal(spot) is none {
+      @melt(spot)
+    }
+    :undo => _ = @undo()
+    :redo => _ = @redo()
+    :start_over => @start_over()
+    :hint => _ = @hint()
+    :reveal => _ = @reveal_safe_order()
+    :reload => self = Play.resume(@chosen, @dam.melted, @had_help)
+  }
+}
+
+test "no move costs the player their melts, since one press takes it back" (steps: List<Step>) {
+  var play = Play(chosen_by("2"))
+  for step in steps {
+    before = copy play.dam
+    play.make(step)
+    if play.dam == before { continue }
+    var regretted = copy play
+    regretted.make(if step == :undo { :redo } else { :undo })
+    expect regretted.dam.melted == before.melted
+  }
+}
