@@ -13,7 +13,6 @@ There are eighteen dams in order of difficulty, a dam for each day, and random o
 
 The brief doesn't settle these.
 
-- **Should Start over be undoable?** One press of R clears the melts for good, without asking, and a player may well type R at a letter R. Undo could bring them back, along with any help.
 - **Should help outlast starting over?** Today anyone can watch the safe order, start over and copy it for three stars. Undo and then Redo at its end earns two, with no letter chosen. Help could instead stay with the dam for good.
 - **Should two tabs on the same dam share one game?** Each plays its own, and the later move replaces what the other saved, help included. Stars are kept from both.
 - **Should missing words be added?** Dam 11 refuses ASTERN, and daily and random dams can refuse HATCH, PATTER or UNLIT. Adding them may change pars, and the dams behind links that have been sent, unless links get a version.
@@ -21,6 +20,8 @@ The brief doesn't settle these.
 ## Playing
 
 Click or tap a white letter to melt it. Point at any letter to see what it would leave. Green gaps lead to the valley, and orange ones to the village. The arrow keys and Enter work too, and Z, Y, R and H are undo, redo, start over and hint.
+
+Start over asks nothing, and clears the melts, the help and whatever could be redone. It's one step in the game's history: Undo brings the melts back, with any help that they had when they were cleared, and goes on back through them and through earlier starts. Redo clears them again, and neither ever clears help. With no melts it adds no step, and with no help either it does nothing. **Watch it** starts over in the same way. After a reload or a visit to another dam, Undo goes back only through the melts that are on the dam.
 
 Par is the fewest melts that will do. Matching it earns three stars, coming within two earns two, and any other win earns one. A hint or a look at the safe order limits you to two, until you start over. That goes for a hint that finds no way through, too. The browser keeps your stars, and your melts and help on each dam, won or not, until you start that dam over. Each dam has its own address, so it can be sent to a friend. Canceling a dam while it freezes returns to your game, or opens the first dam if the canceled one is your game.
 
@@ -82,4 +83,4 @@ The scenery has only been looked at. The sounds run in the tests, but nobody has
 | paint/ | The picture |
 | app.stet, commands.stet, views/ | The page, its shortcuts and its parts |
 
-It uses Stet's look, icons, dialogs, toasts, tooltips, shortcuts and extra/undo. It leaves out extra/data_table, since the list of dams is a set of buttons with nothing to sort, and widgets/list_keys, which moves along one axis where the dam has two.
+It uses Stet's look, icons, dialogs, toasts, tooltips and shortcuts. It leaves out extra/undo, which can't clear what could be redone without adding a step, extra/data_table, since the list of dams is a set of buttons with nothing to sort, and widgets/list_keys, which moves along one axis where the dam has two.

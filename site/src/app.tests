@@ -63,7 +63,7 @@ test "starting over freezes everything again" {
   tab = open_game()
   melt(tab, "11 23 12")
   tab.click("Start over")
-  expect score(tab)[0] == "0" and tab.is_disabled("Undo")
+  expect score(tab)[0] == "0" and not tab.is_disabled("Undo")
   expect tab.name_of(square(2, 1)) == "Dry gap, row 2, column 2"
   expect message(tab).starts_with("Let the lake")
 }

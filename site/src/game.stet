@@ -21,6 +21,7 @@ pub live had_help = @play.had_help
 pub live stars = stars_of(@play)
 pub live can_undo = @play.can_undo()
 pub live can_redo = @play.can_redo()
+pub live can_start_over = @play.can_start_over()
 
 // The letter whose melt is being previewed. A finger can't point, so a refused letter counts too.
 pub live subject = if @dam.outcome() != :holding {
@@ -80,8 +81,7 @@ pub fn go_forward() {
 }
 
 pub fn start_over() {
-  @play.start_over()
-  after_move()
+  if @play.start_over() { after_move() }
 }
 
 pub fn ask_for_hint() {

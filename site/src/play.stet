@@ -1,18 +1,22 @@
 // One player's go at one dam. The page keeps a Play, so no handler can break what's claimed here.
-import extra/undo
 import ./choice { Chosen }
 import ./rules/dam { Dam, Refusal }
 import ./rules/grid { Spot }
 import ./rules/puzzle { replay }
 import ./search/advice { Advice, advise }
 
+// A point in a game's history. It has no dam, so all that comes back goes through the rules again.
+data Position { melts: List<Spot>, had_help: Bool }
+
 pub type Play {
   pub readonly chosen: Chosen,
   pub readonly dam: Dam,
-  // Whether the player has had a hint or seen the safe order, since last starting over.
+  // Whether the player has had a hint or seen the safe order. Starting over clears it, and going
+  // back to melts that had help brings it back.
   pub readonly had_help: Bool,
-  // Each step is a list of melts, so all that comes back from here goes through the rules again.
-  history: undo.History<List<Spot>>,
+  // Where Undo and Redo lead. The nearest of each is last.
+  earlier: List<Position> = [],
+  later: List<Position> = [],
 }
   // The dam is its puzzle's dam after the listed melts, each of which the rules allowed.
   claim @dam.follows_from(@chosen.puzzle.dam)
@@ -28,7 +32,7 @@ pub type Play {
 pub fn Play.new(take chosen: Chosen) -> Play {
   claim identical(result.chosen, chosen) and result.dam.melted.is_empty() and not result.had_help
 
-  Play { dam: copy chosen.puzzle.dam, chosen, had_help: false, history: undo.History.new() }
+  Play { dam: copy chosen.puzzle.dam, chosen, had_help: false }
 }
 
 // Whether these melts have been made, up to the first that's refused.
@@ -57,43 +61,64 @@ pub fn Play.melt(edit self, spot: Spot) fails Refusal {
   claim if succeeds { @dam.melted == old @dam.melted + [spot] }
   claim @had_help == old @had_help
 
-  before = copy @dam.melted
+  before = @position()
   @dam.melt(spot)
-  @history.record(before)
+  @earlier.push(before)
+  @later.clear()
 }
 
-pub fn Play.can_undo(self) -> Bool { @history.can_undo() }
+fn Play.position(self) -> Position { Position { melts: copy @dam.melted, had_help: @had_help } }
 
-pub fn Play.can_redo(self) -> Bool { @history.can_redo() }
+pub fn Play.can_undo(self) -> Bool { not @earlier.is_empty() }
+
+pub fn Play.can_redo(self) -> Bool { not @later.is_empty() }
 
 // Returns false if there's nothing to undo.
 pub fn Play.undo(edit self) -> Bool {
-  claim @had_help == old @had_help
+  claim result == not (old @earlier).is_empty()
+  claim match (old @earlier).last() {
+    some(target) => @dam.melted == target.melts and @had_help == (old @had_help or target.had_help)
+    none => identical(self, old self)
+  }
 
-  var melts = copy @dam.melted
-  if not @history.undo(edit melts) { return false }
-  @return_to(melts)
+  position = @earlier.pop() else return false
+  @later.push(@position())
+  @return_to(position)
   true
 }
 
 // Returns false if there's nothing to redo.
 pub fn Play.redo(edit self) -> Bool {
-  claim @had_help == old @had_help
+  claim result == not (old @later).is_empty()
+  claim match (old @later).last() {
+    some(target) => @dam.melted == target.melts and @had_help == (old @had_help or target.had_help)
+    none => identical(self, old self)
+  }
 
-  var melts = copy @dam.melted
-  if not @history.redo(edit melts) { return false }
-  @return_to(melts)
+  position = @later.pop() else return false
+  @earlier.push(@position())
+  @return_to(position)
   true
 }
 
-fn Play.return_to(edit self, melts: [Spot]) {
-  @dam = replay(@chosen.puzzle.dam, melts) else panic("these melts have been made before")
+fn Play.return_to(edit self, position: Position) {
+  @dam = replay(@chosen.puzzle.dam, position.melts) else panic("these melts have been made before")
+  if position.had_help { @had_help = true }
 }
 
-pub fn Play.start_over(edit self) {
+pub fn Play.can_start_over(self) -> Bool { not @dam.melted.is_empty() or @had_help }
+
+// This is a step that can be undone, if it clears any melts. Returns false if there's nothing to
+// clear.
+pub fn Play.start_over(edit self) -> ignorable Bool {
   claim @dam.melted.is_empty() and not @had_help
 
-  self = Play(@chosen)
+  if not @can_start_over() { return false }
+  if not @dam.melted.is_empty() { @earlier.push(@position()) }
+  @later.clear()
+  @dam = copy @chosen.puzzle.dam
+  @had_help = false
+  true
 }
 
 // Any answer is help, since hearing that there's no way through rules a melt out.

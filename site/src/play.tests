@@ -14,47 +14,109 @@ fn spot_for(step: Step, dam: Dam) -> Spot? {
   }
 }
 
-test "undo, redo and help agree with two plain lists" (steps: List<Step>) {
-  var play = Play(chosen_by("2"))
-  var done = List<Spot>(), undone = List<Spot>(), had_help = false
+// The rules a second time, with a list of moves where the code has a list of positions.
+type Move = melted(Spot) | cleared(melts: List<Spot>, had_help: Bool)
+
+data PlainGame {
+  melts: List<Spot> = [],
+  had_help: Bool = false,
+  done: List<Move> = [],
+  undone: List<Move> = [],
+}
+
+fn PlainGame.melt(edit self, spot: Spot) {
+  @melts.push(spot)
+  @done.push(:melted(spot))
+  @undone.clear()
+}
+
+fn PlainGame.clear_melts(edit self) {
+  @done.push(:cleared(@melts, @had_help))
+  @melts = []
+}
+
+fn PlainGame.start_over(edit self) -> ignorable Bool {
+  if @melts.is_empty() and not @had_help { return false }
+  if not @melts.is_empty() { @clear_melts() }
+  @had_help = false
+  @undone.clear()
+  true
+}
+
+fn PlainGame.undo(edit self) -> Bool {
+  move = @done.pop() else return false
+  match move {
+    :melted(_) => _ = @melts.pop()
+    :cleared(melts, had_help) => {
+      @melts = melts
+      @had_help = @had_help or had_help
+    }
+  }
+
+  @undone.push(move)
+  true
+}
+
+fn PlainGame.redo(edit self) -> Bool {
+  move = @undone.pop() else return false
+  match move {
+    :melted(spot) => {
+      @melts.push(spot)
+      @done.push(:melted(spot))
+    }
+    :cleared(_, _) => @clear_melts()
+  }
+
+  true
+}
+
+test "undo, redo, starting over and help agree with two plain lists" (steps: List<Step>) {
+  var play = Play(chosen_by("2")), plain = PlainGame {}
   for step in steps {
     match step {
       :melt(_) | :poke(_) => if spot_for(step, play.dam) is some(spot) {
         if play.dam.refusal(spot) is none {
           play.melt(spot)
-          done.push(spot)
-          undone.clear()
+          plain.melt(spot)
         } else {
           expect play.melt(spot) fails _
         }
       }
-      :undo => {
-        expect play.undo() == not done.is_empty()
-        if done.pop() is some(spot) { undone.push(spot) }
-      }
-      :redo => {
-        expect play.redo() == not undone.is_empty()
-        if undone.pop() is some(spot) { done.push(spot) }
-      }
-      :start_over | :reveal => {
-        if step == :reveal { _ = play.reveal_safe_order() } else { play.start_over() }
-        done.clear()
-        undone.clear()
-        had_help = step == :reveal
+      :undo => expect play.undo() == plain.undo()
+      :redo => expect play.redo() == plain.redo()
+      :start_over => expect play.start_over() == plain.start_over()
+      :reveal => {
+        _ = play.reveal_safe_order()
+        plain.start_over()
+        plain.had_help = true
       }
       :hint => {
         expect play.hint() == advise(play.dam)
-        had_help = true
+        plain.had_help = true
       }
       :reload => {
-        play = Play.resume(chosen_by("2"), done, had_help)
-        undone.clear()
+        play = Play.resume(chosen_by("2"), plain.melts, plain.had_help)
+        plain.done = plain.melts.map(spot => Move.melted(spot))
+        plain.undone.clear()
       }
     }
 
-    expect play.dam.melted == done and play.had_help == had_help
-    expect play.can_undo() == not done.is_empty() and play.can_redo() == not undone.is_empty()
+    expect play.dam.melted == plain.melts and play.had_help == plain.had_help
+    expect play.can_undo() == not plain.done.is_empty()
+    expect play.can_redo() == not plain.undone.is_empty()
   }
+}
+
+test "Undo goes back through every earlier start, however many there have been" {
+  var play = Play(chosen_by("2"))
+  play.melt(at(1, 4))
+  for _ in 0..2000 {
+    play.start_over()
+    play.melt(at(1, 2))
+  }
+
+  for _ in 0..4000 { expect play.undo() }
+  expect play.dam.melted == [at(1, 4)]
 }
 
 test "resuming stops at a refused melt, even if later ones would be allowed" {

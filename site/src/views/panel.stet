@@ -19,11 +19,12 @@ pub view Score() {
 
 pub view News() {
   live outcome = game.dam.outcome()
+  live has_begun = not game.dam.melted.is_empty()
 
   <div class="news {@outcome.name}" class.refused={game.notice is :refused(_, _)}>
     <div role="status">
       match @outcome {
-        :holding => <p>{game.notice.text(game.dam) else game.choice.tip(game.can_undo)}</p>
+        :holding => <p>{game.notice.text(game.dam) else game.choice.tip(@has_begun)}</p>
         :drained if game.notice == :demonstration => {
           <h3>"That’s the safe order."</h3>
           <p>"The numbers show it. Start over to try it yourself."</p>
@@ -75,10 +76,7 @@ pub view Controls() {
     <button disabled={not game.can_redo} on.click={game.go_forward()}>
       <Icon name={icons.redo_2}/>"Redo"
     </button>
-    <button
-      disabled={game.dam.melted.is_empty() and not game.had_help}
-      on.click={game.start_over()}
-    >
+    <button disabled={not game.can_start_over} on.click={game.start_over()}>
       <Icon name={icons.snowflake}/>"Start over"
     </button>
     <button disabled={game.dam.outcome() != :holding} on.click={game.ask_for_hint()}>
