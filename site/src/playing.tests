@@ -24,3 +24,5 @@ pub fn melt(tab: BrowserTab, squares: Str) {
 pub fn message(tab: BrowserTab) -> Text { tab.texts(css("aside [role=status]")).join(" ") }
 
 pub fn score(tab: BrowserTab) -> List<Text> { tab.texts(css(".score dd")) }
+
+pub fn best(tab: BrowserTab) -> Text { tab.name_of(css(".score .stars")) }

@@ -1,10 +1,8 @@
 import json
 import test_tabs { BrowserTab, css, wait }
-import ./playing { melt, message, open_game, score, square }
+import ./playing { best, melt, message, open_game, score, square }
 
 with test_tabs
-
-fn best(tab: BrowserTab) -> Text { tab.name_of(css(".score .stars")) }
 
 test "stars go by the number of melts, and the best are kept" {
   tab = open_game()
@@ -57,6 +55,17 @@ test "two tabs keep each other's stars, and their own games" {
   expect best(first) == "3 of 3 stars" and best(second) == "3 of 3 stars"
 }
 
+test "two tabs on one dam play their own games, and the later move is the one that's saved" {
+  (first, second) = (open_game("/?dam=2"), open_game("/?dam=2"))
+  melt(second, "14")
+  melt(first, "12 30 40")
+  second.click("Start over")
+  second.click("Undo")
+  expect score(first)[0] == "3" and score(second)[0] == "1"
+  first.reload()
+  expect score(first)[0] == "1" and best(first) == "3 of 3 stars"
+}
+
 test "a win's stars and melts don't follow the player to the next dam" {
   tab = open_game()
   melt(tab, "11 23 34")
@@ -95,6 +104,10 @@ test "undo, redo, a look at the safe order and starting over are each saved at o
   tab.click("Show me")
   expect saved_attempt(tab) == `[],"had_help":true`
   tab.click("Start over")
+  expect saved_attempt(tab) == `[],"had_help":false`
+  tab.click("Undo")
+  expect saved_attempt(tab) == `[[1,1],[2,3]],"had_help":false`
+  tab.click("Redo")
   expect saved_attempt(tab) == `[],"had_help":false`
 }
 
