@@ -28,9 +28,20 @@ pub type Play {
   claim every method { identical(@chosen, old @chosen) }
   // Help can't be undone.
   claim every method except [start_over] { @had_help or not old @had_help }
+  // Melts that had help never lose it. The only way to new melts without help is to make them.
+  claim every pub method except [melt] {
+    every melts: List<Spot> { (old self).has_unaided(melts) or not @has_unaided(melts) }
+  }
+
+// Whether just these melts, and no help, are on the dam or anywhere in its history.
+spec fn Play.has_unaided(self, melts: List<Spot>) -> Bool {
+  unaided = Position { melts, had_help: false }
+  not melts.is_empty() and (@position() == unaided or @earlier.has(unaided) or @later.has(unaided))
+}
 
 pub fn Play.new(take chosen: Chosen) -> Play {
   claim identical(result.chosen, chosen) and result.dam.melted.is_empty() and not result.had_help
+  claim result.earlier.is_empty() and result.later.is_empty()
 
   Play { dam: copy chosen.puzzle.dam, chosen, had_help: false }
 }
@@ -46,6 +57,9 @@ pub spec fn Play.has_resumed(self, melts: [Spot]) -> Bool {
 pub fn Play.resume(take chosen: Chosen, melts: [Spot], had_help: Bool) -> Play {
   claim identical(result.chosen, chosen) and result.had_help == had_help
   claim result.has_resumed(melts)
+  claim if had_help {
+    every made: List<Spot> { not result.has_unaided(made) }
+  }
 
   var play = Play { ..Play(chosen), had_help }
   for spot in melts {
@@ -60,6 +74,16 @@ pub fn Play.melt(edit self, spot: Spot) fails Refusal {
   claim if fails reason { identical(self, old self) and @dam.refusal(spot) == reason }
   claim if succeeds { @dam.melted == old @dam.melted + [spot] }
   claim @had_help == old @had_help
+  claim if succeeds {
+    @earlier == old @earlier + [old @position()] and @later.is_empty()
+  }
+
+  // These are the only melts that can be new, and have no help.
+  claim every melts: List<Spot> {
+    if @has_unaided(melts) and not (old self).has_unaided(melts) {
+      melts == @dam.melted and not @had_help
+    }
+  }
 
   before = @position()
   @dam.melt(spot)
@@ -81,6 +105,10 @@ pub fn Play.undo(edit self) -> Bool {
     none => identical(self, old self)
   }
 
+  claim if result {
+    @earlier == (old @earlier)[..old @earlier.size - 1] and @later == old @later + [old @position()]
+  }
+
   position = @earlier.pop() else return false
   @later.push(@position())
   @return_to(position)
@@ -93,6 +121,10 @@ pub fn Play.redo(edit self) -> Bool {
   claim match (old @later).last() {
     some(target) => @dam.melted == target.melts and @had_help == (old @had_help or target.had_help)
     none => identical(self, old self)
+  }
+
+  claim if result {
+    @later == (old @later)[..old @later.size - 1] and @earlier == old @earlier + [old @position()]
   }
 
   position = @later.pop() else return false
@@ -112,6 +144,10 @@ pub fn Play.can_start_over(self) -> Bool { not @dam.melted.is_empty() or @had_he
 // clear.
 pub fn Play.start_over(edit self) -> ignorable Bool {
   claim @dam.melted.is_empty() and not @had_help
+  claim result == (old @had_help or not old @dam.melted.is_empty())
+  claim if result { @later.is_empty() } else { identical(self, old self) }
+  claim @earlier
+    == if old @dam.melted.is_empty() { old @earlier } else { old @earlier + [old @position()] }
 
   if not @can_start_over() { return false }
   if not @dam.melted.is_empty() { @earlier.push(@position()) }
@@ -119,6 +155,23 @@ pub fn Play.start_over(edit self) -> ignorable Bool {
   @dam = copy @chosen.puzzle.dam
   @had_help = false
   true
+}
+
+// Undo straight after starting over brings back the game that was cleared, if it had any melts.
+pub proof fn undo_takes_back_starting_over(play: Play) {
+  require not play.dam.melted.is_empty()
+  claim if started_over_and_undone(play) returns back {
+    back.dam.melted == play.dam.melted
+      and back.had_help == play.had_help
+      and back.earlier == play.earlier
+      and every spot: Spot { back.dam.grid.at(spot) == play.dam.grid.at(spot) }
+  }
+}
+
+fn started_over_and_undone(take play: Play) -> Play {
+  play.start_over()
+  _ = play.undo()
+  play
 }
 
 // Any answer is help, since hearing that there's no way through rules a melt out.
@@ -132,6 +185,8 @@ pub fn Play.hint(edit self) -> Advice {
 // Starts over, and returns the melts to show.
 pub fn Play.reveal_safe_order(edit self) -> List<Spot> {
   claim @had_help and @dam.melted.is_empty() and result == @chosen.puzzle.safe_order
+  claim @earlier
+    == if old @dam.melted.is_empty() { old @earlier } else { old @earlier + [old @position()] }
 
   @start_over()
   @had_help = true
