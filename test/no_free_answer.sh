@@ -41,4 +41,73 @@ pub view Planted() {
 }
 END
 
+expect "error: private-field" "a handler reads the safe order from the list of dams" <<'END'
+import ./campaign { levels }
+
+pub view Planted() {
+  var row = 0
+
+  <button on.click={@row = levels[1].puzzle.safe_order[0].row}>"Row {@row}"</button>
+}
+END
+
+expect "error: other-route" "a handler charges the safe order to a spare game" <<'END'
+import ./choice { first_dam }
+import ./play { Play }
+
+pub view Planted() {
+  var spare = Play(first_dam)
+  var row = 0
+
+  <button on.click={@row = @spare.reveal_safe_order()[0].row}>"Row {@row}"</button>
+}
+END
+
+expect "error: other-route" "a handler charges a hint to a spare game" <<'END'
+import ./choice { first_dam }
+import ./play { Play }
+
+pub view Planted() {
+  var spare = Play(first_dam)
+  var is_stuck = false
+
+  <button on.click={@is_stuck = @spare.hint() == :dead_end}>"Stuck: {@is_stuck}"</button>
+}
+END
+
+expect "error: over-limits" "a constant holds the safe order of a spare game" <<'END'
+import ./choice { first_dam }
+import ./play { Play }
+
+const row = first_row(Play(first_dam))
+
+fn first_row(take spare: Play) -> Int { spare.reveal_safe_order()[0].row }
+
+pub view Planted() {
+  "Row {row}"
+}
+END
+
+expect "error: over-limits" "a constant holds a hint" <<'END'
+import ./campaign { levels }
+import ./search/advice { advise }
+
+const hint = advise(levels[1].puzzle.dam)
+
+pub view Planted() {
+  if hint is :follow(order) { "Row {order[0].row}" }
+}
+END
+
+expect "error: over-limits" "a constant holds the solver's answer" <<'END'
+import ./campaign { levels }
+import ./search/solver { solve }
+
+const answer = solve(levels[1].puzzle.dam, 1000)
+
+pub view Planted() {
+  if answer is :found(order) { "Row {order[0].row}" }
+}
+END
+
 exit $status
