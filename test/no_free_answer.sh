@@ -41,6 +41,14 @@ pub view Planted() {
 }
 END
 
+expect "error: other-route" "a view asks the puzzle for its answer" <<'END'
+import ./game
+
+pub view Planted() {
+  "Row {game.puzzle.answer()[0].row}"
+}
+END
+
 expect "error: private-field" "a handler reads the safe order from the list of dams" <<'END'
 import ./campaign { levels }
 
@@ -72,6 +80,16 @@ pub view Planted() {
   var is_stuck = false
 
   <button on.click={@is_stuck = @spare.hint() == :dead_end}>"Stuck: {@is_stuck}"</button>
+}
+END
+
+expect "error: over-limits" "a constant holds a puzzle's answer" <<'END'
+import ./campaign { levels }
+
+const row = levels[1].puzzle.answer()[0].row
+
+pub view Planted() {
+  "Row {row}"
 }
 END
 

@@ -8,6 +8,7 @@ import ./choice
 import ./commands
 import ./game
 import ./play
+import ./rules/puzzle
 import ./saved
 import ./search/advice
 import ./search/solver
@@ -24,9 +25,14 @@ import ./views/word_list { ShortestWords, WordList }
 // Whatever a handler does, storage changes only by recording a game or switching the sound.
 claim never uses Storage.set except [saved.record, sound.toggle]
 
-// The one way to a hint is the one that counts it as help.
+// The one way to a hint, or to the safe order, is the one that counts it as help.
+claim never uses puzzle.Puzzle.answer except [play.Play.reveal_safe_order]
 claim never uses advice.advise except [play.Play.hint]
 claim never uses solver.solve except [play.Play.hint, choice.Making.work]
+
+// That help counts against the player's own game, and not a spare one.
+claim never uses play.Play.hint except [game.ask_for_hint]
+claim never uses play.Play.reveal_safe_order except [game.demonstrate]
 
 type Overlay = picker | word_list | help
 

@@ -20,7 +20,7 @@ test "the solver finds each dam's par" {
 test "the first tip suggests a melt that's on the safe order" {
   puzzle = levels[0].puzzle
   expect puzzle.dam.grid.at(at(1, 1)) == :letter('P')
-  expect puzzle.safe_order == [at(1, 1), at(2, 3), at(3, 4)]
+  expect puzzle.answer() == [at(1, 1), at(2, 3), at(3, 4)]
 }
 
 // The picture is drawn on this understanding.

@@ -184,11 +184,11 @@ pub fn Play.hint(edit self) -> Advice {
 
 // Starts over, and returns the melts to show.
 pub fn Play.reveal_safe_order(edit self) -> List<Spot> {
-  claim @had_help and @dam.melted.is_empty() and result == @chosen.puzzle.safe_order
+  claim @had_help and @dam.melted.is_empty() and result == @chosen.puzzle.answer()
   claim @earlier
     == if old @dam.melted.is_empty() { old @earlier } else { old @earlier + [old @position()] }
 
   @start_over()
   @had_help = true
-  copy @chosen.puzzle.safe_order
+  @chosen.puzzle.answer()
 }

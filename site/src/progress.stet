@@ -21,7 +21,7 @@ pub fn stars_for(melts: Size, par: Size, had_help: Bool) -> Stars {
 pub fn stars_of(play: Play) -> Stars {
   claim (result > 0) == (play.dam.has_wet(:valley) and not play.dam.has_wet(:village))
 
-  spec over_par = play.dam.melted.size - play.chosen.puzzle.safe_order.size
+  spec over_par = play.dam.melted.size - play.chosen.puzzle.answer().size
   claim (result == 3) == (result > 0 and over_par <= 0 and not play.had_help)
   claim (result == 1) == (result > 0 and over_par > 2)
 

@@ -3,7 +3,7 @@ import ./dam { Dam }
 import ./grid { Spot }
 
 // Other files can't build one, so every Puzzle has been through `Puzzle.verify`.
-pub type Puzzle { pub readonly dam: Dam, pub readonly safe_order: List<Spot> }
+pub type Puzzle { pub readonly dam: Dam, safe_order: List<Spot> }
   // There's something to do.
   claim @dam.outcome() == :holding and @dam.melted.is_empty()
   // Every melt in the order is allowed. Water is then in the valley, and none is in the village.
@@ -23,6 +23,13 @@ pub fn Puzzle.verify(take dam: Dam, take order: List<Spot>) -> Puzzle? {
   end = try replay(dam, order)
   if end.outcome() != :drained { return none }
   Puzzle { dam, safe_order: order }
+}
+
+// A look at this is help, so package.stet and app.stet say who may call it.
+pub fn Puzzle.answer(self) -> List<Spot> {
+  claim result == @safe_order
+
+  copy @safe_order
 }
 
 // The number of melts to aim for.
