@@ -6,24 +6,23 @@ There are eighteen dams in order of difficulty, a dam for each day, and random o
 
     stet run --watch    # serves it at http://127.0.0.1:8080, with Node 22.15 or later
     stet test           # the page's tests need Chromium
+    stet test --scripts # also plants ways to give the answer away, and expects each to be refused
     stet prove
     stet release        # writes the site to site/dist
 
-## Questions for the owner
+## A question for the owner
 
-The brief doesn't settle these.
-
-- **Should help outlast starting over?** Today anyone can watch the safe order, start over and copy it for three stars. Undo and then Redo at its end earns two, with no letter chosen. Help could instead stay with the dam for good.
-- **Should two tabs on the same dam share one game?** Each plays its own, and the later move replaces what the other saved, help included. Stars are kept from both.
-- **Should missing words be added?** Dam 11 refuses ASTERN, and daily and random dams can refuse HATCH, PATTER or UNLIT. Adding them may change pars, and the dams behind links that have been sent, unless links get a version.
+**Should the first dam's opening message go on naming a melt?** It says "Try the P", which is the first melt of that dam's safe order, and doesn't count as help. It's kept because it teaches the game, and it's the one exception to rule 10.
 
 ## Playing
 
 Click or tap a white letter to melt it. Point at any letter to see what it would leave. Green gaps lead to the valley, and orange ones to the village. The arrow keys and Enter work too, and Z, Y, R and H are undo, redo, start over and hint.
 
-Start over asks nothing, and clears the melts, the help and whatever could be redone. It's one step in the game's history: Undo brings the melts back, with any help that they had when they were cleared, and goes on back through them and through earlier starts. Redo clears them again, and neither ever clears help. With no melts it adds no step, and with no help either it does nothing. **Watch it** starts over in the same way. After a reload or a visit to another dam, Undo goes back only through the melts that are on the dam.
+Start over asks nothing, and clears the melts, the help and whatever could be redone. It's one step in the game's history: Undo brings the melts back, won, flooded or still in play, with any help that they had when they were cleared, and goes on back through them and through earlier starts. Redo clears them again, and neither ever clears help. With no melts it adds no step, and with no help either it does nothing. **Watch it** starts over in the same way, so undoing its melts, and then once more, brings back yours, now with help. After a reload or a visit to another dam, Undo goes back only through the melts that are on the dam.
 
-Par is the fewest melts that will do. Matching it earns three stars, coming within two earns two, and any other win earns one. A hint or a look at the safe order limits you to two, until you start over. That goes for a hint that finds no way through, too. The browser keeps your stars, and your melts and help on each dam, won or not, until you start that dam over. Each dam has its own address, so it can be sent to a friend. Canceling a dam while it freezes returns to your game, or opens the first dam if the canceled one is your game.
+Par is the fewest melts that will do. Matching it earns three stars, coming within two earns two, and any other win earns one. A hint or a look at the safe order limits you to two, until you start over. That goes for a hint that finds no way through, too. So someone who has watched the safe order, starts over and plays it by hand earns three. Taking over from **Watch it** earns two at most, also by Undo and Redo at its end.
+
+The browser keeps your stars, and your melts and help on each dam, won or not, until you start that dam over. What Undo or Redo brings back is saved like any move. Two tabs on one dam each play their own game: the later move is the one that's saved, and stars are kept from both. Each dam has its own address, so it can be sent to a friend. Canceling a dam while it freezes returns to your game, or opens the first dam if the canceled one is your game.
 
 ## The rules that it keeps
 
@@ -34,12 +33,15 @@ Par is the fewest melts that will do. Matching it earns three stars, coming with
 5. Stars are saved only for a drained dam, under that dam's key, and are never taken away.
 6. A link goes on leading to the same dam.
 7. Opening or playing one dam never changes the game that's saved for another.
+8. Undo straight after Start over brings back exactly the game that was cleared, if it had any melts.
+9. Melts that were made with help never earn three stars, whatever is undone, redone or reloaded. They have to be made again by hand, after starting over.
+10. The page shows no part of the safe order without counting it as help, apart from the first dam's opening message. Par is always on show.
 
 The brief left these open:
 
 - A melt that floods the village is allowed, and loses the game, even if it opens the valley too. It can be undone. A refused melt costs nothing.
 - The dam's sides are sealed, and a spur of rock divides the valley from the village.
-- The list has about 4,400 words and was written by hand, so it lacks some real ones. A single letter may always stand alone.
+- The list has about 4,400 words and was written by hand, so it lacks some real ones, such as ASTERN, HATCH, PATTER and UNLIT. It stays as it is for now. A single letter may always stand alone.
 - A daily or random dam is made from its date or seed, the word list and the freezer. Changing either of the last two changes those dams, and site/src/links.tests then fails.
 
 ## What's proved
@@ -49,12 +51,21 @@ The brief left these open:
 - **A refusal's reason** is the first of these that's true: the game is over, the square has no letter, the letter is dry, or a run that's left isn't a word.
 - **The preview agrees with the melt.** Its pieces are the runs that would be left on each side of the gap, and they're all allowed exactly when the dam would still keep rule 1. Drawing them, and wording a refusal from them, are only tested.
 - A game is won exactly when water is in the valley and none is in the village, and lost exactly when any is in the village.
-- **The page's dam** is always its puzzle's dam after the listed melts, each allowed in its turn, whatever has been undone, redone or read from storage. Which melts undo and redo go back to is only tested.
-- **A game's stars** are none unless it's won, and then those given above for its melts, par and help. Any hint counts as help, and no move but starting over clears it.
+- **The page's dam** is always its puzzle's dam after the listed melts, each allowed in its turn, whatever has been undone, redone or read from storage.
+- **Undo and Redo** each move one step along the history, to that step's melts, and add its help to any that there is. A melt adds one step. So do Start over and **Watch it**, if there are melts to clear.
+- **Rule 8.** Starting over and then undoing gives the same melts in the same order, the same squares, the same help and the same steps to undo.
+- **Rule 9.** Melts without help, on the dam or anywhere in its history, only ever come from melting in a game that has no help, or from reopening one that was saved with none.
+- **A game's stars** are none unless it's won, and then those given above for its melts, par and help. Any hint or look at the safe order counts as help, and no move but starting over clears it.
 - **Rule 5.** Recording a game keeps the better of its stars and the old ones under its own key, and changes no other dam's. No two dams have the same key, and a numbered dam's key goes with that dam's puzzle. The compiler checks that nothing else writes to storage, apart from the sound's switch.
 - **Rule 7.** Recording a game saves its melts and help, and changes no other dam's. Reopening a dam brings back its help, and makes its saved melts again up to the first that's refused.
 
 The proofs are about calls that return. They take on trust the word list, and a few short helpers that read a square, tell its kind and spell a run, which are tested. They stop at the browser's storage: writing and reading it are only tested, as is that a game is recorded into the progress that was there, and stars or help that someone edits there are believed.
+
+## What the compiler checks
+
+**Rule 10.** A puzzle's safe order is private, and the only way to it from a view or a handler is **Watch it**. The only way to a hint or to the solver's answer is **Hint**. Both mark the game as helped. test/no_free_answer.sh plants ways round this, and expects `stet check` to refuse each.
+
+That doesn't stop an answer that's written out by hand, code that does a search of its own, or a constant in game.stet, play.stet or search/, which may call those functions. A test pins all that's said beside the second dam before any move.
 
 ## What's checked as it runs
 
@@ -67,7 +78,7 @@ The proofs are about calls that return. They take on trust the word list, and a 
 - **Rule 6.** The tests pin the word list, the eighteen dams and some eighty daily and random ones, and make two of those in the browser too. A change to the freezer that alters none of them would get by.
 - That the freezer finishes, and makes dams of the right size and about the right par.
 - The trusted helpers, the preview's tints and the pieces that a refusal names, against the rules written a second time, in random games on the eighteen dams.
-- The page itself: clicks, keys and taps, the preview and the messages, undo and redo, that **Watch it** counts as help, that each move is saved, links, where Cancel and Back lead, and fitting a phone. Tests read the ice, the water, the glow and the signs back from the canvas's pixels.
+- The page itself: clicks, keys and taps, the preview and the messages, that each button makes its move on the player's game, that each move is saved, two tabs, links, where Cancel and Back lead, and fitting a phone. Tests read the ice, the water, the glow and the signs back from the canvas's pixels.
 
 The scenery has only been looked at. The sounds run in the tests, but nobody has listened to them.
 
@@ -78,9 +89,9 @@ The scenery has only been looked at. The sounds run in the tests, but nobody has
 | rules/ | The grid, the words, the water, the melt and the verified puzzle, with their claims |
 | search/ | The solver, the hints, and the freezer that makes new dams |
 | campaign.stet, choice.stet, notice.stet | The eighteen dams, how a dam is named, and the messages |
-| play.stet, progress.stet | A game with its undo and its help, and the stars that it earns, with their claims |
+| play.stet, progress.stet | A game with its history and its help, and the stars that it earns, with their claims |
 | game.stet, travel.stet, saved.stet, sound.stet | The page's state: the game, its address, storage and sound |
 | paint/ | The picture |
 | app.stet, commands.stet, views/ | The page, its shortcuts and its parts |
 
-It uses Stet's look, icons, dialogs, toasts, tooltips and shortcuts. It leaves out extra/undo, which can't clear what could be redone without adding a step, extra/data_table, since the list of dams is a set of buttons with nothing to sort, and widgets/list_keys, which moves along one axis where the dam has two.
+It uses Stet's look, icons, dialogs, toasts, tooltips and shortcuts. It leaves out extra/undo, which can't clear what could be redone without adding a step; extra/data_table, since the list of dams is a set of buttons with nothing to sort; and widgets/list_keys, which moves along one axis where the dam has two.
