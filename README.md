@@ -12,7 +12,7 @@ There are eighteen dams in order of difficulty, a dam for each day, and random o
 
 ## A question for the owner
 
-**Should the first dam's opening message go on naming a melt?** It says "Try the P", which is the first melt of that dam's safe order, and doesn't count as help. It's kept because it teaches the game, and it's the one exception to rule 10.
+**Should an unchanged copy of a homemade dam have stars of its own?** The ticket says that a copy never shares the original's, and also that the same squares, valley and spur are the same dam. Such a copy has the very same link, so here it's the same dam, with the same stars, game and help, until a square, the valley or the spur is changed. A copy of a numbered, daily or random dam never shares anything.
 
 ## Playing
 
@@ -23,6 +23,18 @@ Start over asks nothing, and clears the melts, the help and whatever could be re
 Par is the fewest melts that will do. Matching it earns three stars, coming within two earns two, and any other win earns one. A hint or a look at the safe order limits you to two, until you start over. That goes for a hint that finds no way through, too. So someone who has watched the safe order, starts over and plays it by hand earns three. Taking over from **Watch it** earns two at most, also by Undo and Redo at its end.
 
 The browser keeps your stars, and your melts and help on each dam, won or not, until you start that dam over. What Undo or Redo brings back is saved like any move. Two tabs on one dam each play their own game: the later move is the one that's saved, and stars are kept from both. Each dam has its own address, so it can be sent to a friend. Canceling a dam while it freezes returns to your game, or opens the first dam if the canceled one is your game.
+
+## Making a dam
+
+**Make a dam**, in the list of dams, opens the workshop. A draft has 4 to 9 columns and 3 to 8 rows, a valley on either side, and a spur in any column but the outer two. Pick a square and type, across or down. Space leaves a gap, and Backspace empties the square and moves back. **Edit a copy** replaces the draft with the dam that's being played, unmelted. Every change can be undone and redone until a reload, and the draft itself survives one.
+
+After every change the workshop says the first of these that applies: some runs aren't in the word list, water already reaches the village, it already reaches the valley, there's no safe order, the dam is too tangled to check, or it's ready, with its par. **The search gives up after looking at 20,000 positions,** on every machine. **Play** and **Copy link** work only while the draft is ready.
+
+The workshop shows par, and never the order. Using it isn't help, and help on a copy counts only on the copy. So **a copy can give clues** to its original for free: empty a letter and see whether par drops, or watch the copy's safe order.
+
+A link holds the whole dam, and no answer, as in `?dam=own-HORNET-O..E.H-R..A.E-NEARLY-L3&name=Wasps`. That's the rows, with dots for gaps, then L or R for the valley's side, and the spur's column. Opening it checks the dam afresh. If any link names no dam, or one that isn't ready, the page says what's wrong, and returns to the last game, or the first dam.
+
+The same squares, valley and spur are the same dam, whatever its name. "Homemade", in the list of dams, has each that has been opened, latest first. Removing one keeps its stars and its game.
 
 ## The rules that it keeps
 
@@ -35,7 +47,10 @@ The browser keeps your stars, and your melts and help on each dam, won or not, u
 7. Opening or playing one dam never changes the game that's saved for another.
 8. Undo straight after Start over brings back exactly the game that was cleared, if it had any melts.
 9. Melts that were made with help never earn three stars, whatever is undone, redone or reloaded. They have to be made again by hand, after starting over.
-10. The page shows no part of the safe order without counting it as help, apart from the first dam's opening message. Par is always on show.
+10. The page shows no part of the safe order without counting it as help, apart from the first dam's opening message, which the owner has chosen to keep. Par is always on show. A copy is another dam, so this doesn't cover what can be learned from one.
+11. A homemade dam is never played or sent without a verified safe order, whatever is typed or put in a link.
+12. A homemade dam's link opens exactly the dam that was made, in any browser.
+13. Editing a draft never changes any dam's stars or saved game.
 
 The brief left these open:
 
