@@ -1,0 +1,77 @@
+// The squares, valley and spur of a homemade dam. It may have runs that aren't words, or leak.
+import ./grid { Grid, Spot, Tile }
+
+pub type Width = Int where 4 <= it <= 9
+pub type Height = Int where 3 <= it <= 8
+
+pub table Side | initial: Str {
+  left         | "L"
+  right        | "R"
+}
+
+// The spur's column is counted from 1, as it is in a link and on the page.
+pub type Design { pub readonly rows: List<Text>, pub readonly valley: Side, pub readonly spur: Int }
+  claim is_well_formed(@rows, @spur)
+
+fn is_well_formed(rows: [Text], spur: Int) -> Bool {
+  3 <= rows.size <= 8
+    and 4 <= rows[0].size <= 9
+    and rows.all(row => row.size == rows[0].size and row.bytes.all(it => it is 'A'..='Z' | '.'))
+    and 1 < spur < rows[0].size
+}
+
+fn Design.of(take rows: List<Text>, valley: Side, spur: Int) -> Design? {
+  if is_well_formed(rows, spur) { Design { rows, valley, spur } } else { none }
+}
+
+pub fn Design.width(self) -> Width { Width(@rows[0].size) }
+
+pub fn Design.height(self) -> Height { Height(@rows.size) }
+
+// As in a grid, the lake is row 0 and the first column is 0.
+pub fn Design.has(self, spot: Spot) -> Bool {
+  1 <= spot.row <= @height() and 0 <= spot.column < @width()
+}
+
+// The whole dam, as in "own-HEART-.....-PLANT-L3".
+pub fn Design.key(self) -> Text { "own-{@rows.join("-")}-{@valley.initial}{@spur}" }
+
+pub fn Design.from_key(key: Str) -> Design? {
+  // A dam has only one key, so nothing in a link is ignored or put right.
+  claim if result is some(design) { design.key() == key }
+
+  (ice, some(foot)) = (try key.strip_prefix("own-")).cut_last('-') else return none
+  valley = if foot.starts_with("L") { Side.left } else { Side.right }
+  spur = try (try foot.strip_prefix(valley.initial)).to_int()
+  design = try Design.of(ice.split_text("-").map(row => Text(row)), valley, spur)
+  if design.key() == key { design } else { none }
+}
+
+// A link leads to exactly the dam that was made.
+pub proof fn key_leads_back(design: Design) { claim Design.from_key(design.key()) == design }
+
+// The squares, with the lake above them and the low ground below.
+pub fn Design.grid(self) -> Grid {
+  claim result.width == @width() and result.height() == @height() + 2
+  claim every spot: Spot {
+    if result.has(spot) { result.at(spot) == @tile_at(spot) }
+  }
+
+  rows = List.filled_by(@height() + 2, row => {
+    List.filled_by(@width(), column => @tile_at(Spot { row, column }))
+  })
+
+  Grid.of(rows) else panic("the rows are all one width")
+}
+
+fn Design.tile_at(self, spot: Spot) -> Tile {
+  if spot.row == 0 { return :lake }
+  if @has(spot) {
+    symbol = @rows[spot.row - 1][spot.column]
+    return if symbol == '.' { :gap } else { :letter(symbol) }
+  }
+
+  column = spot.column + 1
+  if column == @spur { return :rock }
+  if (column < @spur) == (@valley == :left) { :valley } else { :village }
+}
