@@ -21,6 +21,9 @@ fn is_well_formed(rows: [Text], spur: Int) -> Bool {
 }
 
 fn Design.of(take rows: List<Text>, valley: Side, spur: Int) -> Design? {
+  claim (result is not none) == is_well_formed(rows, spur)
+  claim if result is some(it) { it.rows == rows and it.valley == valley and it.spur == spur }
+
   if is_well_formed(rows, spur) { Design { rows, valley, spur } } else { none }
 }
 
@@ -43,12 +46,38 @@ pub fn Design.from_key(key: Str) -> Design? {
   (ice, some(foot)) = (try key.strip_prefix("own-")).cut_last('-') else return none
   valley = if foot.starts_with("L") { Side.left } else { Side.right }
   spur = try (try foot.strip_prefix(valley.initial)).to_int()
-  design = try Design.of(ice.split_text("-").map(row => Text(row)), valley, spur)
+  design = try Design.of(ice.split('-').list().map(row => Text(row)), valley, spur)
   if design.key() == key { design } else { none }
 }
 
 // A link leads to exactly the dam that was made.
-pub proof fn key_leads_back(design: Design) { claim Design.from_key(design.key()) == design }
+pub proof fn key_leads_back(design: Design) {
+  claim Design.from_key(design.key()) == design
+
+  rows_split_again(design.rows)
+  spec ice = design.rows.join("-")
+  spec foot = "{design.valley.initial}{design.spur}"
+  prove not foot.has('-')
+  prove design.key().strip_prefix("own-") == some("{ice}-{foot}")
+  prove "{ice}-{foot}".cut_last('-').0 == ice
+  prove "{ice}-{foot}".cut_last('-').1 == some(foot)
+  prove ice.split('-').list().map(row => Text(row)) == design.rows
+  prove foot.starts_with("L") == (design.valley == :left)
+  prove foot.strip_prefix(design.valley.initial) == some("{design.spur}")
+  prove "{design.spur}".to_int() == design.spur
+  prove Design.of(design.rows, design.valley, design.spur) == design
+  prove Design.from_key(design.key()) is not none
+}
+
+proof fn rows_split_again(rows: [Text]) {
+  require rows.size > 0 and every row in rows { not row.has('-') }
+  claim rows.join("-").parts('-') == rows.map(row => row.bytes)
+
+  if rows.size > 1 {
+    rows_split_again(rows[..rows.size - 1])
+    parts_join(rows[..rows.size - 1].join("-"), '-', rows[rows.size - 1])
+  }
+}
 
 // The squares, with the lake above them and the low ground below.
 pub fn Design.grid(self) -> Grid {
