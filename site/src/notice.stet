@@ -1,7 +1,8 @@
-// What the page says about the latest move.
+// What the page says about the latest move, or about a homemade dam.
 import ./rules/dam { Dam, Refusal }
 import ./rules/grid { Grid, Spot }
 import ./search/advice { Advice }
+import ./search/verdict { Fault }
 
 pub type Notice = nothing | refused(spot: Spot, reason: Refusal) | advised(Advice) | demonstration
 
@@ -46,6 +47,19 @@ fn broken_words_text(dam: Dam, spot: Spot) -> Text {
   verb = if pieces.size == 1 { "isn’t" } else { "aren’t" }
   "Melting that {letter_at(dam.grid, spot)} would leave {in_a_sentence(pieces)}, "
     + "which {verb} in the word list."
+}
+
+pub fn fault_text(fault: Fault) -> Text {
+  match fault {
+    :not_words(runs) => {
+      names = Set.of(runs.map(run => copy run.letters)).keys()
+      "{in_a_sentence(names)} {if names.size == 1 { "isn’t" } else { "aren’t" }} in the word list."
+    }
+    :wet_village => "Water already reaches the village."
+    :wet_valley => "Water already reaches the valley."
+    :no_safe_order => "There’s no safe order."
+    :too_tangled => "It’s too tangled to check."
+  }
 }
 
 fn in_a_sentence(items: [Text]) -> Text {

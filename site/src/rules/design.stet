@@ -1,5 +1,6 @@
 // The squares, valley and spur of a homemade dam. It may have runs that aren't words, or leak.
 import ./grid { Grid, Spot, Tile }
+import ./runs { spell }
 
 pub type Width = Int where 4 <= it <= 9
 pub type Height = Int where 3 <= it <= 8
@@ -25,6 +26,17 @@ fn Design.of(take rows: List<Text>, valley: Side, spur: Int) -> Design? {
   claim if result is some(it) { it.rows == rows and it.valley == valley and it.spur == spur }
 
   if is_well_formed(rows, spur) { Design { rows, valley, spur } } else { none }
+}
+
+// Returns none if a design can't have just these squares.
+pub fn Design.from_grid(grid: Grid) -> Design? {
+  claim if result is some(design) { design.grid() == grid }
+
+  [_, .., foot] = grid.rows else return none
+  ice = grid.rows[1..grid.height() - 1]
+  valley = if foot.first() == :valley { Side.left } else { Side.right }
+  design = try Design.of(ice.map(row => spell(row)), valley, 1 + try foot.find(:rock))
+  if design.grid() == grid { design } else { none }
 }
 
 pub fn Design.width(self) -> Width { Width(@rows[0].size) }

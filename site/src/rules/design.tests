@@ -1,4 +1,4 @@
-import ./helpers { design_of }
+import ./helpers { design_of, grid_of }
 
 fn picture_of(key: Str) -> Text { design_of(key).grid().picture().replace("\n", " ") }
 
@@ -46,3 +46,6 @@ test "a dam has 4 to 9 columns and 3 to 8 rows, and its spur isn't in an outer c
     }
   }
 }
+
+expect Design.from_grid(grid_of("~~~~ CART .... .... ^#__"))?.key() == "own-CART-....-....-R2"
+expect Design.from_grid(grid_of("~~~~ CART .... .... _#_^")) is none
