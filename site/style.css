@@ -64,7 +64,12 @@ aside > * { flex: none }
   text-transform: uppercase;
 }
 
-.heading h2 { font-size: 1.75rem }
+/* A homemade dam's name is shown as it was typed, and may be one long word. */
+.heading h2 {
+  font-size: 1.75rem;
+  white-space: pre-wrap;
+  overflow-wrap: anywhere;
+}
 
 .dialog-title {
   display: flex;

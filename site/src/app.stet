@@ -12,9 +12,10 @@ import ./rules/puzzle
 import ./saved
 import ./search/advice
 import ./search/solver
+import ./search/verdict
 import ./sound
 import ./travel
-import ./views/dialogs { Freezing }
+import ./views/dialogs { Checking, Freezing }
 import ./views/help { Help }
 import ./views/panel { Controls, News, SafeOrderOffer, Score }
 import ./views/picker { Picker }
@@ -28,7 +29,7 @@ claim never uses Storage.set except [saved.record, sound.toggle]
 // The one way to a hint, or to the safe order, is the one that counts it as help.
 claim never uses puzzle.Puzzle.answer except [play.Play.reveal_safe_order]
 claim never uses advice.advise except [play.Play.hint]
-claim never uses solver.solve except [play.Play.hint, choice.Making.work]
+claim never uses solver.solve except [play.Play.hint, choice.Making.work, verdict.check_design]
 
 // That help counts against the player's own game, and not a spare one.
 claim never uses play.Play.hint except [game.ask_for_hint]
@@ -68,7 +69,7 @@ view Page() {
       <div class="heading">
         <hgroup>
           <p>{game.choice.caption()}</p>
-          <h2>{game.choice.title()}</h2>
+          <h2>{travel.game_link.title()}</h2>
         </hgroup>
         <Score/>
       </div>
@@ -85,8 +86,11 @@ view Page() {
         :help => <Help on.close={@overlay = none}/>
       }
     }
-    if travel.freezing is some(share) {
-      <Freezing share={share} on.cancel={travel.cancel_freezing()}/>
+    if travel.delay is some(delay) {
+      match delay {
+        :freezing(share) => <Freezing share={share} on.cancel={travel.cancel()}/>
+        :checking => <Checking on.cancel={travel.cancel()}/>
+      }
     }
     <ConfirmDialog/>
     <ToastList/>

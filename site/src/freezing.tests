@@ -1,5 +1,6 @@
 // Makes the dam that a key names, for tests that have no page.
 import ./choice { Choice, Chosen }
+import ./search/verdict { check_design }
 
 pub fn chosen_by(key: Str) -> Chosen {
   match Choice.from_key(key)?.source() else panic("{key} names no dam") {
@@ -12,5 +13,6 @@ pub fn chosen_by(key: Str) -> Chosen {
 
       panic("no dam came of {key}")
     }
+    :to_check(design) => Chosen.homemade(check_design(design)) catch _ { panic("{key} isn't ready") }
   }
 }

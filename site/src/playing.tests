@@ -1,9 +1,11 @@
 // Steps and questions that the page tests share.
 import test_tabs { BrowserTab, becomes_true, css, open_blank_tab }
 
+pub const small_dam = "/?dam=own-HEART-.....-PLANT-L3"
+
 // The scene is slow to paint without a graphics card, so these tabs have few frames.
-pub fn open_game(address: Str = "/") -> BrowserTab {
-  tab = open_blank_tab()
+pub fn open_game(address: Str = "/", browser: Str = "tab") -> BrowserTab {
+  tab = open_blank_tab(browser: browser)
   tab.set_frame_rate(5)
   tab.visit(address)
   tab
@@ -26,3 +28,11 @@ pub fn message(tab: BrowserTab) -> Text { tab.texts(css("aside [role=status]")).
 pub fn score(tab: BrowserTab) -> List<Text> { tab.texts(css(".score dd")) }
 
 pub fn best(tab: BrowserTab) -> Text { tab.name_of(css(".score .stars")) }
+
+pub fn title(tab: BrowserTab) -> Text { tab.texts(css(".heading h2")).join(" ") }
+
+// Loads an address, and waits until its dam has been checked.
+pub fn follow(tab: BrowserTab, address: Str) {
+  tab.visit(address)
+  wait_for_ice(tab)
+}

@@ -1,40 +1,54 @@
 // Opens the dam that the address names, so that links and the Back button work.
 import locale
 import router
+import widgets/toasts
+import ./checking { check_aside }
 import ./choice { Choice, Chosen, Making }
 import ./game
+import ./link { Link }
+import ./notice { fault_text }
 import ./saved
 
 const rounds_between_pauses = 10
 
-// How far along a new dam is, from 0 to 1, while one is being made.
-pub var freezing: F64? = none
+// What stands between the player and the dam that they've asked for. A share is from 0 to 1.
+pub type Delay = freezing(share: F64) | checking
 
-// Until this is true, the game only has the first dam as a stand-in.
-var has_opened = false
+pub var delay: Delay? = none
 
-live requested = Choice.from_key(router.query("dam") else "")
-live last_played = Choice.from_key(saved.last_dam) else Choice.level(0)
+// Until there's one, the game only has the first dam as a stand-in.
+var opened: Link? = none
 
-pub fn go_to(choice: Choice) {
-  if choice != game.choice { router.push("?dam={choice.key()}") }
+pub live game_link = @opened else Link(game.choice)
+
+type Request = nothing | unknown | dam(Link)
+
+live requested = request_for(router.query("dam") else "", router.query("name") else "")
+live last_played = Link(Choice.from_key(saved.last_dam) else Choice.level(0))
+
+fn request_for(key: Str, name: Str) -> Request {
+  if key.is_empty() { return :nothing }
+  :dam(Link(Choice.from_key(key) else return :unknown, name))
 }
 
-// Returns to the player's game, without the dam that's being made.
-pub fn cancel_freezing() {
-  instead = if @has_opened {
-    game.choice
-  } else if @requested == @last_played {
-    Choice.level(0)
-  } else {
-    @last_played
-  }
+pub fn go_to(link: Link) {
+  if @requested != :dam(link) { router.push(link.address()) }
+}
 
+// The player's game, or the first dam if their game is the one that can't be had.
+fn way_back() -> Href {
+  if @opened is some(link) { return link.address() }
+  is_refused = @requested is :dam(link) and link.choice == @last_played.choice
+  if is_refused { Link(:level(0)).address() } else { @last_played.address() }
+}
+
+// Returns to the player's game, without the dam that's being made or checked.
+pub fn cancel() {
   // Unless it has just been picked, the address may be the only way to its dam, so Back keeps it.
-  if @has_opened and router.arrival == :pushed {
-    router.return_to("?dam={instead.key()}")
+  if @opened is not none and router.arrival == :pushed {
+    router.return_to(way_back())
   } else {
-    router.push("?dam={instead.key()}")
+    router.push(way_back())
   }
 }
 
@@ -47,27 +61,48 @@ pub fn todays_dam() -> Choice {
 task open_requested {
   restart on @requested
 
-  @freezing = none
-  choice = @requested else {
-    router.replace("?dam={@last_played.key()}")
-    return
+  @delay = none
+  match @requested {
+    :nothing => router.replace(@last_played.address())
+    :unknown => turn_back("That link names no dam.")
+    :dam(link) => await open(copy link)
+  }
+}
+
+fn open(take link: Link) {
+  if @opened?.choice != link.choice {
+    chosen = await prepare(link.choice) catch fault {
+      return turn_back("That link’s dam isn’t ready. {fault_text(fault)}")
+    }
+
+    @delay = none
+    game.open(chosen)
   }
 
-  if @has_opened and choice == game.choice { return }
-  chosen = match choice.source() {
+  @opened = link
+}
+
+// The reason stays until it's dismissed, since a link may be opened in a tab that's out of sight.
+fn turn_back(reason: Str) {
+  toasts.show(reason, kind: :error, duration: 0s)
+  router.replace(way_back())
+}
+
+fn prepare(take choice: Choice) -> Chosen {
+  match choice.source() {
     :ready(chosen) => chosen
     :to_freeze(making) => await freeze(making)
+    :to_check(design) => {
+      @delay = :checking
+      Chosen.homemade(await check_aside(design))
+    }
   }
-
-  @freezing = none
-  @has_opened = true
-  game.open(chosen)
 }
 
 fn freeze(take start: Making) -> Chosen {
   var making = start
   loop {
-    @freezing = making.progress()
+    @delay = :freezing(making.progress())
     await sleep(1ms)
     for _ in 0..rounds_between_pauses {
       if making.work() is some(chosen) { return chosen }

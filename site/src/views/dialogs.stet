@@ -20,3 +20,12 @@ pub view Freezing(share: F64, on.cancel) {
     <button on.click={on.cancel()}>"Cancel"</button>
   </AlertDialog>
 }
+
+// This is modal for the same reason.
+pub view Checking(on.cancel) {
+  <AlertDialog class="checking" aria-label="Checking the dam" on.close={on.cancel()}>
+    <h2>"Checking the dam…"</h2>
+    <p class="muted">"Making sure that there’s a safe way through."</p>
+    <button on.click={on.cancel()}>"Cancel"</button>
+  </AlertDialog>
+}

@@ -4,6 +4,7 @@ import icons { Icon }
 import widgets/dialog
 import widgets/toasts
 import ../game
+import ../link { Link }
 import ../notice { result_text }
 import ../saved
 import ../travel
@@ -45,7 +46,7 @@ pub view News() {
 
 view Onward() {
   <div class="onward">
-    <button class="primary" on.click={travel.go_to(game.choice.next(travel.new_seed()))}>
+    <button class="primary" on.click={travel.go_to(Link(game.choice.next(travel.new_seed())))}>
       "Next dam" <Icon name={icons.arrow_right}/>
     </button>
     if game.notice != :demonstration {
@@ -57,7 +58,7 @@ view Onward() {
 fn share() {
   result = result_text(game.dam.melted.size, game.puzzle.par(), game.had_help)
   if await Clipboard.write(
-    "I drained {game.choice.title()}: {result} Can you? {window.location.href}"
+    "I drained {travel.game_link.title()}: {result} Can you? {window.location.href}"
   ) {
     toasts.show("Your result and a link to this dam are ready to paste.", kind: :success)
   } else {

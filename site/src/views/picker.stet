@@ -4,6 +4,7 @@ import widgets/dialog { Dialog }
 import ../campaign { levels }
 import ../choice { Choice, Wilderness }
 import ../game
+import ../link { Link }
 import ../saved
 import ../travel
 import ./dialogs { DialogTitle }
@@ -13,7 +14,7 @@ pub view Picker(on.close) {
   var today = travel.todays_dam()
 
   fn pick(choice: Choice) {
-    travel.go_to(choice)
+    travel.go_to(Link(choice))
     on.close()
   }
 
