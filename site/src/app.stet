@@ -23,8 +23,13 @@ import ./views/preview { Preview }
 import ./views/stage { Stage }
 import ./views/word_list { ShortestWords, WordList }
 
-// Whatever a handler does, storage changes only by recording a game or switching the sound.
-claim never uses Storage.set except [saved.record, sound.toggle]
+// Whatever a handler does, storage changes only in these ways.
+claim never uses Storage.set except [
+  saved.record,
+  saved.list_homemade,
+  saved.remove_homemade,
+  sound.toggle,
+]
 
 // The one way to a hint, or to the safe order, is the one that counts it as help.
 claim never uses puzzle.Puzzle.answer except [play.Play.reveal_safe_order]

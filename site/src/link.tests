@@ -66,6 +66,8 @@ test "case 6: a bad link says what's wrong, and returns to the last game" with t
     expect tab.address() == "/?dam=2" and score(tab)[0] == "2"
     expect tab.stored(:local, "crossword-dam") == saved
   }
+
+  expect playing.homemade(tab).is_empty()
 }
 
 test "an address with no dam in it has nothing wrong with it" with test_tabs {

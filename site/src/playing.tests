@@ -36,3 +36,15 @@ pub fn follow(tab: BrowserTab, address: Str) {
   tab.visit(address)
   wait_for_ice(tab)
 }
+
+// Reads the list of homemade dams, as in "Thaw Par 2, 3 of 3 stars".
+pub fn homemade(tab: BrowserTab) -> List<Text> {
+  tab.click("Dams")
+  var lines = tab.texts(css(".homemade .dam"))
+  for i in 0..lines.size {
+    lines[i].add(", {tab.name_of(css(".homemade li:nth-child({i + 1}) .stars"))}")
+  }
+
+  tab.press("escape")
+  lines
+}

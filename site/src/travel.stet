@@ -19,12 +19,15 @@ pub var delay: Delay? = none
 // Until there's one, the game only has the first dam as a stand-in.
 var opened: Link? = none
 
+// Whether the page is on its way back to the player's game. That isn't opening a link, so it doesn't
+// bring back a homemade dam that they've removed from the list.
+var is_returning = false
+
 pub live game_link = @opened else Link(game.choice)
 
 type Request = nothing | unknown | dam(Link)
 
 live requested = request_for(router.query("dam") else "", router.query("name") else "")
-live last_played = Link(Choice.from_key(saved.last_dam) else Choice.level(0))
 
 fn request_for(key: Str, name: Str) -> Request {
   if key.is_empty() { return :nothing }
@@ -38,12 +41,14 @@ pub fn go_to(link: Link) {
 // The player's game, or the first dam if their game is the one that can't be had.
 fn way_back() -> Href {
   if @opened is some(link) { return link.address() }
-  is_refused = @requested is :dam(link) and link.choice == @last_played.choice
-  if is_refused { Link(:level(0)).address() } else { @last_played.address() }
+  is_refused = @requested is :dam(link) and link.choice == saved.last_played.choice
+  if is_refused { Link(:level(0)).address() } else { saved.last_played.address() }
 }
 
 // Returns to the player's game, without the dam that's being made or checked.
 pub fn cancel() {
+  @is_returning = true
+
   // Unless it has just been picked, the address may be the only way to its dam, so Back keeps it.
   if @opened is not none and router.arrival == :pushed {
     router.return_to(way_back())
@@ -62,14 +67,15 @@ task open_requested {
   restart on @requested
 
   @delay = none
+  was_returning = replace(edit @is_returning, false)
   match @requested {
-    :nothing => router.replace(@last_played.address())
+    :nothing => return_instead(saved.last_played.address())
     :unknown => turn_back("That link names no dam.")
-    :dam(link) => await open(copy link)
+    :dam(link) => await open(copy link, was_returning)
   }
 }
 
-fn open(take link: Link) {
+fn open(take link: Link, was_returning: Bool) {
   if @opened?.choice != link.choice {
     chosen = await prepare(link.choice) catch fault {
       return turn_back("That link’s dam isn’t ready. {fault_text(fault)}")
@@ -79,13 +85,19 @@ fn open(take link: Link) {
     game.open(chosen)
   }
 
+  if link.choice is :own(_) and not was_returning { saved.list_homemade(link, game.puzzle.par()) }
   @opened = link
 }
 
 // The reason stays until it's dismissed, since a link may be opened in a tab that's out of sight.
 fn turn_back(reason: Str) {
   toasts.show(reason, kind: :error, duration: 0s)
-  router.replace(way_back())
+  return_instead(way_back())
+}
+
+fn return_instead(address: Href) {
+  @is_returning = true
+  router.replace(address)
 }
 
 fn prepare(take choice: Choice) -> Chosen {

@@ -15,7 +15,7 @@ h3 {
   gap: 0.5rem;
 }
 
-.levels {
+.levels, .homemade {
   display: grid;
   grid-template-columns: repeat(auto-fill, minmax(13rem, 1fr));
   gap: 0.5rem;
@@ -25,6 +25,14 @@ h3 {
 }
 
 .levels li { margin: 0 }
+
+.homemade { grid-template-columns: repeat(auto-fill, minmax(16rem, 1fr)) }
+
+.homemade li {
+  display: flex;
+  align-items: center;
+  margin: 0;
+}
 
 .dam {
   display: grid;
@@ -54,7 +62,11 @@ h3 {
   font: 700 1.1rem var(--font-heading);
 }
 
-.name { font-weight: 600 }
+.name {
+  font-weight: 600;
+  white-space: pre-wrap;
+  overflow-wrap: anywhere;
+}
 
 small {
   display: flex;

@@ -13,8 +13,8 @@ import ./stars { Stars }
 pub view Picker(on.close) {
   var today = travel.todays_dam()
 
-  fn pick(choice: Choice) {
-    travel.go_to(Link(choice))
+  fn pick(choice: Choice, name: Str = "") {
+    travel.go_to(Link(choice, name))
     on.close()
   }
 
@@ -35,6 +35,34 @@ pub view Picker(on.close) {
         </button>
       }
     </div>
+    <h3>"Homemade"</h3>
+    <ul class="homemade" tabindex="-1">
+      for entry in saved.homemade {
+        link = saved.link_to(entry.dam) else continue
+        <li>
+          <button
+            class="plain dam"
+            aria-current={link.choice == game.choice}
+            on.click={pick(link.choice, link.name)}
+          >
+            <span class="ordinal"><Icon name={icons.hammer}/></span>
+            <span class="name">{link.title()}</span>
+            <small>"Par {entry.par}" <Stars count={saved.best_on(link.choice)}/></small>
+          </button>
+          <button
+            class="ghost icon"
+            aria-label="Remove {link.title()}"
+            data-tip="Remove from the list"
+            on.click={saved.remove_homemade(entry.dam)}
+          >
+            <Icon name={icons.trash_2}/>
+          </button>
+        </li>
+      }
+    </ul>
+    if saved.homemade.is_empty() {
+      <p class="muted">"Homemade dams are listed here once you’ve opened them."</p>
+    }
     <h3>"The long gorge"</h3>
     <ol class="levels">
       for i, level in levels key i {

@@ -1,0 +1,54 @@
+import test_tabs { BrowserTab, css, wait }
+import ./playing { best, follow, homemade, melt, open_game, score, small_dam, title, wait_for_ice }
+
+with test_tabs
+
+const harder_dam = "/?dam=own-HEART-.....-PLANT-L2"
+
+fn small_dam_won(name: Str) -> BrowserTab {
+  tab = open_game("{small_dam}&name={name}")
+  wait_for_ice(tab)
+  melt(tab, "11 31")
+  tab
+}
+
+test "a dam is the same under any name, and another if its spur moves" {
+  set_time_limit(120s)
+  tab = small_dam_won("Ice")
+  follow(tab, "{small_dam}&name=Thaw")
+  expect tab.has_text(css(".news"), "2 melts, right on par.")
+  expect homemade(tab) == ["Thaw Par 2, 3 of 3 stars"]
+
+  follow(tab, harder_dam)
+  expect score(tab)[..2] == ["0", "3"] and best(tab) == "0 of 3 stars"
+  expect homemade(tab) == ["Homemade dam Par 3, 0 of 3 stars", "Thaw Par 2, 3 of 3 stars"]
+
+  tab.click("Dams")
+  tab.click(css(".homemade .dam", showing: "Thaw"))
+  wait_for_ice(tab)
+  expect tab.address() == "{small_dam}&name=Thaw" and score(tab)[0] == "2"
+  expect homemade(tab) == ["Thaw Par 2, 3 of 3 stars", "Homemade dam Par 3, 0 of 3 stars"]
+}
+
+test "a removed dam keeps its stars and its game, and only its link lists it again" {
+  set_time_limit(120s)
+  tab = small_dam_won("Thaw")
+  tab.click("Dams")
+  tab.click("Remove Thaw")
+  tab.click(css(".dam", showing: "Torrent"))
+  tab.click("Cancel")
+  for address in ["/", "/?dam=19", "/?dam=own-HEART-.....-.....-L3"] {
+    follow(tab, address)
+    expect title(tab) == "Thaw" and homemade(tab).is_empty()
+  }
+
+  follow(tab, "{small_dam}&name=Thaw")
+  expect score(tab)[0] == "2" and homemade(tab) == ["Thaw Par 2, 3 of 3 stars"]
+}
+
+test "two tabs that open dams at the same time both get them listed" {
+  (first, second) = (open_game("{small_dam}&name=One"), open_game("{harder_dam}&name=Two"))
+  wait(1s)
+  expect homemade(first).size == 2 and homemade(second) == homemade(first)
+  expect title(first) == "One" and title(second) == "Two"
+}
