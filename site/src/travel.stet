@@ -19,8 +19,8 @@ pub var delay: Delay? = none
 // Until there's one, the game only has the first dam as a stand-in.
 var opened: Link? = none
 
-// Whether the page is on its way back to the player's game. That isn't opening a link, so it doesn't
-// bring back a homemade dam that they've removed from the list.
+// Whether the page is on its way back to the player's game. That isn't opening a link, so it
+// doesn't bring back a homemade dam that they've removed from the list.
 var is_returning = false
 
 pub live game_link = @opened else Link(game.choice)

@@ -20,7 +20,7 @@ canvas {
   grid-auto-rows: 1fr;
 }
 
-.squares button {
+.squares :global(button) {
   min-width: 0;
   min-height: 0;
   padding: 0;
@@ -31,9 +31,9 @@ canvas {
   -webkit-tap-highlight-color: transparent;
 }
 
-.squares button.ice { cursor: pointer }
+.squares :global(button.ice) { cursor: pointer }
 
-.squares button:focus-visible {
+.squares :global(button:focus-visible) {
   outline: 3px solid #ffd76a;
   outline-offset: 0;
 }
