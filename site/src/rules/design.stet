@@ -5,6 +5,9 @@ import ./runs { spell }
 pub type Width = Int where 4 <= it <= 9
 pub type Height = Int where 3 <= it <= 8
 
+// A capital, or a dot for a gap.
+pub type Symbol = u8 where it is 'A'..='Z' | '.'
+
 pub table Side | initial: Str {
   left         | "L"
   right        | "R"
@@ -28,6 +31,8 @@ fn Design.of(take rows: List<Text>, valley: Side, spur: Int) -> Design? {
   if is_well_formed(rows, spur) { Design { rows, valley, spur } } else { none }
 }
 
+pub const blank_design = Design { rows: List.filled(5, Text("......")), valley: :left, spur: 3 }
+
 // Returns none if a design can't have just these squares.
 pub fn Design.from_grid(grid: Grid) -> Design? {
   claim if result is some(design) { design.grid() == grid }
@@ -46,6 +51,55 @@ pub fn Design.height(self) -> Height { Height(@rows.size) }
 // As in a grid, the lake is row 0 and the first column is 0.
 pub fn Design.has(self, spot: Spot) -> Bool {
   1 <= spot.row <= @height() and 0 <= spot.column < @width()
+}
+
+// Everything outside the design is a gap.
+pub fn Design.at(self, spot: Spot) -> Symbol {
+  if @has(spot) { Symbol(@rows[spot.row - 1][spot.column]) } else { '.' }
+}
+
+pub fn Design.put(edit self, spot: Spot, symbol: Symbol) {
+  require @has(spot)
+  claim @width() == old @width() and @height() == old @height()
+  claim @valley == old @valley and @spur == old @spur
+  claim every other: Spot {
+    @at(other) == if other == spot { symbol } else { (old self).at(other) }
+  }
+
+  @rows = rows_of(@width(), @height(), other => if other == spot { symbol } else { @at(other) })
+}
+
+// Adds gaps or drops squares at the right and the bottom, and pushes the spur along if it has to.
+pub fn Design.resize(edit self, width: Width, height: Height) {
+  claim @width() == width and @height() == height
+  claim @valley == old @valley and @spur == min(old @spur, width - 1)
+  claim every spot: Spot {
+    if @has(spot) { @at(spot) == (old self).at(spot) }
+  }
+
+  @rows = rows_of(width, height, spot => @at(spot))
+  @spur = min(@spur, width - 1)
+}
+
+pub fn Design.clear(edit self) {
+  claim @width() == old @width() and @height() == old @height()
+  claim @valley == old @valley and @spur == old @spur
+  claim every spot: Spot { @at(spot) == '.' }
+
+  @rows = rows_of(@width(), @height(), _ => '.')
+}
+
+fn rows_of(width: Width, height: Height, symbol_at: pure fn(Spot) -> Symbol) -> List<Text> {
+  List.filled_by(height, i => {
+    List.filled_by(width, column => u8(symbol_at(Spot { row: i + 1, column }))).utf8_lossy()
+  })
+}
+
+pub fn Design.move_valley(edit self, side: Side) { @valley = side }
+
+// The spur doesn't go to an outer column, or beyond.
+pub fn Design.move_spur(edit self, column: Int) {
+  if 1 < column < @width() { @spur = column }
 }
 
 // The whole dam, as in "own-HEART-.....-PLANT-L3".
@@ -108,8 +162,7 @@ pub fn Design.grid(self) -> Grid {
 fn Design.tile_at(self, spot: Spot) -> Tile {
   if spot.row == 0 { return :lake }
   if @has(spot) {
-    symbol = @rows[spot.row - 1][spot.column]
-    return if symbol == '.' { :gap } else { :letter(symbol) }
+    return if @at(spot) == '.' { :gap } else { :letter(@at(spot)) }
   }
 
   column = spot.column + 1
