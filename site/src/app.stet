@@ -16,12 +16,15 @@ import ./search/verdict
 import ./sound
 import ./travel
 import ./views/dialogs { Checking, Freezing }
+import ./views/draft_panel { DraftPanel }
+import ./views/draft_stage { DraftStage }
 import ./views/help { Help }
 import ./views/panel { Controls, News, SafeOrderOffer, Score }
 import ./views/picker { Picker }
 import ./views/preview { Preview }
 import ./views/stage { Stage }
 import ./views/word_list { ShortestWords, WordList }
+import ./workshop
 
 // Whatever a handler does, storage changes only in these ways.
 claim never uses Storage.set except [
@@ -29,6 +32,7 @@ claim never uses Storage.set except [
   saved.list_homemade,
   saved.remove_homemade,
   sound.toggle,
+  workshop.store_draft,
 ]
 
 // The one way to a hint, or to the safe order, is the one that counts it as help.
@@ -46,7 +50,9 @@ var overlay: Overlay? = none
 var listener = shortcuts.Listener()
 
 fn press(event: KeyEvent) {
-  if @listener.press(event, commands.all + commands.alternatives) is some(action) {
+  if travel.is_in_workshop {
+    draft_stage.press(event)
+  } else if @listener.press(event, commands.all + commands.alternatives) is some(action) {
     commands.run(action)
   } else {
     stage.move_by_arrow(event)
@@ -69,21 +75,7 @@ view Page() {
         on.click={sound.toggle()}
       />
     </header>
-    <Stage/>
-    <aside>
-      <div class="heading">
-        <hgroup>
-          <p>{game.choice.caption()}</p>
-          <h2>{travel.game_link.title()}</h2>
-        </hgroup>
-        <Score/>
-      </div>
-      <News/>
-      <Controls/>
-      <Preview/>
-      <ShortestWords on.look_up={@overlay = :word_list}/>
-      <SafeOrderOffer/>
-    </aside>
+    if travel.is_in_workshop { <Workshop/> } else { <Game/> }
     if @overlay is some(overlay) {
       match overlay {
         :picker => <Picker on.close={@overlay = none}/>
@@ -101,6 +93,29 @@ view Page() {
     <ToastList/>
     <Tooltips/>
   </main>
+}
+
+view Game() {
+  <Stage/>
+  <aside>
+    <div class="heading">
+      <hgroup>
+        <p>{game.choice.caption()}</p>
+        <h2>{travel.game_link.title()}</h2>
+      </hgroup>
+      <Score/>
+    </div>
+    <News/>
+    <Controls/>
+    <Preview/>
+    <ShortestWords on.look_up={@overlay = :word_list}/>
+    <SafeOrderOffer/>
+  </aside>
+}
+
+view Workshop() {
+  <DraftStage/>
+  <aside><DraftPanel on.look_up={@overlay = :word_list}/></aside>
 }
 
 view HeaderButton(label: Str, icon: icons.Drawing, ...button) {

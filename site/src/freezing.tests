@@ -13,6 +13,8 @@ pub fn chosen_by(key: Str) -> Chosen {
 
       panic("no dam came of {key}")
     }
-    :to_check(design) => Chosen.homemade(check_design(design)) catch _ { panic("{key} isn't ready") }
+    :to_check(design) => Chosen.homemade(check_design(design)) catch _ {
+      panic("{key} isn't ready")
+    }
   }
 }

@@ -39,6 +39,15 @@ pub fn open(chosen: Chosen) {
   after_move()
 }
 
+// The game waits while the workshop is open. The safe order's melts aren't saved until the player
+// takes over, so any that have been shown are taken back.
+pub fn put_aside() {
+  demonstrate.stop()
+  while @notice == :demonstration and not @dam.melted.is_empty() { _ = @play.undo() }
+  @notice = :nothing
+  @pointed = none
+}
+
 pub fn point_at(spot: Spot?) { @pointed = spot }
 
 pub fn melt(spot: Spot) {

@@ -1,4 +1,4 @@
-// Opens the dam that the address names, so that links and the Back button work.
+// Opens the dam that the address names, or the workshop, so that links and the Back button work.
 import locale
 import router
 import widgets/toasts
@@ -10,6 +10,7 @@ import ./notice { fault_text }
 import ./saved
 
 const rounds_between_pauses = 10
+const workshop_address: Href = "?workshop"
 
 // What stands between the player and the dam that they've asked for. A share is from 0 to 1.
 pub type Delay = freezing(share: F64) | checking
@@ -25,13 +26,31 @@ var is_returning = false
 
 pub live game_link = @opened else Link(game.choice)
 
-type Request = nothing | unknown | dam(Link)
+type Request = nothing | unknown | workshop | dam(Link)
 
-live requested = request_for(router.query("dam") else "", router.query("name") else "")
+live requested = read_address()
 
-fn request_for(key: Str, name: Str) -> Request {
-  if key.is_empty() { return :nothing }
-  :dam(Link(Choice.from_key(key) else return :unknown, name))
+// The workshop stays until a dam is ready to take its place.
+pub var is_in_workshop = @requested == :workshop
+
+fn read_address() -> Request {
+  key = router.query("dam") else ""
+  if key.is_empty() {
+    return if router.query("workshop") is none { :nothing } else { :workshop }
+  }
+
+  :dam(Link(Choice.from_key(key) else return :unknown, router.query("name") else ""))
+}
+
+pub fn is_playing(choice: Choice) -> Bool { not @is_in_workshop and choice == game.choice }
+
+pub fn go_to_workshop() {
+  if @requested != :workshop { router.push(workshop_address) }
+}
+
+pub fn leave_workshop() {
+  @is_returning = true
+  router.push(way_back())
 }
 
 pub fn go_to(link: Link) {
@@ -45,15 +64,16 @@ fn way_back() -> Href {
   if is_refused { Link(:level(0)).address() } else { saved.last_played.address() }
 }
 
-// Returns to the player's game, without the dam that's being made or checked.
+// Returns to the player's game or the workshop, without the dam that's being made or checked.
 pub fn cancel() {
   @is_returning = true
+  address = if @is_in_workshop { workshop_address } else { way_back() }
 
   // Unless it has just been picked, the address may be the only way to its dam, so Back keeps it.
-  if @opened is not none and router.arrival == :pushed {
-    router.return_to(way_back())
+  if (@opened is not none or @is_in_workshop) and router.arrival == :pushed {
+    router.return_to(address)
   } else {
-    router.push(way_back())
+    router.push(address)
   }
 }
 
@@ -71,6 +91,10 @@ task open_requested {
   match @requested {
     :nothing => return_instead(saved.last_played.address())
     :unknown => turn_back("That link names no dam.")
+    :workshop => {
+      game.put_aside()
+      @is_in_workshop = true
+    }
     :dam(link) => await open(copy link, was_returning)
   }
 }
@@ -87,6 +111,7 @@ fn open(take link: Link, was_returning: Bool) {
 
   if link.choice is :own(_) and not was_returning { saved.list_homemade(link, game.puzzle.par()) }
   @opened = link
+  @is_in_workshop = false
 }
 
 // The reason stays until it's dismissed, since a link may be opened in a tab that's out of sight.

@@ -54,3 +54,14 @@ pub fn check_design(design: Design) -> Checked {
 
   Checked { design, verdict }
 }
+
+// What can be said of a design without a new search. An answer about any other design is ignored.
+pub fn verdict_so_far(design: Design, searched: Checked?) -> Verdict? {
+  claim if result is some(:ready(puzzle)) { puzzle.dam.grid == design.grid() }
+  claim if plain_fault(design) is some(fault) { result == some(:unready(fault)) }
+  claim if plain_fault(design) is none and searched?.design != design { result is none }
+
+  if plain_fault(design) is some(fault) { return :unready(fault) }
+  checked = try searched
+  if checked.design == design { copy checked.verdict } else { none }
+}

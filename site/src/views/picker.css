@@ -9,6 +9,13 @@ h3 {
   font-size: 0.95rem;
 }
 
+.title {
+  display: flex;
+  align-items: baseline;
+  justify-content: space-between;
+  margin-bottom: 0.25rem;
+}
+
 .fresh {
   display: grid;
   grid-template-columns: repeat(auto-fill, minmax(9.5rem, 1fr));

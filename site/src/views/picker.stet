@@ -3,7 +3,6 @@ import icons { Icon }
 import widgets/dialog { Dialog }
 import ../campaign { levels }
 import ../choice { Choice, Wilderness }
-import ../game
 import ../link { Link }
 import ../saved
 import ../travel
@@ -22,7 +21,7 @@ pub view Picker(on.close) {
     <DialogTitle text="Choose a dam" on.close={on.close()}/>
     <h3>"Freshly frozen"</h3>
     <div class="fresh">
-      <button class="plain dam" aria-current={@today == game.choice} on.click={pick(@today)}>
+      <button class="plain dam" aria-current={travel.is_playing(@today)} on.click={pick(@today)}>
         <span class="ordinal"><Icon name={icons.sunrise}/></span>
         <span class="name">"Today’s dam"</span>
         <small><Stars count={saved.best_on(@today)}/></small>
@@ -35,14 +34,25 @@ pub view Picker(on.close) {
         </button>
       }
     </div>
-    <h3>"Homemade"</h3>
+    <div class="title">
+      <h3>"Homemade"</h3>
+      <button
+        class="small"
+        on.click={
+          travel.go_to_workshop()
+          on.close()
+        }
+      >
+        <Icon name={icons.plus}/>"Make a dam"
+      </button>
+    </div>
     <ul class="homemade" tabindex="-1">
       for entry in saved.homemade {
         link = saved.link_to(entry.dam) else continue
         <li>
           <button
             class="plain dam"
-            aria-current={link.choice == game.choice}
+            aria-current={travel.is_playing(link.choice)}
             on.click={pick(link.choice, link.name)}
           >
             <span class="ordinal"><Icon name={icons.hammer}/></span>
@@ -70,8 +80,8 @@ pub view Picker(on.close) {
         <li>
           <button
             class="plain dam"
-            aria-current={choice == game.choice}
-            autofocus={choice == game.choice}
+            aria-current={travel.is_playing(choice)}
+            autofocus={travel.is_playing(choice)}
             on.click={pick(choice)}
           >
             <span class="ordinal">{i + 1}</span>

@@ -8,7 +8,8 @@ import ../paint/scene
 import ../rules/dam { Dam }
 import ../rules/grid { Grid }
 
-// `whole` is the grid as it was before anything melted. The water starts afresh with each `subject`.
+// `whole` is the grid as it was before anything melted. The water starts afresh with each
+// `subject`.
 pub view Picture(subject: Str, whole: Grid, dam: Dam, marks: Marks, label: Str, children: view()) {
   var width = 0.0
   var height = 0.0

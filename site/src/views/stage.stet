@@ -27,19 +27,23 @@ fn inside_the_ice(spot: Spot) -> Spot {
 }
 
 pub fn move_by_arrow(event: KeyEvent) {
-  if event.alt or event.ctrl or event.meta { return }
+  @cursor = inside_the_ice(arrow_from(inside_the_ice(@cursor), event) else return)
+  event.prevent_default()
+  Window.focus(square_id(@cursor))
+}
+
+// Where this key leads, if it's an arrow.
+pub fn arrow_from(from: Spot, event: KeyEvent) -> Spot? {
+  if event.alt or event.ctrl or event.meta { return none }
   (rows, columns) = match event.key {
     "ArrowUp" => (-1, 0)
     "ArrowDown" => (1, 0)
     "ArrowLeft" => (0, -1)
     "ArrowRight" => (0, 1)
-    else => return
+    else => return none
   }
 
-  event.prevent_default()
-  from = inside_the_ice(@cursor)
-  @cursor = inside_the_ice(Spot { row: from.row + rows, column: from.column + columns })
-  Window.focus(square_id(@cursor))
+  Spot { row: from.row + rows, column: from.column + columns }
 }
 
 pub view Stage() {
@@ -76,7 +80,7 @@ pub view Stage() {
   </Picture>
 }
 
-fn square_id(spot: Spot) -> Text { "square-{spot.row}-{spot.column}" }
+pub fn square_id(spot: Spot) -> Text { "square-{spot.row}-{spot.column}" }
 
 fn describe(dam: Dam, spot: Spot) -> Text {
   if dam.water.has(spot) { return "Water" }

@@ -1,0 +1,72 @@
+// The dam that's being made, and the verdict on it.
+import json { Json }
+import storage
+import ./bench { Bench, Change, Draft }
+import ./checking { check_aside }
+import ./link { Link }
+import ./rules/design { Design, blank_design }
+import ./rules/grid { Spot }
+import ./rules/runs { Direction }
+import ./search/verdict { Checked, verdict_so_far }
+import ./travel
+
+// The draft is stored apart from the player's progress. `dam` is its design's key.
+data StoredDraft { dam: Text, name: Text }
+StoredDraft is Json
+
+// What another tab has done becomes a step here, so that Undo can't lose either tab's work.
+live slot = storage.slot(
+  "crossword-dam-draft",
+  StoredDraft { dam: blank_design.key(), name: "" },
+  on.outside_change: @bench.make(:replace(stored_draft())),
+)
+
+var bench = Bench(stored_draft())
+
+// The last design that was searched. It may no longer be the draft's.
+var searched: Checked? = none
+
+pub live design = @bench.draft().design
+pub live name = @bench.draft().name
+pub live cursor = @bench.cursor()
+pub live direction = @bench.direction
+pub live can_undo = @bench.can_undo()
+pub live can_redo = @bench.can_redo()
+
+// It's none while the search is going on.
+pub live verdict = verdict_so_far(@design, @searched)
+
+// It's none unless the draft as it now stands is ready.
+pub live link = if @verdict is some(:ready(_)) { some(Link(:own(@design), @name)) } else { none }
+
+task search {
+  run while travel.is_in_workshop and @verdict is none
+  restart on @design
+
+  @searched = await check_aside(@design)
+}
+
+fn stored_draft() -> Draft {
+  Draft { design: Design.from_key(@slot.value.dam) else blank_design, name: @slot.value.name }
+}
+
+pub fn move_to(spot: Spot) { @bench.move_to(spot) }
+
+pub fn turn(direction: Direction) { @bench.direction = direction }
+
+pub fn make(change: Change) {
+  @bench.make(change)
+  store_draft()
+}
+
+pub fn undo() {
+  @bench.undo()
+  store_draft()
+}
+
+pub fn redo() {
+  @bench.redo()
+  store_draft()
+}
+
+fn store_draft() { @slot.set(StoredDraft { dam: @design.key(), name: @name }) }

@@ -1,0 +1,186 @@
+import test_tabs { BrowserTab, css, wait }
+import ./making { can_play, make_small_dam, open_workshop, shape, small_draft, squares, type_at }
+import ./playing { best, follow, homemade, melt, message, open_game, score, small_dam, square }
+
+with test_tabs
+
+fn said(tab: BrowserTab) -> Text { making.verdict(tab) }
+
+const marked = `[aria-description="Not in the word list"]`
+
+test "case 1: the verdict follows the draft from empty to ready" {
+  set_time_limit(120s)
+  tab = open_game()
+  open_workshop(tab)
+  expect said(tab) == "Water already reaches the village." and not can_play(tab)
+  expect shape(tab) == "6 5 Left 3" and squares(tab) == "...... ...... ...... ...... ......"
+  tab.click("5 columns")
+  tab.click("3 rows")
+  type_at(tab, 1, 1, "heart")
+  expect said(tab) == "There’s no safe order." and not can_play(tab)
+  type_at(tab, 3, 1, "plxnt")
+  expect said(tab) == "PLXNT isn’t in the word list." and not can_play(tab)
+  expect tab.count(css(marked)) == 5 and tab.count(css("{marked}[id^=square-3]")) == 5
+  type_at(tab, 3, 3, "A")
+  expect said(tab) == "It’s ready, with par 2." and can_play(tab) and tab.count(css(marked)) == 0
+  expect squares(tab) == "HEART ..... PLANT"
+}
+
+test "case 2: the spur, the gaps and the valley each change the verdict, and outlast a reload" {
+  set_time_limit(120s)
+  tab = small_draft()
+  tab.click("Spur in column 2")
+  expect said(tab) == "It’s ready, with par 3."
+  tab.click("Undo")
+  expect said(tab) == "It’s ready, with par 2."
+  tab.click(square(1, 4))
+  tab.press("backspace")
+  expect said(tab) == "It’s ready, with par 1."
+  type_at(tab, 3, 1, "  ")
+  expect said(tab) == "Water already reaches the valley."
+  tab.click("Right")
+  expect said(tab) == "Water already reaches the village."
+  tab.reload()
+  expect squares(tab) == "HEAR. ..... ..ANT" and shape(tab) == "5 3 Right 3"
+  expect said(tab) == "Water already reaches the village." and tab.is_disabled("Undo")
+}
+
+test "case 3: a copied link opens the same dam, with its name, in another browser" {
+  set_time_limit(120s)
+  maker = small_draft()
+  maker.type("Name", "<b>Ice & fire</b>")
+  maker.click("Copy link")
+  copied = maker.copied() else ""
+  expect copied.starts_with("http") and copied.contains("{small_dam}&name=")
+
+  tab = open_game("/?{copied.cut('?').1 else ""}", browser: "friend")
+  playing.wait_for_ice(tab)
+  expect playing.title(tab) == "<b>Ice & fire</b>" and score(tab)[1] == "2"
+  melt(tab, "11 31")
+  expect tab.has_text(css(".news"), "2 melts, right on par.") and best(tab) == "3 of 3 stars"
+  follow(tab, "{small_dam}&name=Thaw")
+  expect message(tab).starts_with("The lake is free")
+  expect homemade(tab) == ["Thaw Par 2, 3 of 3 stars"]
+  follow(tab, "/?dam=own-HEART-.....-PLANT-L2")
+  expect score(tab)[..2] == ["0", "3"] and best(tab) == "0 of 3 stars" and homemade(tab).size == 2
+}
+
+test "a draft that was ready can't be played or sent while its change is being checked" {
+  set_time_limit(120s)
+  tab = small_draft()
+  type_at(tab, 1, 5, " ")
+  expect making.verdict_now(tab) == "Checking…" and not can_play(tab)
+}
+
+test "the name is cut to 30 characters, and isn't typed into the dam" {
+  set_time_limit(120s)
+  tab = small_draft()
+  tab.type("Name", "The dam that the beavers built last year")
+  expect tab.value("Name") == "The dam that the beavers built"
+  tab.reload()
+  expect tab.value("Name") == "The dam that the beavers built"
+  expect squares(tab) == "HEART ..... PLANT"
+}
+
+// Presses Tab until this has the focus, and then presses it.
+fn tab_to(tab: BrowserTab, target: Str, key: Str = "enter") {
+  for _ in 0..60 {
+    if tab.is_focused(target) { return tab.press(key) }
+    tab.press("tab")
+  }
+
+  panic("Tab never gets to {target}")
+}
+
+test "a dam can be made and played by the keyboard alone" {
+  set_time_limit(120s)
+  tab = open_game()
+  tab_to(tab, "Dams")
+  tab_to(tab, "Make a dam")
+  expect tab.is_focused(square(1, 0))
+  tab_to(tab, "5 columns", key: "space")
+  tab_to(tab, "3 rows")
+  for key in "h e a r z t enter down x o ctrl+z ctrl+z ctrl+shift+z".words() { tab.press(key) }
+
+  expect squares(tab) == "HEART ....X ....."
+  for key in "up space enter left left left left left p l a n t".words() { tab.press(key) }
+
+  expect said(tab) == "It’s ready, with par 2."
+  tab_to(tab, "Play")
+  playing.wait_for_ice(tab)
+  expect tab.address() == small_dam
+  for key in "right enter down down enter".words() { tab.press(key) }
+  expect best(tab) == "3 of 3 stars"
+}
+
+test "nothing that's done in the workshop changes the game, or what's saved of it" {
+  set_time_limit(120s)
+  tab = open_game("/?dam=2")
+  melt(tab, "12 30")
+  tab.click("Undo")
+  saved = tab.stored(:local, "crossword-dam")
+  make_small_dam(tab)
+  type_at(tab, 2, 1, "zyrh")
+  tab.press("ctrl+z")
+  expect squares(tab) == "HEART ZYR.. PLANT"
+  tab.click("Clear")
+  expect squares(tab) == "..... ..... ....."
+  tab.click("Look up a word")
+  tab.type("Word", "thaw")
+  expect tab.is_visible("THAW is in the list.")
+  tab.press("escape")
+  expect squares(tab) == "..... ..... ....."
+
+  tab.click("Back to the game")
+  expect tab.stored(:local, "crossword-dam") == saved and score(tab)[0] == "1"
+  tab.click("Redo")
+  melt(tab, "40")
+  expect best(tab) == "3 of 3 stars"
+}
+
+test "opening the workshop stops the safe order, and earns nothing by it" {
+  set_time_limit(120s)
+  tab = open_game()
+  tab.click("Watch it")
+  tab.click("Show me")
+  wait(each(1500ms, 4s))
+  open_workshop(tab)
+  wait(3s)
+  tab.back()
+  expect score(tab)[0] == "0" and best(tab) == "0 of 3 stars"
+  melt(tab, "11 23 34")
+  expect best(tab) == "2 of 3 stars"
+}
+
+test "from the workshop, the last game can be picked, and Cancel comes back" {
+  set_time_limit(120s)
+  tab = open_game("/?workshop")
+  tab.click("Dams")
+  tab.click(css(".dam", showing: "Torrent"))
+  tab.click("Cancel")
+  expect tab.address() == "/?workshop" and tab.is_visible("The workshop")
+  tab.click("Dams")
+  tab.click(css(".dam", showing: "First Thaw"))
+  expect tab.address() == "/?dam=1" and not tab.is_visible("The workshop")
+}
+
+test "two tabs share the draft, and Undo in one loses nothing that the other did" {
+  set_time_limit(120s)
+  (first, second) = (open_game("/?workshop"), open_game("/?dam=2"))
+  first.click("3 rows")
+  type_at(first, 1, 1, "at")
+  open_workshop(second)
+  type_at(second, 3, 1, "o")
+  expect squares(first) == "AT.... ...... O....."
+  first.click("Undo")
+  expect squares(second) == "AT.... ...... ......"
+  first.click("Redo")
+  expect squares(second) == "AT.... ...... O....."
+}
+
+test "a stored draft that's been damaged gives way to a blank one" {
+  tab = open_game("/?workshop")
+  tab.store(:local, "crossword-dam-draft", each(`{"dam":"own-AT-L9","name":""}`, "[1"))
+  tab.reload()
+  expect shape(tab) == "6 5 Left 3"
+}
