@@ -71,6 +71,8 @@ aside > * { flex: none }
   overflow-wrap: anywhere;
 }
 
+.segmented [aria-pressed="true"] { box-shadow: inset 0 0 0 2px #4fd1e8 }
+
 .dialog-title {
   display: flex;
   align-items: center;
@@ -86,6 +88,8 @@ aside > * { flex: none }
       "aside" auto / minmax(0, 1fr);
     height: auto;
   }
+
+  main.workshop { grid-template-rows: auto max(20rem, 100svh - 25.5rem) auto }
 }
 
 @media (max-width: 760px), (max-height: 520px) {

@@ -60,7 +60,7 @@ fn press(event: KeyEvent) {
 }
 
 view Page() {
-  <main class="dark" on.keydown={press(event)}>
+  <main class="dark" class.workshop={travel.is_in_workshop} on.keydown={press(event)}>
     <header>
       <h1>"The Crossword Dam"</h1>
       <button class="small" on.click={@overlay = :picker}><Icon name={icons.map}/>"Dams"</button>

@@ -184,3 +184,46 @@ test "a stored draft that's been damaged gives way to a blank one" {
   tab.reload()
   expect shape(tab) == "6 5 Left 3"
 }
+
+fn open_phone(address: Str) -> BrowserTab {
+  tab = test_tabs.open_blank_tab()
+  tab.add_touch_screen()
+  tab.resize(390, 844)
+  tab.set_frame_rate(5)
+  tab.visit(address)
+  tab
+}
+
+fn tap_each(tab: BrowserTab, targets: [Str]) {
+  for target in targets { tab.tap(target) }
+}
+
+test "case 8: a dam can be made, won and removed by touch alone, on a phone" {
+  set_time_limit(120s)
+  tab = open_phone("/")
+  tap_each(tab, ["Dams", "Make a dam", "5 columns", "3 rows", "H", "E", "A", "R", "T"])
+  tap_each(tab, [square(1, 4), "Down", "T", "X", "Backspace", "Gap", "Across", square(3, 0)])
+  tap_each(tab, ["P", "L", "A", "N", "T"])
+  expect squares(tab) == "HEART ..... PLANT" and said(tab) == "It’s ready, with par 2."
+  tab.tap("Play")
+  playing.wait_for_ice(tab)
+  tap_each(tab, [square(1, 1), square(3, 1)])
+  expect best(tab) == "3 of 3 stars"
+
+  tap_each(tab, ["Dams", "Remove Homemade dam"])
+  expect tab.count(css(".homemade li")) == 0
+  follow(tab, small_dam)
+  expect message(tab).starts_with("The lake is free")
+  expect homemade(tab) == ["Homemade dam Par 2, 3 of 3 stars"]
+}
+
+test "the largest draft, its keys and its verdict all show on a phone at once" {
+  tab = open_phone("/?workshop")
+  tap_each(tab, ["9 columns", "8 rows", square(8, 8), "Q"])
+  wait(1s)
+  expect not tab.overflows_horizontally(css("html"))
+  expect tab.bounding_box(square(1, 0)).y >= 0.0 and tab.bounding_box(square(8, 8)).width >= 30.0
+  expect tab.bounding_box("Q").width >= 30.0
+  undo = tab.bounding_box("Undo")
+  expect undo.y + undo.height <= 844.0
+}

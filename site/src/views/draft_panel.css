@@ -71,6 +71,17 @@
 
 .keys { font-size: 0.82rem }
 
+@media (max-width: 760px), (max-height: 520px) {
+  .verdict, .tools { order: -1 }
+
+  .verdict {
+    padding: 0.25rem 0.75rem 0.6rem;
+    font-size: 0.9rem;
+  }
+
+  .title h2 { font-size: 1.1rem }
+}
+
 @media (hover: none) and (pointer: coarse) {
   .keys { display: none }
 }

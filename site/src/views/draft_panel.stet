@@ -2,12 +2,13 @@
 import browser
 import icons { Icon }
 import widgets/toasts
+import ../bench { Change }
 import ../choice { unnamed }
 import ../notice { fault_text }
-import ../rules/design { Height, Side, Width }
-import ../rules/runs { Direction }
+import ../rules/design { Height, Width }
 import ../travel
 import ../workshop
+import ./keypad { Keypad }
 
 pub view DraftPanel(on.look_up) {
   <div class="title">
@@ -17,8 +18,9 @@ pub view DraftPanel(on.look_up) {
   <Verdict/>
   <Tools on.look_up={on.look_up()}/>
   <Shape/>
+  <Keypad/>
   <p class="muted keys">
-    "Pick a square and type. Space leaves a gap, the arrow keys move, and Enter turns the corner."
+    "Pick a square and type. Space leaves a gap, the arrow keys move, and Enter switches between across and down."
   </p>
 }
 
@@ -80,53 +82,25 @@ view Shape() {
   live design = workshop.design
 
   <div class="shape">
-    <Choices label="Typing">
-      for direction in Direction.all {
-        <button aria-pressed={direction == workshop.direction} on.click={workshop.turn(direction)}>
-          if direction == :across { "Across" } else { "Down" }
-        </button>
-      }
-    </Choices>
-    <Choices label="Columns">
+    <Options label="Columns">
       for width in 4..=9 {
-        <button
-          aria-label="{width} columns"
-          aria-pressed={width == @design.width()}
-          on.click={workshop.make(:width(Width(width)))}
-        >
-          {width}
-        </button>
+        <Option change={:width(Width(width))} is_set={width == @design.width()} aria-label="{width} columns">{width}</Option>
       }
-    </Choices>
-    <Choices label="Rows">
+    </Options>
+    <Options label="Rows">
       for height in 3..=8 {
-        <button
-          aria-label="{height} rows"
-          aria-pressed={height == @design.height()}
-          on.click={workshop.make(:height(Height(height)))}
-        >
-          {height}
-        </button>
+        <Option change={:height(Height(height))} is_set={height == @design.height()} aria-label="{height} rows">{height}</Option>
       }
-    </Choices>
-    <Choices label="Valley">
-      for side in Side.all {
-        <button aria-pressed={side == @design.valley} on.click={workshop.make(:valley(side))}>
-          if side == :left { "Left" } else { "Right" }
-        </button>
-      }
-    </Choices>
-    <Choices label="Spur">
+    </Options>
+    <Options label="Valley">
+      <Option change={:valley(:left)} is_set={@design.valley == :left}>"Left"</Option>
+      <Option change={:valley(:right)} is_set={@design.valley == :right}>"Right"</Option>
+    </Options>
+    <Options label="Spur">
       for column in 2..@design.width() {
-        <button
-          aria-label="Spur in column {column}"
-          aria-pressed={column == @design.spur}
-          on.click={workshop.make(:spur(column))}
-        >
-          {column}
-        </button>
+        <Option change={:spur(column)} is_set={column == @design.spur} aria-label="Spur in column {column}">{column}</Option>
       }
-    </Choices>
+    </Options>
     <label for="dam-name">"Name"</label>
     <input
       id="dam-name"
@@ -138,7 +112,14 @@ view Shape() {
   </div>
 }
 
-view Choices(label: Str, children: view()) {
+view Options(label: Str, children: view()) {
   <span aria-hidden="true">{label}</span>
   <div class="segmented" role="group" aria-label={label}>children()</div>
+}
+
+// Any of these can be undone, so a quick second press counts even if the page has scrolled.
+view Option(change: Change, is_set: Bool, children: view(), ...button) {
+  <button aria-pressed={is_set} data-allow-double-press="" on.click={workshop.make(change)} ...>
+    children()
+  </button>
 }
