@@ -19,7 +19,7 @@ import ./views/dialogs { Checking, Freezing }
 import ./views/draft_panel { DraftPanel }
 import ./views/draft_stage { DraftStage }
 import ./views/help { Help }
-import ./views/panel { Controls, News, SafeOrderOffer, Score }
+import ./views/panel { Controls, CopyOffer, News, SafeOrderOffer, Score }
 import ./views/picker { Picker }
 import ./views/preview { Preview }
 import ./views/stage { Stage }
@@ -110,6 +110,7 @@ view Game() {
     <Preview/>
     <ShortestWords on.look_up={@overlay = :word_list}/>
     <SafeOrderOffer/>
+    <CopyOffer/>
   </aside>
 }
 

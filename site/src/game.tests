@@ -116,5 +116,6 @@ test "with no help, the page gives par and nothing about where the safe order go
     The two-letter words
     [Look up a word]
     This dam has a verified safe order. [Watch it]
+    Make it your own. [Edit a copy]
     """
 }

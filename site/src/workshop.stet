@@ -3,6 +3,7 @@ import json { Json }
 import storage
 import ./bench { Bench, Change, Draft }
 import ./checking { check_aside }
+import ./game
 import ./link { Link }
 import ./rules/design { Design, blank_design }
 import ./rules/grid { Spot }
@@ -57,6 +58,13 @@ pub fn turn(direction: Direction) { @bench.direction = direction }
 pub fn make(change: Change) {
   @bench.make(change)
   store_draft()
+}
+
+// Only a homemade dam's name goes with it, so that a copy doesn't pass for one of ours.
+pub fn edit_a_copy() {
+  copied = Design.from_grid(game.puzzle.dam.grid) else panic("every dam fits the workshop")
+  make(:replace(Draft { design: copied, name: travel.game_link.name }))
+  travel.go_to_workshop()
 }
 
 pub fn undo() {

@@ -69,13 +69,14 @@
   font-size: 0.82rem;
 }
 
-.verified {
+.verified, .copy {
   display: flex;
   align-items: center;
   gap: 0.5rem;
-  margin-top: auto;
   color: var(--muted-foreground);
 }
+
+.verified { margin-top: auto }
 
 @media (max-width: 760px), (max-height: 520px) {
   .score { gap: 1rem }

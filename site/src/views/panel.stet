@@ -8,6 +8,7 @@ import ../link { Link }
 import ../notice { result_text }
 import ../saved
 import ../travel
+import ../workshop
 import ./stars { Stars }
 
 pub view Score() {
@@ -99,6 +100,16 @@ pub view SafeOrderOffer() {
     <span>
       "This dam has a verified safe order. "
       <button class="link" on.click={await offer()}>"Watch it"</button>
+    </span>
+  </p>
+}
+
+pub view CopyOffer() {
+  <p class="copy">
+    <Icon name={icons.hammer}/>
+    <span>
+      "Make it your own. "
+      <button class="link" on.click={workshop.edit_a_copy()}>"Edit a copy"</button>
     </span>
   </p>
 }

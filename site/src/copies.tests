@@ -1,0 +1,99 @@
+// Edit a copy, on the page.
+import test_tabs { BrowserTab, css, wait }
+import ./making { can_play, shape, small_draft, squares, type_at, verdict, verdict_now }
+import ./playing { best, follow, melt, open_game, score, small_dam, title, wait_for_ice }
+
+with test_tabs
+
+fn pick(tab: BrowserTab, name: Str) {
+  tab.click("Dams")
+  tab.click(css(".dam", showing: name))
+}
+
+test "case 4: a copy is unmelted, and shares no stars, melts or help with its original" {
+  set_time_limit(120s)
+  tab = open_game("/?dam=2")
+  tab.click("Hint")
+  melt(tab, "12 30")
+  tab.click("Edit a copy")
+  expect squares(tab) == "HORNET O..E.H R..A.E NEARLY" and verdict(tab) == "It’s ready, with par 3."
+  tab.click("Copy link")
+  expect (tab.copied() else "").ends_with("/?dam=own-HORNET-O..E.H-R..A.E-NEARLY-L3")
+  tab.click("Right")
+  expect verdict(tab) == "It’s ready, with par 2."
+  tab.click("Play")
+  wait_for_ice(tab)
+  melt(tab, "14 44")
+  expect best(tab) == "3 of 3 stars"
+
+  pick(tab, "Hornet Gap")
+  expect best(tab) == "0 of 3 stars" and score(tab)[0] == "2"
+  melt(tab, "40")
+  expect tab.has_text(css(".news"), "3 melts, right on par, with help.")
+}
+
+test "help on an unchanged copy counts only on the copy" {
+  set_time_limit(120s)
+  tab = open_game("/?dam=2")
+  tab.click("Edit a copy")
+  expect verdict(tab) == "It’s ready, with par 3."
+  tab.click("Play")
+  wait_for_ice(tab)
+  tab.click("Hint")
+  melt(tab, "12 30 40")
+  expect best(tab) == "2 of 3 stars"
+
+  pick(tab, "Hornet Gap")
+  expect best(tab) == "0 of 3 stars" and score(tab)[0] == "0"
+  melt(tab, "12 30 40")
+  expect best(tab) == "3 of 3 stars"
+}
+
+test "case 5: narrowing a copy, and making it, can each be undone" {
+  set_time_limit(120s)
+  tab = small_draft()
+  tab.type("Name", "Thaw")
+  pick(tab, "The Last Lake")
+  tab.click("Edit a copy")
+  expect verdict(tab) == "It’s ready, with par 14." and shape(tab) == "9 8 Right 6"
+  expect tab.value("Name") == ""
+  tab.click("4 columns")
+  expect shape(tab) == "4 8 Right 3"
+  tab.click("Undo")
+  expect squares(tab)
+    == "AGAIN.... .R.SOBER. LAB..A..S AT..SNAIL METHOD..Y B.REWARD. .TAR.G.E. ..MODERN."
+  expect verdict(tab) == "It’s ready, with par 14." and shape(tab) == "9 8 Right 6"
+  tab.click("Undo")
+  expect squares(tab) == "HEART ..... PLANT" and shape(tab) == "5 3 Left 3"
+  expect tab.value("Name") == "Thaw"
+}
+
+test "a copy of a homemade dam has its name, and playing it under another renames it" {
+  set_time_limit(120s)
+  tab = open_game("{small_dam}&name=Thaw")
+  wait_for_ice(tab)
+  tab.click("Edit a copy")
+  expect tab.value("Name") == "Thaw" and verdict(tab) == "It’s ready, with par 2."
+  tab.type("Name", "Frost")
+  tab.click("Play")
+  expect title(tab) == "Frost" and playing.homemade(tab) == ["Frost Par 2, 0 of 3 stars"]
+}
+
+test "case 7: a tangled draft is never ready, and no late answer replaces a newer verdict" {
+  set_time_limit(120s)
+  tab = open_game()
+  follow(tab, "/?dam=own-{"A.A.A.A.A-.A.A.A.A.-".repeat(4)}L2")
+  expect score(tab)[1] == "4"
+  tab.click("Edit a copy")
+  type_at(tab, 7, 1, "    a a a")
+  type_at(tab, 8, 1, "zero a a ")
+  expect verdict_now(tab) == "Checking…" and not can_play(tab)
+  if each(false, true) {
+    expect verdict(tab) == "It’s too tangled to check." and not can_play(tab)
+  }
+
+  type_at(tab, 1, 2, "q")
+  expect verdict_now(tab) == "AQA and QA aren’t in the word list."
+  wait(5s)
+  expect verdict_now(tab) == "AQA and QA aren’t in the word list." and not can_play(tab)
+}
