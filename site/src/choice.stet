@@ -37,6 +37,13 @@ pub proof fn keys_differ(a: Choice, b: Choice) {
   if b is :own(design) { key_leads_back(design) }
 }
 
+// A homemade dam's key is never taken for another kind of dam's.
+pub proof fn own_key_leads_back(design: Design) {
+  claim Choice.from_key(Choice.own(design).key()) == :own(design)
+
+  key_leads_back(design)
+}
+
 pub fn Choice.from_key(key: Str) -> Choice? {
   if Design.from_key(key) is some(design) { return :own(design) }
   if Date.parse(key) is some(date) { return :daily(date) }

@@ -10,7 +10,9 @@ pub fn open_workshop(tab: BrowserTab) {
 // Rows and columns count from 1 here, as they do in the ticket and on the page.
 pub fn type_at(tab: BrowserTab, row: Int, column: Int, text: Str) {
   tab.click(square(row, column - 1))
-  for key in text.chars { tab.press(if key == ' ' { "space" } else { "{key}" }) }
+  for key in text.chars {
+    tab.press(if key == ' ' { "space" } else { "{key}" })
+  }
 }
 
 pub fn verdict_now(tab: BrowserTab) -> Text { tab.texts(css(".verdict [role=status]")).join(" ") }

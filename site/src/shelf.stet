@@ -21,7 +21,15 @@ pub fn Shelf.put_first(edit self, dam: Str, name: Str, par: Int) {
   claim @listed().first() == Entry { dam, name, par }
   claim @listed()[1..] == (old self).listed().filter(entry => entry.dam != dam)
 
+  proof filters_commute(@entries, dam)
   @entries = [Entry { dam, name, par }] + @entries.filter(entry => entry.dam != dam)
+}
+
+proof fn filters_commute(entries: [Entry], dam: Str) {
+  claim entries.filter(entry => entry.dam != dam).filter(entry => entry.is_listed)
+    == entries.filter(entry => entry.is_listed).filter(entry => entry.dam != dam)
+
+  if entries.size > 0 { filters_commute(entries[..entries.size - 1], dam) }
 }
 
 pub fn Shelf.remove(edit self, dam: Str) {

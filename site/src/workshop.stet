@@ -8,6 +8,7 @@ import ./link { Link }
 import ./rules/design { Design, blank_design }
 import ./rules/grid { Spot }
 import ./rules/runs { Direction }
+import ./saved
 import ./search/verdict { Checked, verdict_so_far }
 import ./travel
 
@@ -55,26 +56,39 @@ pub fn move_to(spot: Spot) { @bench.move_to(spot) }
 
 pub fn turn(direction: Direction) { @bench.direction = direction }
 
+// The draft is all that any change to it saves, so no dam's stars or saved game can change.
 pub fn make(change: Change) {
+  claim never uses Storage.set except [store_draft]
+
   @bench.make(change)
   store_draft()
 }
 
 // Only a homemade dam's name goes with it, so that a copy doesn't pass for one of ours.
 pub fn edit_a_copy() {
+  claim never uses Storage.set except [store_draft]
+
   copied = Design.from_grid(game.puzzle.dam.grid) else panic("every dam fits the workshop")
   make(:replace(Draft { design: copied, name: travel.game_link.name }))
   travel.go_to_workshop()
 }
 
 pub fn undo() {
+  claim never uses Storage.set except [store_draft]
+
   @bench.undo()
   store_draft()
 }
 
 pub fn redo() {
+  claim never uses Storage.set except [store_draft]
+
   @bench.redo()
   store_draft()
 }
 
-fn store_draft() { @slot.set(StoredDraft { dam: @design.key(), name: @name }) }
+fn store_draft() {
+  claim never uses saved.record
+
+  @slot.set(StoredDraft { dam: @design.key(), name: @name })
+}

@@ -84,12 +84,24 @@ view Shape() {
   <div class="shape">
     <Options label="Columns">
       for width in 4..=9 {
-        <Option change={:width(Width(width))} is_set={width == @design.width()} aria-label="{width} columns">{width}</Option>
+        <Option
+          change={:width(Width(width))}
+          is_set={width == @design.width()}
+          aria-label="{width} columns"
+        >
+          {width}
+        </Option>
       }
     </Options>
     <Options label="Rows">
       for height in 3..=8 {
-        <Option change={:height(Height(height))} is_set={height == @design.height()} aria-label="{height} rows">{height}</Option>
+        <Option
+          change={:height(Height(height))}
+          is_set={height == @design.height()}
+          aria-label="{height} rows"
+        >
+          {height}
+        </Option>
       }
     </Options>
     <Options label="Valley">
@@ -98,7 +110,13 @@ view Shape() {
     </Options>
     <Options label="Spur">
       for column in 2..@design.width() {
-        <Option change={:spur(column)} is_set={column == @design.spur} aria-label="Spur in column {column}">{column}</Option>
+        <Option
+          change={:spur(column)}
+          is_set={column == @design.spur}
+          aria-label="Spur in column {column}"
+        >
+          {column}
+        </Option>
       }
     </Options>
     <label for="dam-name">"Name"</label>

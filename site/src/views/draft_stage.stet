@@ -41,6 +41,8 @@ fn leaks_in(grid: Grid) -> Dam {
 
 // These keys work wherever the focus is, apart from in a field.
 pub fn press(event: KeyEvent) {
+  claim never uses Storage.set except [workshop.store_draft]
+
   if event.in_text_field { return }
   if @listener.press(event, commands) is some(action) {
     if action == :undo { workshop.undo() } else { workshop.redo() }
