@@ -52,3 +52,13 @@ test "two tabs that open dams at the same time both get them listed" {
   expect homemade(first).size == 2 and homemade(second) == homemade(first)
   expect title(first) == "One" and title(second) == "Two"
 }
+
+test "each dam's Remove button is beside it and in the list, however long its name is" {
+  set_time_limit(120s)
+  tab = open_game("{small_dam}&name={"W".repeat(30)}")
+  wait_for_ice(tab)
+  follow(tab, harder_dam)
+  tab.resize(each(390, 1280), 844)
+  tab.click("Dams")
+  expect not tab.overflows_horizontally(css("dialog, .homemade li, html"))
+}

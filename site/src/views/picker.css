@@ -41,6 +41,11 @@ h3 {
   margin: 0;
 }
 
+.homemade .dam {
+  flex: 1;
+  align-self: stretch;
+}
+
 .dam {
   display: grid;
   grid-template-columns: auto 1fr;
