@@ -89,3 +89,15 @@ test "a check can be canceled, and its dam doesn't open afterward" with test_tab
   wait(1s)
   expect tab.address() == "/?dam=2" and title(tab) == "Hornet Gap"
 }
+
+test "a complaint waits until its tab is looked at, and then goes by itself" with test_tabs {
+  set_time_limit(120s)
+  tab = open_game("/?dam=2")
+  tab.visit("/?dam=own-HEART-.....-.....-L3")
+  tab.hide()
+  wait(1m)
+  tab.show()
+  expect complaints(tab).size == 1
+  wait(16s)
+  expect complaints(tab).is_empty()
+}

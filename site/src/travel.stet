@@ -114,10 +114,17 @@ fn open(take link: Link, was_returning: Bool) {
   @is_in_workshop = false
 }
 
-// The reason stays until it's dismissed, since a link may be opened in a tab that's out of sight.
 fn turn_back(reason: Str) {
-  toasts.show(reason, kind: :error, duration: 0s)
+  complain(reason)
   return_instead(way_back())
+}
+
+// A link may be opened in a tab that's out of sight, where a toast would go unread.
+action complain(reason: Text) {
+  restart if running
+
+  while not Window.is_visible() { await Window.wait_for(["visibilitychange"]) }
+  toasts.show(reason, kind: :error, duration: 15s)
 }
 
 fn return_instead(address: Href) {
