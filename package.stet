@@ -7,5 +7,6 @@ limits site
   only site/src/play may use site/src/rules/puzzle.Puzzle.answer, site/src/search/advice.advise
   only site/src/game may use site/src/play.Play.hint, site/src/play.Play.reveal_safe_order
   only site/src/search/ may use site/src/search/solver.solve
+  only site/src/checking may use site/src/search/verdict.check_design
 
 ui site/

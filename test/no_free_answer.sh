@@ -128,4 +128,29 @@ pub view Planted() {
 }
 END
 
+expect "error: other-route" "a handler asks the workshop's search about the game" <<'END'
+import ./checking { check_aside }
+import ./game
+import ./rules/design { Design }
+
+pub view Planted() {
+  var is_stuck = false
+
+  fn ask() {
+    checked = await check_aside(Design.from_grid(game.dam.grid) else return)
+    @is_stuck = checked.verdict is :unready(_)
+  }
+
+  <button on.click={await ask()}>"Stuck: {@is_stuck}"</button>
+}
+END
+
+expect "error: other-route" "a view asks the workshop's verdict for its answer" <<'END'
+import ./workshop
+
+pub view Planted() {
+  if workshop.verdict is some(:ready(puzzle)) { "Row {puzzle.answer()[0].row}" }
+}
+END
+
 exit $status
