@@ -227,3 +227,8 @@ test "the largest draft, its keys and its verdict all show on a phone at once" {
   undo = tab.bounding_box("Undo")
   expect undo.y + undo.height <= 844.0
 }
+
+test "nothing that a restless maker does breaks the page" {
+  set_time_limit(120s)
+  small_draft().run_random_steps(60)
+}

@@ -1,4 +1,5 @@
 import test_tabs { BrowserTab, TestColor, css, wait }
+import ../making { small_draft, type_at }
 import ../playing { melt, open_game, square }
 
 with test_tabs
@@ -131,4 +132,37 @@ test "each block has its own letter: O and U are hollow, and T and I aren't" {
   blocks = [(1, 3), (1, 4), (1, 5), (3, 3)]
   expect blocks.map(((row, column)) => has_ink_in_the_middle(tab, row, column))
     == [false, false, true, true]
+}
+
+// Reads a draft of 5 columns by 3 rows back from the pixels, with `X` for a marked letter.
+fn painted_draft(tab: BrowserTab) -> Text {
+  wait(2s)
+  var picture = ""
+  for row in 1..=3 {
+    for column in 0..5 {
+      color = color_of(tab, "middle", row, column)
+      picture.add(match color.r {
+        _ if color.a == 0 => "."
+        _ if color.r > color.g + 40 => "X"
+        0..=100 => "~"
+        101..=199 => "D"
+        else => "W"
+      })
+    }
+
+    picture.add(" ")
+  }
+
+  picture.trim()
+}
+
+test "the workshop's picture marks a run that isn't a word, and shows the water and the sides" {
+  set_time_limit(120s)
+  tab = small_draft()
+  expect painted_draft(tab) == "WWWWW ..... DDDDD" and sides_under(tab, 3, [0, 4]) == "_^"
+  type_at(tab, 3, 3, "x")
+  expect painted_draft(tab) == "WWWWW ..... XXXXX"
+  type_at(tab, 1, 5, " ")
+  tab.click("Right")
+  expect painted_draft(tab) == "WWWW~ ~~~~~ XXXXX" and sides_under(tab, 3, [0, 4]) == "^_"
 }
