@@ -2,7 +2,7 @@
 
 A glacier holds back a lake with a wall of ice that's shaped like a crossword. Melt one letter at a time, leaving only real words behind, until the lake runs into the empty valley. Keep the village dry.
 
-There are eighteen dams in order of difficulty, a dam for each day, and random ones in three sizes. It's a web page written in Stet, and drawn on a 2D canvas. Stet's pages are experimental, and this one has only been tried in Chromium.
+There are eighteen dams in order of difficulty, a dam for each day, random ones in three sizes, and a workshop for making your own. It's a web page written in Stet, and drawn on a 2D canvas. Stet's pages are experimental, and this one has only been tried in Chromium.
 
     stet run --watch    # serves it at http://127.0.0.1:8080, with Node 22.15 or later
     stet test           # the page's tests need Chromium
@@ -26,15 +26,17 @@ The browser keeps your stars, and your melts and help on each dam, won or not, u
 
 ## Making a dam
 
-**Make a dam**, in the list of dams, opens the workshop. A draft has 4 to 9 columns and 3 to 8 rows, a valley on either side, and a spur in any column but the outer two. Pick a square and type, across or down. Space leaves a gap, and Backspace empties the square and moves back. **Edit a copy** replaces the draft with the dam that's being played, unmelted. Every change can be undone and redone until a reload, and the draft itself survives one.
+**Make a dam**, in the list of dams, opens the workshop. A draft has 4 to 9 columns and 3 to 8 rows, a valley on either side, and a spur in any column but the outer two. Pick a square and type, across or down. Space leaves a gap, Backspace empties the square and moves back, the arrow keys move, and Enter switches direction. A finger uses the keys on the page. **Edit a copy** replaces the draft with the dam that's being played, unmelted, and keeps the name only of a homemade one.
 
-After every change the workshop says the first of these that applies: some runs aren't in the word list, water already reaches the village, it already reaches the valley, there's no safe order, the dam is too tangled to check, or it's ready, with its par. **The search gives up after looking at 20,000 positions,** on every machine. **Play** and **Copy link** work only while the draft is ready.
+Every change can be undone and redone until a reload, also by Ctrl+Z and Ctrl+Shift+Z, and the draft itself survives one. Typing a name is one step. **Clear** leaves the size, the valley, the spur and the name. Tabs share one draft, and a change in one is a step to undo in the others. The game waits while the workshop is open, but **Watch it** stops, and the melts that it had shown are taken back.
+
+After every change the workshop says the first of these that applies: some runs aren't in the word list, water already reaches the village, it already reaches the valley, there's no safe order, the dam is too tangled to check, or it's ready, with its par. **The search gives up after looking at 20,000 positions,** on every machine. That took half a second in Chromium, in a worker, so typing goes on. **Play** and **Copy link** work only while the draft is ready.
 
 The workshop shows par, and never the order. Using it isn't help, and help on a copy counts only on the copy. So **a copy can give clues** to its original for free: empty a letter and see whether par drops, or watch the copy's safe order.
 
-A link holds the whole dam, and no answer, as in `?dam=own-HORNET-O..E.H-R..A.E-NEARLY-L3&name=Wasps`. That's the rows, with dots for gaps, then L or R for the valley's side, and the spur's column. Opening it checks the dam afresh. If any link names no dam, or one that isn't ready, the page says what's wrong, and returns to the last game, or the first dam.
+A link holds the whole dam, and no answer, as in `?dam=own-HORNET-O..E.H-R..A.E-NEARLY-L3&name=Wasps`. That's the rows, with dots for gaps, then L or R for the valley's side, and the spur's column, all in capitals. A name is cut to 30 characters, counted as Unicode code points, and one that's blank is no name. Opening a link checks the dam afresh. If any link names no dam, or one that isn't ready, the page says what's wrong, and returns to the last game, or the first dam.
 
-The same squares, valley and spur are the same dam, whatever its name. "Homemade", in the list of dams, has each that has been opened, latest first. Removing one keeps its stars and its game.
+The same squares, valley and spur are the same dam, whatever its name. "Homemade", in the list of dams, has each that has been opened, latest first. It has the name in the link that was opened last, so a link with no name makes it "Homemade dam" again. Removing one keeps its stars and its game. Opening its link lists it again, and so does reloading that link, but the page's own return to the last game doesn't.
 
 ## The rules that it keeps
 
@@ -71,16 +73,23 @@ The brief left these open:
 - **Rule 8.** Starting over and then undoing gives the same melts in the same order, the same squares, the same help and the same steps to undo.
 - **Rule 9.** Melts without help, on the dam or anywhere in its history, only ever come from melting in a game that has no help, or from reopening one that was saved with none.
 - **A game's stars** are none unless it's won, and then those given above for its melts, par and help. Any hint or look at the safe order counts as help, and no move but starting over clears it.
-- **Rule 5.** Recording a game keeps the better of its stars and the old ones under its own key, and changes no other dam's. No two dams have the same key, and a numbered dam's key goes with that dam's puzzle. The compiler checks that nothing else writes to storage, apart from the sound's switch.
+- **Rule 5.** Recording a game keeps the better of its stars and the old ones under its own key, and changes no other dam's. No two dams have the same key, and a numbered dam's key goes with that dam's puzzle. The compiler checks that nothing else writes to storage, apart from the sound's switch, the draft and the list of homemade dams.
 - **Rule 7.** Recording a game saves its melts and help, and changes no other dam's. Reopening a dam brings back its help, and makes its saved melts again up to the first that's refused.
+- **Rule 11, for playing.** A homemade dam can be in play only with a puzzle that has just its own squares, and so with a safe order that has passed the real rules.
+- **The verdict's first three faults** are each given exactly when they're the first that applies. A draft is called ready only with a puzzle for its squares as they now stand, so a late answer about another draft is never shown. That **Play** and **Copy link** go by that verdict is only tested.
+- **Rule 12.** A homemade dam's key leads back to the same squares, valley and spur, and no other text does. Putting the key and the name in an address, and reading them back, are only tested.
+- **A draft** always has an allowed size and spur, and only capitals and gaps. Writing in a square changes no other. Resizing keeps the squares that still fit, adds only gaps, and moves the spur only as far as it must.
+- **The homemade list.** Listing a dam puts it first, once, and keeps the others in order. Removing one removes no other.
 
-The proofs are about calls that return. They take on trust the word list, and a few short helpers that read a square, tell its kind and spell a run, which are tested. They stop at the browser's storage: writing and reading it are only tested, as is that a game is recorded into the progress that was there, and stars or help that someone edits there are believed.
+The proofs are about calls that return. They take on trust the word list, and a few short helpers that read a square, tell its kind, spell a run and lay out a homemade dam's lake and low ground, which are tested. They stop at the browser's storage: writing and reading it are only tested, as is that a game is recorded into the progress that was there, and stars or help that someone edits there are believed.
 
 ## What the compiler checks
 
-**Rule 10.** A puzzle's safe order is private, and the only way to it from a view or a handler is **Watch it**. The only way to a hint or to the solver's answer is **Hint**. Both mark the game as helped. test/no_free_answer.sh plants ways round this, and expects `stet check` to refuse each.
+**Rule 10.** A puzzle's safe order is private, and the only way to it from a view or a handler is **Watch it**. The only way to a hint or to the solver's answer is **Hint**. Both mark the game as helped. The workshop's search hands back a puzzle, whose order is just as private, and only the workshop and the opening of a link can start it. test/no_free_answer.sh plants ways round this, and expects `stet check` to refuse each.
 
 That doesn't stop an answer that's written out by hand, code that does a search of its own, or a constant in game.stet, play.stet or search/, which may call those functions. A test pins all that's said beside the second dam before any move.
+
+**Rule 13.** Changing the draft, undoing, redoing and **Edit a copy** write to storage only by the one function that saves the draft, and that never records a game. That the workshop's buttons do nothing else is only tested.
 
 ## What's checked as it runs
 
@@ -89,24 +98,28 @@ That doesn't stop an answer that's written out by hand, code that does a search 
 ## What's only tested
 
 - **That par is the fewest melts.** A search of every melt confirms it for all eighteen dams, twenty daily and random ones, and 150 tiny ones.
+- **That a draft's par is the fewest melts, that "no safe order" is true, and which runs are named.** These are compared with plain versions on 400 small drafts. A copy of each of the eighteen dams, and of twelve others, is ready with the same par.
+- **The draft's cursor, Undo and Redo,** by examples, and by random edits against a plain model.
 - **That a hint is a shortest way on, or is right to say there's none.** On eight of the eighteen dams, every position is listed, and a hint is tried at each dead end and at up to 300 or so of the others. A search that takes too long says that it couldn't find a way.
 - **Rule 6.** The tests pin the word list, the eighteen dams and some eighty daily and random ones, and make two of those in the browser too. A change to the freezer that alters none of them would get by.
 - That the freezer finishes, and makes dams of the right size and about the right par.
 - The trusted helpers, the preview's tints and the pieces that a refusal names, against the rules written a second time, in random games on the eighteen dams.
-- The page itself: clicks, keys and taps, the preview and the messages, that each button makes its move on the player's game, that each move is saved, two tabs, links, where Cancel and Back lead, and fitting a phone. Tests read the ice, the water, the glow and the signs back from the canvas's pixels.
+- The page itself: clicks, keys and taps, the preview and the messages, that each button makes its move on the player's game, that each move is saved, two tabs, links, where Cancel and Back lead, the workshop by keyboard and by touch, and fitting a phone. Tests read the ice, the water, the glow, the marks and the signs back from the canvas's pixels.
 
-The scenery has only been looked at. The sounds run in the tests, but nobody has listened to them.
+Page tests simulate the worker, so the real one has only been run by hand. The scenery has only been looked at. The sounds run in the tests, but nobody has listened to them.
 
 ## The code
 
 | In site/src | What it has |
 |-|-|
-| rules/ | The grid, the words, the water, the melt and the verified puzzle, with their claims |
-| search/ | The solver, the hints, and the freezer that makes new dams |
-| campaign.stet, choice.stet, notice.stet | The eighteen dams, how a dam is named, and the messages |
+| rules/ | The grid, the words, the water, the melt, the verified puzzle and a homemade dam's design, with their claims |
+| search/ | The solver, the hints, the verdict on a design, and the freezer that makes new dams |
+| campaign.stet, choice.stet, link.stet, notice.stet | The eighteen dams, how a dam is named, and the messages |
 | play.stet, progress.stet | A game with its history and its help, and the stars that it earns, with their claims |
+| bench.stet, shelf.stet | A draft with its cursor and history, and the list of homemade dams |
+| workshop.stet, checking.stet | The workshop's state, and the worker that checks a design |
 | game.stet, travel.stet, saved.stet, sound.stet | The page's state: the game, its address, storage and sound |
 | paint/ | The picture |
 | app.stet, commands.stet, views/ | The page, its shortcuts and its parts |
 
-It uses Stet's look, icons, dialogs, toasts, tooltips and shortcuts. It leaves out extra/undo, which can't clear what could be redone without adding a step; extra/data_table, since the list of dams is a set of buttons with nothing to sort; and widgets/list_keys, which moves along one axis where the dam has two.
+It uses Stet's look, icons, dialogs, toasts, tooltips and shortcuts, and extra/undo for the draft. The game's own history leaves out extra/undo, which can't clear what could be redone without adding a step. The page also leaves out extra/data_table, since the list of dams is a set of buttons with nothing to sort, and widgets/list_keys, which moves along one axis where the dam has two.
