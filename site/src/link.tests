@@ -41,8 +41,9 @@ test "a link's dam plays like any other, and is passed on with its name" with te
   expect tab.address().starts_with("/?dam=river-")
 }
 
-// Each toast ends with the button that dismisses it.
+// A complaint comes with the next frame, and ends with the button that dismisses it.
 fn complaints(tab: BrowserTab) -> List<Text> {
+  wait(250ms)
   tab.texts(css(".toast")).map(text => Text(text.trim_suffix(" ×")))
 }
 

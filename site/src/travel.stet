@@ -119,11 +119,12 @@ fn turn_back(reason: Str) {
   return_instead(way_back())
 }
 
-// A link may be opened in a tab that's out of sight, where a toast would go unread.
+// A link may be opened in a tab that's out of sight, where a toast would go unread. Such a tab has
+// no frames.
 action complain(reason: Text) {
   restart if running
 
-  while not Window.is_visible() { await Window.wait_for(["visibilitychange"]) }
+  _ = await Window.next_frame()
   toasts.show(reason, kind: :error, duration: 15s)
 }
 
