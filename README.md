@@ -10,10 +10,6 @@ There are eighteen dams in order of difficulty, a dam for each day, random ones 
     stet prove
     stet release        # writes the site to site/dist
 
-## A question for the owner
-
-**Should an unchanged copy of a homemade dam have stars of its own?** The ticket says that a copy never shares the original's, and also that the same squares, valley and spur are the same dam. Such a copy has the very same link, so here it's the same dam, with the same stars, game and help, until a square, the valley or the spur is changed. A copy of a numbered, daily or random dam never shares anything.
-
 ## Playing
 
 Click or tap a white letter to melt it. Point at any letter to see what it would leave. Green gaps lead to the valley, and orange ones to the village. The arrow keys and Enter work too, and Z, Y, R and H are undo, redo, start over and hint.
@@ -32,11 +28,11 @@ Every change can be undone and redone until a reload, also by Ctrl+Z and Ctrl+Sh
 
 After every change the workshop says the first of these that applies: some runs aren't in the word list, water already reaches the village, it already reaches the valley, there's no safe order, the dam is too tangled to check, or it's ready, with its par. **The search gives up after looking at 20,000 positions,** on every machine. That took half a second in Chromium, in a worker, so typing goes on. **Play** and **Copy link** work only while the draft is ready.
 
-The workshop shows par, and never the order. Using it isn't help, and help on a copy counts only on the copy. So **a copy can give clues** to its original for free: empty a letter and see whether par drops, or watch the copy's safe order.
+The workshop shows par, and never the order. Using it isn't help, and help on a copy that's another dam counts only on the copy. So **a copy can give clues** to its original for free: empty a letter and see whether par drops, or watch the copy's safe order.
 
 A link holds the whole dam, and no answer, as in `?dam=own-HORNET-O..E.H-R..A.E-NEARLY-L3&name=Wasps`. That's the rows, with dots for gaps, then L or R for the valley's side, and the spur's column, all in capitals. A name is cut to 30 characters, counted as Unicode code points, and one that's blank is no name. Opening a link checks the dam afresh. If any link names no dam, or one that isn't ready, the page says what's wrong, and returns to the last game, or the first dam.
 
-The same squares, valley and spur are the same dam, whatever its name. "Homemade", in the list of dams, has each that has been opened, latest first. It has the name in the link that was opened last, so a link with no name makes it "Homemade dam" again. Removing one keeps its stars and its game. Opening its link lists it again, and so does reloading that link, but the page's own return to the last game doesn't.
+The same squares, valley and spur are the same dam, whatever its name. So an unchanged copy of a homemade dam shares its stars, game and help. A copy of a numbered, daily or random dam shares nothing. "Homemade", in the list of dams, has each that has been opened, latest first. It has the name in the link that was opened last, so a link with no name makes it "Homemade dam" again. Removing one keeps its stars and its game. Opening its link lists it again, and so does reloading that link, but the page's own return to the last game doesn't.
 
 ## The rules that it keeps
 
@@ -53,13 +49,23 @@ The same squares, valley and spur are the same dam, whatever its name. "Homemade
 11. A homemade dam is never played or sent without a verified safe order, whatever is typed or put in a link.
 12. A homemade dam's link opens exactly the dam that was made, in any browser.
 13. Editing a draft never changes any dam's stars or saved game.
+14. A word that **Look up a word** finds is accepted in every melt and every draft, and one that it doesn't find is accepted in none.
+15. A melt that was allowed before words were added to the list is still allowed.
 
 The brief left these open:
 
 - A melt that floods the village is allowed, and loses the game, even if it opens the valley too. It can be undone. A refused melt costs nothing.
 - The dam's sides are sealed, and a spur of rock divides the valley from the village.
-- The list has about 4,400 words and was written by hand, so it lacks some real ones, such as ASTERN, HATCH, PATTER and UNLIT. It stays as it is for now. A single letter may always stand alone.
-- A daily or random dam is made from its date or seed, the word list and the freezer. Changing either of the last two changes those dams, and site/src/links.tests then fails.
+- The list has 4,413 words and was written by hand, so not every real word is in it. A single letter may always stand alone.
+- A daily or random dam is made from its date or seed, the original word list and the freezer. Changing either of the last two changes those dams, and site/src/links.tests then fails.
+
+## The added words
+
+Thirty words, in site/src/rules/added_words.txt, came after links had been sent. They count like any other on every dam, so they can lower a par. Stars that have been earned are kept, though a saved win is scored against today's par when it's shown.
+
+- **Daily and random dams keep their squares** (rule 6). The freezer makes them by the original list, and only then finds their par by the whole list.
+- **A homemade link that opened still opens** (rule 6). More words mean more positions to search. So if the search gives up on a dam that the original list solves within the limit, it goes on for up to ten times as long. If even that isn't enough, the dam keeps its old order and par, which then may not be the fewest. Hints do the same.
+- **"Homemade" shows today's par,** also for a dam that was listed before the words came.
 
 ## What's proved
 
