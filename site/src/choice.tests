@@ -38,3 +38,9 @@ test "no daily or wild dam can be drained in fewer melts than its par, by trying
     expect plain_fewest_melts(puzzle.dam) == puzzle.par()
   }
 }
+
+test "nor can one whose par an added word has lowered" {
+  set_time_limit(120s)
+  puzzle = chosen_by(each("2027-03-05", "2027-05-01", "torrent-464")).puzzle
+  expect plain_fewest_melts(puzzle.dam) == puzzle.par()
+}

@@ -7,7 +7,7 @@ import test_tabs
 import ./campaign { levels }
 import ./freezing { chosen_by }
 import ./playing { open_game, wait_for_ice }
-import ./rules/words { all_words, building_words }
+import ./rules/words { Edition, all_words, building_words }
 
 fn dam_behind(key: Str) -> Text {
   puzzle = chosen_by(key).puzzle
@@ -22,6 +22,14 @@ test dam_behind {
   "2027-01-09"       => "~~~~~~~~ GLOBE..T H.READER O.C.R..A S.HALT.I THAN.E.L ..R.MADE BADGE..R ___#^^^^, par 8"
   "1969-12-31"       => "~~~~~~~~ ATOM.P.S MEN.WASH IN.R.TOE DO.O.TO. .RACKET. ...K.R.. CANYON.. ___#^^^^, par 9"
   "9999-12-31"       => "~~~~~~~~ .FURTHER ..P.E..I SAP.EPIC OMEN.E.H L.ROTATE I....C.S DREAMER. ___#^^^^, par 9"
+}
+
+// By the original list, these had par 8 and 10.
+test "an added word can lower a dam's par, and leaves its squares alone" {
+  expect dam_behind("2027-03-05")
+    == "~~~~~~~~ OPT..M.S .E.THANK .ASHEN.I .S.A.S.L .ANTHILL .N.C.O.. .T.HANDY ^^^^^#__, par 6"
+  expect dam_behind("torrent-464")
+    == "~~~~~~~~~ USAGE.... .A...USE. BLACK.H.H .AM..SODA ADORE.W.N ..U..HEAD PANTHER.L ..TOE...E ___#^^^^^, par 6"
 }
 
 fn fingerprint(lines: [Text]) -> Text { codec.hex(sha256(lines.join("\n"))[..8]) }
@@ -41,9 +49,9 @@ test "the first twenty dams of each kind are as they were" {
 
 // One word more or less may alter only a rare dam, so the list itself is pinned. The freezer also
 // depends on the order of the words that it builds with.
-test "the word list is as it was" {
+test "the original word list is as it was" {
   expect fingerprint(building_words) == "7cb912c342f44320"
-  expect fingerprint(all_words) == "0e10258a0c5f3558"
+  expect fingerprint(all_words.filter(word => Edition.original.has(word))) == "0e10258a0c5f3558"
 }
 
 // Dams can be added at the end.

@@ -2,7 +2,7 @@
 import random { Rng }
 import ../rules/grid { Grid, Spot }
 import ../rules/runs { Direction, Run, all_runs, step }
-import ../rules/words { building_words, is_word }
+import ../rules/words { Edition, building_words }
 
 const longest_word = 7
 
@@ -21,7 +21,7 @@ fn can_crack(word: Str) -> Bool {
   false
 }
 
-fn may_remain(letters: Str) -> Bool { letters.size < 2 or is_word(letters) }
+fn may_remain(letters: Str) -> Bool { letters.size < 2 or Edition.original.has(letters) }
 
 // What one square asks of a word that's written through it.
 type Demand = exactly(u8) | anything | between(before: Text, after: Text)

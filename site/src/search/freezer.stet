@@ -1,5 +1,6 @@
 // Makes new dams. It fills a grid with words, and then keeps thawing and refilling a patch of it,
-// holding on to each change that makes a better puzzle.
+// holding on to each change that makes a better puzzle. It goes by the original word list until the
+// squares are settled, so that adding a word never changes the dam that a link leads to.
 import random { Rng }
 import ../rules/dam { Dam }
 import ../rules/grid { Grid, Spot }
@@ -19,6 +20,7 @@ pub type Freezer { recipe: Recipe, rng: Rng, best: Draft, rounds: Int = 0 }
 
 const usual_rounds = 250
 const solver_patience = 1500
+const final_patience = 20_000
 const worst_score = -1000
 
 // The same recipe and seed always give the same dam.
@@ -36,7 +38,16 @@ pub fn Freezer.work(edit self) -> Puzzle? {
   draft = judge(grid, @recipe)
   if draft.score >= @best.score { @best = draft }
   @rounds += 1
-  if @rounds < usual_rounds { none } else { copy @best.puzzle }
+  if @rounds < usual_rounds { none } else { with_current_par(try @best.puzzle) }
+}
+
+// An added word may have opened a shorter way.
+fn with_current_par(puzzle: Puzzle) -> Puzzle {
+  match solve(puzzle.dam, final_patience) {
+    :found(order) if order.size < puzzle.par() and Puzzle.verify(puzzle.dam, order) is some(it) =>
+      it
+    :found(_) | :impossible | :gave_up => copy puzzle
+  }
 }
 
 // From 0 to 1. Now and then a dam takes some more rounds after this has reached 1.
@@ -59,7 +70,7 @@ fn judge(take grid: Grid, recipe: Recipe) -> Draft {
 
 fn solved(grid: Grid) -> Puzzle? {
   dam = try Dam.of(grid)
-  :found(order) = solve(dam, solver_patience) else return none
+  :found(order) = solve(dam, solver_patience, edition: :original) else return none
   Puzzle.verify(dam, order)
 }
 
@@ -67,7 +78,7 @@ fn solved(grid: Grid) -> Puzzle? {
 // would be quicker to open on the village's side.
 fn interest(puzzle: Puzzle, recipe: Recipe) -> Int {
   par = Int(puzzle.par())
-  detours = min(par - Model(puzzle.dam).fewest_to_cross(), recipe.par / 2)
+  detours = min(par - Model(puzzle.dam, :original).fewest_to_cross(), recipe.par / 2)
   temptation = if has_easier_way_out(puzzle) { 30 } else { 0 }
   temptation + detours * 8 - (par - recipe.par).abs() * 16
 }

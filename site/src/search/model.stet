@@ -4,7 +4,7 @@ import ../rules/dam { Dam }
 import ../rules/grid { Grid, Spot }
 import ../rules/runs { all_runs }
 import ../rules/water { flood }
-import ../rules/words { is_word }
+import ../rules/words { Edition }
 
 // One letter of ice. Blocks refer to each other by their positions in the model.
 pub data Block {
@@ -28,7 +28,7 @@ pub type Model { pub readonly blocks: List<Block>, words: List<Word> }
 
 const out_of_reach = 1000
 
-pub fn Model.new(dam: Dam) -> Model {
+pub fn Model.new(dam: Dam, edition: Edition) -> Model {
   spots = dam.grid.spots().filter(spot => dam.grid.at(spot).is_letter())
   var numbers = Map<Spot, Size>()
   for i, spot in spots { numbers[spot] = i }
@@ -53,7 +53,7 @@ pub fn Model.new(dam: Dam) -> Model {
     })
   }
 
-  model.add_words(dam.grid, numbers)
+  model.add_words(dam.grid, numbers, edition)
   model.measure_distances()
   model
 }
@@ -76,20 +76,20 @@ fn shore_of(grid: Grid, start: Spot) -> List<Spot> {
   shore
 }
 
-fn Model.add_words(edit self, grid: Grid, numbers: Map<Spot, Size>) {
+fn Model.add_words(edit self, grid: Grid, numbers: Map<Spot, Size>, edition: Edition) {
   for run in all_runs(grid) {
     blocks = run.spots.filter_map(spot => numbers.get(spot))
     for offset, block in blocks {
       @blocks[block].places.push(Place { word: @words.size, offset })
     }
 
-    @words.push(Word { blocks, may_remain: parts_that_may_remain(run.letters) })
+    @words.push(Word { blocks, may_remain: parts_that_may_remain(run.letters, edition) })
   }
 }
 
-fn parts_that_may_remain(word: Str) -> List<List<Bool>> {
+fn parts_that_may_remain(word: Str, edition: Edition) -> List<List<Bool>> {
   List.filled_by(word.size + 1, from => {
-    List.filled_by(word.size + 1, to => to < from + 2 or is_word(word[from..to]))
+    List.filled_by(word.size + 1, to => to < from + 2 or edition.has(word[from..to]))
   })
 }
 

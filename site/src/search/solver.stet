@@ -2,6 +2,7 @@
 // the real rules before anyone relies on it.
 import ../rules/dam { Dam }
 import ../rules/grid { Spot }
+import ../rules/words { Edition }
 import ./model { Model }
 
 pub type Answer = found(List<Spot>) | impossible | gave_up
@@ -16,14 +17,14 @@ fn is_more_promising(a: Attempt, b: Attempt) -> Bool {
 }
 
 // Gives up after looking at `patience` positions.
-pub fn solve(dam: Dam, patience: Int) -> Answer {
+pub fn solve(dam: Dam, patience: Int, edition: Edition = :current) -> Answer {
   match dam.outcome() {
     :drained => return :found([])
     :flooded => return :impossible
     :holding => {}
   }
 
-  model = Model(dam)
+  model = Model(dam, edition)
   var attempts = Heap<Attempt>(), seen = Set<Text>()
   attempts.push(Attempt { order: [], at_least: model.fewest_to_cross() }, is_more_promising)
   for _ in 0..patience {

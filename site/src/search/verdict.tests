@@ -24,6 +24,14 @@ test said_of {
   "own-HEAR.-.....-..ANT-R3"                  => "Water already reaches the village."
   "own-HORNET-O..E.H-R..A.E-NEARLY-R3"        => "Par 2"
 
+  // Each of these has an added word, or is quicker by way of one.
+  "own-WATERFALL-.........-SNOWFLAKE-L6"      => "Par 2"
+  "own-WATERFALL-.........-SNOWFLAKE-L5"      => "Par 3"
+  "own-HAPPY.ART-.....A...-BIRTHDAY.-R8"      => "Par 1"
+  "own-WARRANT-.......-PATTERN-R6"            => "Par 2"
+  "own-PLANET-......-SUNLIT-L4"               => "Par 2"
+  "own-ZEBRAS-......-MINERS-L4"               => "ZEBRAS and MINERS aren’t in the word list."
+
   // These leak too, but the words come first, and each is named once.
   "own-QQ..-Q...-....-L2"                     => "QQ isn’t in the word list."
   "own-AT.Z-...X-ZQ..-L2"                     => "ZX and ZQ aren’t in the word list."
