@@ -1,6 +1,6 @@
 // Runs of letters, and the rule that each one of two or more is a word.
 import ./grid { Grid, Spot, Tile }
-import ./words { is_word }
+import ./words { Edition, contains_added_word, is_word }
 
 pub type Direction = across | down
 
@@ -148,6 +148,13 @@ pub fn all_runs(grid: Grid) -> List<Run> {
   }
 
   runs
+}
+
+// Whether the original list allowed this grid too, and the added words may give it new melts.
+pub fn is_loosened_by_added_words(grid: Grid) -> Bool {
+  runs = all_runs(grid)
+  runs.all(run => Edition.original.has(run.letters))
+    and runs.any(run => contains_added_word(run.letters))
 }
 
 // What would be left of a run if this letter melted: nothing, one piece or two.

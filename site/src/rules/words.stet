@@ -35,3 +35,5 @@ pub fn Edition.has(self, letters: Str) -> Bool {
 pub fn words_starting_with(letters: Str) -> List<Text> {
   all_words.filter(word => word.starts_with(letters))
 }
+
+pub fn contains_added_word(letters: Str) -> Bool { added_words.any(word => letters.contains(word)) }

@@ -2,6 +2,7 @@
 // the real rules before anyone relies on it.
 import ../rules/dam { Dam }
 import ../rules/grid { Spot }
+import ../rules/runs { is_loosened_by_added_words }
 import ../rules/words { Edition }
 import ./model { Model }
 
@@ -16,8 +17,25 @@ fn is_more_promising(a: Attempt, b: Attempt) -> Bool {
   if total_a == total_b { a.at_least < b.at_least } else { total_a < total_b }
 }
 
-// Gives up after looking at `patience` positions.
+// A link has to go on opening, so a dam that the original list solves gets this many times the
+// patience.
+const extra_patience = 10
+
+// Gives up after looking at `patience` positions, unless only the added words have made that too
+// few. Then it always finds an order, though the original list's may have to do in place of the
+// shortest.
 pub fn solve(dam: Dam, patience: Int, edition: Edition = :current) -> Answer {
+  answer = search(dam, patience, edition)
+  if answer != :gave_up or edition == :original or not is_loosened_by_added_words(dam.grid) {
+    return answer
+  }
+
+  :found(original) = search(dam, patience, :original) else return :gave_up
+  shortest = search(dam, patience * extra_patience, :current)
+  if shortest is :found(_) { shortest } else { :found(original) }
+}
+
+fn search(dam: Dam, patience: Int, edition: Edition) -> Answer {
   match dam.outcome() {
     :drained => return :found([])
     :flooded => return :impossible

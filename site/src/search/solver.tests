@@ -22,6 +22,33 @@ test "a finished dam needs no search" {
   expect solve(dam_of("~~~ .AT _#^"), 1) == :found([])
 }
 
+// Only SCREE lets a letter of SCREEN melt, so each one adds positions by the current list alone.
+fn behind_screens(count: Int, dam: Str) -> Dam {
+  width = dam.find(' ') else panic("a dam has several rows")
+  screen = "{"SCREEN".pad_end(width, fill: '.')} {".".repeat(width)} "
+  dam_of("{"~".repeat(width)} {screen.repeat(count)}{dam}")
+}
+
+const orchid = "ORCHID. A.HE.UP S.INNER I.N.I.O SHALLOW __#^^^^"
+
+test "the added words never make it give up on a dam that it used to solve" {
+  dam = behind_screens(6, orchid)
+  expect search(dam, 10 * extra_patience, :current) == :gave_up
+  expect solve(dam, 10) is :found(order) and Puzzle.verify(dam, order) is not none
+}
+
+test "with its extra patience, it finds a shorter order than the original list's" {
+  dam = behind_screens(4, "MAKER.W. I..V.RED LADEN.D. L.R.ODD. IRIS..I. O.F.HAND NOTHING. ^^^^#___")
+  expect search(dam, 60, :current) == :gave_up
+  expect solve(dam, 60, edition: :original) is :found(longer) and longer.size == 8
+  expect solve(dam, 60) is :found(order) and order.size == 6 and plain_fewest_melts(dam) == 6
+}
+
+test "a dam that it used to give up on, or that has an added word, gets no extra patience" {
+  expect solve(behind_screens(3, orchid), 5) == :gave_up
+  expect solve(behind_screens(3, "SCREE.. ....... {orchid}"), 10) == :gave_up
+}
+
 // The small dams below have too few letters to show this. The largest real one has room for 72.
 test "different melts are never taken for the same position" {
   var keys = Set<Text>()

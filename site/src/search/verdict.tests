@@ -3,6 +3,7 @@ import ../campaign { levels }
 import ../freezing { chosen_by }
 import ../notice { fault_text }
 import ../rules/helpers { at, design_of }
+import ./advice { advise }
 import ./plain_search { plain_fewest_melts }
 import ../rules/words
 
@@ -107,4 +108,13 @@ test "the verdict agrees with splitting the lines at their gaps, and with trying
   }
 
   expect counts.all(count => count >= 10)
+}
+
+// The original list solves this in under 20,000 positions, and SCREE takes it past 30,000.
+test "a dam that was ready still is, and has hints, though the added words make its search longer" {
+  set_time_limit(120s)
+  key = "own-SCREEN.A.-......A.A-A.A......-.D.BAD.AT-HAS..I.WE-IMPACT.AM-V.A..CLIP-ENRICH.TO-R5"
+  puzzle = chosen_by(key).puzzle
+  expect puzzle.par() == 11
+  expect advise(puzzle.dam) is :follow(order) and order.size == 11
 }
