@@ -40,8 +40,9 @@ claim never uses puzzle.Puzzle.answer except [play.Play.reveal_safe_order]
 claim never uses advice.advise except [play.Play.hint]
 claim never uses solver.solve except [play.Play.hint, choice.Making.work, verdict.check_design]
 
-// A verdict on a half-melted dam would be a free hint, so only a draft or a link gets one.
-claim never uses verdict.check_design except [travel.prepare, workshop.search]
+// A verdict on a half-melted dam would be a free hint, so only a draft, a link or a listed dam gets
+// one.
+claim never uses verdict.check_design except [travel.prepare, workshop.search, picker.current_par]
 
 // That help counts against the player's own game, and not a spare one.
 claim never uses play.Play.hint except [game.ask_for_hint]

@@ -46,6 +46,27 @@ test "a removed dam keeps its stars and its game, and only its link lists it aga
   expect score(tab)[0] == "2" and homemade(tab) == ["Thaw Par 2, 3 of 3 stars"]
 }
 
+test "a dam that was won before the words were added shows its new par, and keeps its stars" {
+  set_time_limit(120s)
+  old_list =
+    `{"entries":[{"dam":"own-PLANET-......-SUNLIT-L4","name":"Sunny","par":3,"is_listed":true},`
+      + `{"dam":"own-HEART-.....-PLANT-L2","name":"Thaw","par":3,"is_listed":true}]}`
+  old_win = `{"best":{"own-PLANET-......-SUNLIT-L4":3},"attempt":{"dam":"1"},"set_aside":`
+    + `{"own-PLANET-......-SUNLIT-L4":{"dam":"own-PLANET-......-SUNLIT-L4","melts":[[1,4],[3,3],[3,1]]}}}`
+  tab = open_game()
+  tab.store(:local, "crossword-dam-homemade", old_list)
+  tab.store(:local, "crossword-dam", old_win)
+  tab.reload()
+  tab.click("Dams")
+  expect tab.texts(css(".homemade .dam")) == ["Sunny Par …", "Thaw Par 3"]
+  wait(1s)
+  expect tab.texts(css(".homemade .dam")) == ["Sunny Par 2", "Thaw Par 3"]
+
+  tab.click(css(".homemade .dam", showing: "Sunny"))
+  wait_for_ice(tab)
+  expect tab.has_text(css(".news"), "3 melts, 1 over par.") and best(tab) == "3 of 3 stars"
+}
+
 test "two tabs that open dams at the same time both get them listed" {
   (first, second) = (open_game("{small_dam}&name=One"), open_game("{harder_dam}&name=Two"))
   wait(1s)

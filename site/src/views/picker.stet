@@ -2,9 +2,13 @@
 import icons { Icon }
 import widgets/dialog { Dialog }
 import ../campaign { levels }
+import ../checking { check_aside }
 import ../choice { Choice, Wilderness }
 import ../link { Link }
+import ../rules/design { Design }
+import ../rules/runs { is_loosened_by_added_words }
 import ../saved
+import ../shelf { Entry }
 import ../travel
 import ./dialogs { DialogTitle }
 import ./stars { Stars }
@@ -57,7 +61,7 @@ pub view Picker(on.close) {
           >
             <span class="ordinal"><Icon name={icons.hammer}/></span>
             <span class="name">{link.title()}</span>
-            <small>"Par {entry.par}" <Stars count={saved.best_on(link.choice)}/></small>
+            <small><HomemadePar entry={entry}/> <Stars count={saved.best_on(link.choice)}/></small>
           </button>
           <button
             class="ghost icon"
@@ -92,4 +96,26 @@ pub view Picker(on.close) {
       }
     </ol>
   </Dialog>
+}
+
+// The stored par may date from before words were added, so where they could lower it, it's found
+// again.
+view HomemadePar(entry: Entry) {
+  var found: Int? = none
+
+  live design = Design.from_key(entry.dam)
+  live is_in_doubt = @design is some(it) and is_loosened_by_added_words(it.grid())
+
+  task recheck {
+    run while @is_in_doubt
+
+    @found = await current_par(@design else return)
+  }
+
+  if not @is_in_doubt { "Par {entry.par}" } else if @found is some(par) { "Par {par}" } else { "Par …" }
+}
+
+fn current_par(take design: Design) -> Int? {
+  :ready(puzzle) = (await check_aside(design)).verdict else return none
+  puzzle.par()
 }
