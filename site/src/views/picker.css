@@ -80,6 +80,8 @@ h3 {
   overflow-wrap: anywhere;
 }
 
+.size { white-space: nowrap }
+
 small {
   display: flex;
   align-items: center;

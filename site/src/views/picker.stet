@@ -34,7 +34,11 @@ pub view Picker(on.close) {
         <button class="plain dam" on.click={pick(:wild(kind, travel.new_seed()))}>
           <span class="ordinal"><Icon name={icons.dices}/></span>
           <span class="name">{kind.title}</span>
-          <small>"Random, {kind.recipe.width} × {kind.recipe.height}"</small>
+          <small>
+            <span>
+              "Random, " <span class="size">"{kind.recipe.width} × {kind.recipe.height}"</span>
+            </span>
+          </small>
         </button>
       }
     </div>
@@ -112,7 +116,13 @@ view HomemadePar(entry: Entry) {
     @found = await current_par(@design else return)
   }
 
-  if not @is_in_doubt { "Par {entry.par}" } else if @found is some(par) { "Par {par}" } else { "Par …" }
+  if not @is_in_doubt {
+    "Par {entry.par}"
+  } else if @found is some(par) {
+    "Par {par}"
+  } else {
+    "Par …"
+  }
 }
 
 fn current_par(take design: Design) -> Int? {
