@@ -79,6 +79,21 @@ test "a copy of a homemade dam has its name, and playing it under another rename
   expect title(tab) == "Frost" and playing.homemade(tab) == ["Frost Par 2, 0 of 3 stars"]
 }
 
+test "an unchanged copy of a homemade dam shares its stars, its game and its help" {
+  set_time_limit(120s)
+  tab = open_game(small_dam)
+  wait_for_ice(tab)
+  tab.click("Hint")
+  melt(tab, "11 31")
+  tab.click("Edit a copy")
+  expect verdict(tab) == "It’s ready, with par 2."
+  tab.click("Play")
+  tab.reload()
+  wait_for_ice(tab)
+  expect tab.has_text(css(".news"), "2 melts, right on par, with help.")
+    and best(tab) == "2 of 3 stars"
+}
+
 test "case 7: a tangled draft is never ready, and no late answer replaces a newer verdict" {
   set_time_limit(120s)
   tab = open_game()

@@ -10,7 +10,7 @@ test "every word is two to nine capitals, and is listed once" {
   expect word_set.size == all_words.size
 }
 
-const thirty =
+pub const thirty =
   "ADDER ANTHER ASTERN AVALANCHE BIRTHDAY CRAZY CROSSWORD FAMILY FRIENDS GLACIER HAPPY "
     + "HATCH HEALTH ICICLE LADE MERRY MINER MOUNTAIN MUSIC PATTER PUZZLE RIVE SCHOOL SCREE SNOWFLAKE "
     + "THANKS UNLIT WATERFALL WHISK ZEBRA"

@@ -1,0 +1,96 @@
+// The thirty added words, on the page.
+import test_tabs { BrowserTab, css, wait }
+import ./making { open_workshop, type_at, verdict }
+import ./playing { best, melt, message, open_game, score, square, wait_for_ice }
+import ./rules/words { thirty }
+
+with test_tabs
+
+fn open_dam(key: Str) -> BrowserTab {
+  tab = open_game("/?dam={key}")
+  wait_for_ice(tab)
+  tab
+}
+
+test "case 1: each of the thirty can be looked up, and no other form of one" {
+  set_time_limit(120s)
+  tab = open_game()
+  tab.click("Look up a word")
+  expect tab.is_visible("The list has 4,413 words.")
+  for word in thirty.words() {
+    tab.type("Word", word.lower_ascii())
+    expect tab.is_visible("{word} is in the list.")
+  }
+
+  for word in ["ZEBRAS", "MINERS", "ARRANT"] {
+    tab.type("Word", word)
+    expect tab.is_visible("{word} isn’t in the list.")
+  }
+
+  tab.type("Word", "cross")
+  expect tab.texts(css(".matches")) == ["CROSS CROSSWORD"]
+  tab.type("Word", "lad")
+  expect tab.texts(css(".matches")) == ["LAD LADE LADS LADY LADEN LADLE LADDER"]
+}
+
+test "case 2: a melt may leave ASTERN, down, and a hint goes on from it" {
+  set_time_limit(120s)
+  tab = open_dam("11")
+  expect score(tab)[1] == "9"
+  tab.hover(square(1, 6))
+  expect tab.texts(css(".allowed")) == ["ASTERN"] and tab.count(css(".broken")) == 0
+  melt(tab, "16")
+  expect score(tab)[0] == "1"
+  tab.click("Hint")
+  expect message(tab).starts_with("Melt the ") and message(tab).ends_with("That leaves 8 to go.")
+}
+
+test "case 3: a dam can be made of nine-letter words, and won" {
+  set_time_limit(120s)
+  tab = open_game()
+  open_workshop(tab)
+  for button in ["9 columns", "3 rows", "Left", "Spur in column 6"] { tab.click(button) }
+  type_at(tab, 1, 1, "waterfall")
+  type_at(tab, 3, 1, "snowflake")
+  expect verdict(tab) == "It’s ready, with par 2."
+  tab.click("Spur in column 5")
+  expect verdict(tab) == "It’s ready, with par 3."
+  tab.click("Play")
+  wait_for_ice(tab)
+
+  // A new picture's squares have no size until its first frame.
+  wait(250ms)
+  melt(tab, "15 34 30")
+  expect best(tab) == "3 of 3 stars"
+}
+
+test "case 4: a dam can say HAPPY BIRTHDAY" {
+  set_time_limit(120s)
+  tab = open_dam("own-HAPPY.ART-.....A...-BIRTHDAY.-R8")
+  expect score(tab)[1] == "1"
+  melt(tab, "17")
+  expect best(tab) == "3 of 3 stars"
+}
+
+test "case 5: PATTER gives a safe order to a dam that had none, and ARRANT is still refused" {
+  set_time_limit(120s)
+  tab = open_dam("own-WARRANT-.......-PATTERN-R6")
+  expect score(tab)[1] == "2"
+  melt(tab, "10")
+  expect message(tab) == "Melting that W would leave ARRANT, which isn’t in the word list."
+  melt(tab, "13 36")
+  expect best(tab) == "3 of 3 stars"
+}
+
+test "case 6: UNLIT lowers a par, and shortens the safe order" {
+  set_time_limit(120s)
+  tab = open_dam("own-PLANET-......-SUNLIT-L4")
+  expect score(tab)[1] == "2"
+  tab.click("Watch it")
+  tab.click("Show me")
+  wait(4s)
+  expect message(tab).starts_with("That’s the safe order.") and score(tab)[0] == "2"
+  tab.click("Start over")
+  melt(tab, "15 30")
+  expect tab.has_text(css(".news"), "2 melts, right on par.") and best(tab) == "3 of 3 stars"
+}
