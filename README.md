@@ -26,7 +26,7 @@ The browser keeps your stars, and your melts and help on each dam, won or not, u
 
 Every change can be undone and redone until a reload, also by Ctrl+Z and Ctrl+Shift+Z, and the draft itself survives one. Typing a name is one step. **Clear** leaves the size, the valley, the spur and the name. Tabs share one draft, and a change in one is a step to undo in the others. The game waits while the workshop is open, but **Watch it** stops, and the melts that it had shown are taken back.
 
-After every change the workshop says the first of these that applies: some runs aren't in the word list, water already reaches the village, it already reaches the valley, there's no safe order, the dam is too tangled to check, or it's ready, with its par. **The search gives up after looking at 20,000 positions,** on every machine. That took half a second in Chromium, in a worker, so typing goes on. **Play** and **Copy link** work only while the draft is ready.
+After every change the workshop says the first of these that applies: some runs aren't in the word list, water already reaches the village, it already reaches the valley, there's no safe order, the dam is too tangled to check, or it's ready, with its par. **The search gives up after looking at 20,000 positions,** on every machine, with one exception under "The added words". That took half a second in Chromium, in a worker, so typing goes on. **Play** and **Copy link** work only while the draft is ready.
 
 The workshop shows par, and never the order. Using it isn't help, and help on a copy that's another dam counts only on the copy. So **a copy can give clues** to its original for free: empty a letter and see whether par drops, or watch the copy's safe order.
 
@@ -85,13 +85,15 @@ Thirty words, in site/src/rules/added_words.txt, came after links had been sent.
 - **The verdict's first three faults** are each given exactly when they're the first that applies. A draft is called ready only with a puzzle for its squares as they now stand, so a late answer about another draft is never shown. That **Play** and **Copy link** go by that verdict is only tested.
 - **Rule 12.** A homemade dam's key leads back to the same squares, valley and spur, and no other text does. Putting the key and the name in an address, and reading them back, are only tested.
 - **A draft** always has an allowed size and spur, and only capitals and gaps. Writing in a square changes no other. Resizing keeps the squares that still fit, adds only gaps, and moves the spur only as far as it must.
+- **Rule 14.** The words that **Look up a word** finds are exactly those, beginning with what's typed, in the one list that melts and drafts go by. Showing them, shortest first, is only tested.
+- **Rule 15.** A melt that the list without the added words allows is still allowed. That this is the list as it used to be is only tested, by a fingerprint.
 - **The homemade list.** Listing a dam puts it first, once, and keeps the others in order. Removing one removes no other.
 
 The proofs are about calls that return. They take on trust the word list, and a few short helpers that read a square, tell its kind, spell a run and lay out a homemade dam's lake and low ground, which are tested. They stop at the browser's storage: writing and reading it are only tested, as is that a game is recorded into the progress that was there, and stars or help that someone edits there are believed.
 
 ## What the compiler checks
 
-**Rule 10.** A puzzle's safe order is private, and the only way to it from a view or a handler is **Watch it**. The only way to a hint or to the solver's answer is **Hint**. Both mark the game as helped. The workshop's search hands back a puzzle, whose order is just as private, and only the workshop and the opening of a link can start it. test/no_free_answer.sh plants ways round this, and expects `stet check` to refuse each.
+**Rule 10.** A puzzle's safe order is private, and the only way to it from a view or a handler is **Watch it**. The only way to a hint or to the solver's answer is **Hint**. Both mark the game as helped. The workshop's search hands back a puzzle, whose order is just as private, and only the workshop, the opening of a link and the par in the "Homemade" list can start it. test/no_free_answer.sh plants ways round this, and expects `stet check` to refuse each.
 
 That doesn't stop an answer that's written out by hand, code that does a search of its own, or a constant in game.stet, play.stet or search/, which may call those functions. A test pins all that's said beside the second dam before any move.
 
@@ -103,11 +105,11 @@ That doesn't stop an answer that's written out by hand, code that does a search 
 
 ## What's only tested
 
-- **That par is the fewest melts.** A search of every melt confirms it for all eighteen dams, twenty daily and random ones, and 150 tiny ones.
+- **That par is the fewest melts.** A search of every melt confirms it for all eighteen dams, twenty-three daily and random ones, and 150 tiny ones.
 - **That a draft's par is the fewest melts, that "no safe order" is true, and which runs are named.** These are compared with plain versions on 400 small drafts. A copy of each of the eighteen dams, and of twelve others, is ready with the same par.
 - **The draft's cursor, Undo and Redo,** by examples, and by random edits against a plain model.
 - **That a hint is a shortest way on, or is right to say there's none.** On eight of the eighteen dams, every position is listed, and a hint is tried at each dead end and at up to 300 or so of the others. A search that takes too long says that it couldn't find a way.
-- **Rule 6.** The tests pin the word list, the eighteen dams and some eighty daily and random ones, and make two of those in the browser too. A change to the freezer that alters none of them would get by.
+- **Rule 6.** The tests pin the original word list, the added words, the eighteen dams and some eighty daily and random ones, and make two of those in the browser too. A change to the freezer that alters none of them would get by. That a homemade link still opens, when the added words make its search longer, is tried on three dams.
 - That the freezer finishes, and makes dams of the right size and about the right par.
 - The trusted helpers, the preview's tints and the pieces that a refusal names, against the rules written a second time, in random games on the eighteen dams.
 - The page itself: clicks, keys and taps, the preview and the messages, that each button makes its move on the player's game, that each move is saved, two tabs, links, where Cancel and Back lead, the workshop by keyboard and by touch, and fitting a phone. Tests read the ice, the water, the glow, the marks and the signs back from the canvas's pixels.

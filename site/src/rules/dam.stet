@@ -1,6 +1,6 @@
 // A dam in play, and the one move that there is.
 import ./grid { Grid, Spot, share_an_edge }
-import ./runs { Direction, Run, check_grid, check_line, is_crossword, pieces_left }
+import ./runs { Direction, Run, check_grid, check_line, is_crossword, pieces_left, was_crossword }
 import ./water { Reach, flood, is_flood }
 import ./words { is_word }
 
@@ -70,6 +70,12 @@ pub fn Dam.refusal(self, spot: Spot) -> Refusal? {
   after = @grid.with_gap(spot)
   is_sound = check_line(after.rows[spot.row]) and check_line(after.column(Size(spot.column)))
   if is_sound { none } else { :breaks_a_word }
+}
+
+// A melt that the original list allowed is never refused.
+pub proof fn old_melts_are_still_allowed(dam: Dam, spot: Spot) {
+  require dam.outcome() == :holding and dam.grid.at(spot).is_letter() and dam.touches_water(spot)
+  claim if was_crossword(dam.grid.with_gap(spot)) { dam.allows(spot) }
 }
 
 // The pieces that would be left by melting this letter, and aren't words. The preview marks these,

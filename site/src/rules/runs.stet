@@ -26,6 +26,20 @@ pub spec fn is_crossword(grid: Grid) -> Bool {
     and (every column in 0..grid.width { has_only_words(grid.column(column)) })
 }
 
+// The same rule, as it was before any words were added.
+pub spec fn was_crossword(grid: Grid) -> Bool {
+  (every row in 0..grid.rows.size { has_only_original_words(grid.rows[row]) })
+    and (every column in 0..grid.width { has_only_original_words(grid.column(column)) })
+}
+
+spec fn has_only_original_words(line: [Tile]) -> Bool {
+  every span: Span {
+    if is_run(line, span) and span.to - span.from >= 2 {
+      Edition.original.has(spell(line[span.from..span.to]))
+    }
+  }
+}
+
 fn runs_in(line: [Tile]) -> List<Span> {
   claim every span: Span { result.has(span) == is_run(line, span) }
 

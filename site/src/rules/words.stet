@@ -33,7 +33,17 @@ pub fn Edition.has(self, letters: Str) -> Bool {
 }
 
 pub fn words_starting_with(letters: Str) -> List<Text> {
-  all_words.filter(word => word.starts_with(letters))
+  // Looking up finds just the words that melts and drafts go by.
+  claim every word: Text {
+    result.has(word) == (is_word(word) and word.starts_with(letters))
+  }
+
+  var found = List<Text>()
+  for word in word_set {
+    if word.starts_with(letters) { found.push(word) }
+  }
+
+  found
 }
 
 pub fn contains_added_word(letters: Str) -> Bool { added_words.any(word => letters.contains(word)) }
