@@ -64,7 +64,7 @@ The brief left these open:
 Thirty words, in site/src/rules/added_words.txt, came after links had been sent. They count like any other on every dam, so they can lower a par. Stars that have been earned are kept, though a saved win is scored against today's par when it's shown.
 
 - **Daily and random dams keep their squares** (rule 6). The freezer makes them by the original list, and only then finds their par by the whole list.
-- **A homemade link that opened still opens** (rule 6). More words mean more positions to search. So if the search gives up on a dam that the original list solves within the limit, it goes on for up to ten times as long. If even that isn't enough, the dam keeps its old order and par, which then may not be the fewest. Hints do the same.
+- **A homemade link that opened still opens** (rule 6). More words mean more positions to search. So if the search gives up on a dam that the original list solves within the limit, it goes on for up to ten times as long. If even that isn't enough, the dam keeps its old order and par, which then may not be the fewest. Hints do the same, and the page waits for them. One of the slowest such dams that were found took under two seconds to open.
 - **"Homemade" shows today's par,** also for a dam that was listed before the words came.
 
 ## What's proved
