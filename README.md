@@ -69,31 +69,35 @@ Thirty words, in site/src/rules/added_words.txt, came after links had been sent.
 
 ## What's proved
 
+These are proved of the code that keeps the rules. **That the page uses that code rightly is only tested:** that each button and key makes its own move and no other, that the right answer is shown, and that each move and hint is saved and comes back on reopening.
+
+A dam's *key* is what follows `?dam=` in its link, and its stars and game are saved under it.
+
 - **Rules 1 and 3** hold for every dam, after any melts.
 - **Rule 2.** A melt succeeds exactly when the game is still on, the letter touches water and every run that's left is a word. It turns that one letter into a gap, and a refused melt changes nothing.
 - **A refusal's reason** is the first of these that's true: the game is over, the square has no letter, the letter is dry, or a run that's left isn't a word.
-- **The preview agrees with the melt.** Its pieces are the runs that would be left on each side of the gap, and they're all allowed exactly when the dam would still keep rule 1. Drawing them, and wording a refusal from them, are only tested.
+- **The preview agrees with the melt.** Its pieces are the runs that would be left on each side of the gap, and they're all allowed exactly when the dam would still keep rule 1.
 - A game is won exactly when water is in the valley and none is in the village, and lost exactly when any is in the village.
-- **The page's dam** is always its puzzle's dam after the listed melts, each allowed in its turn, whatever has been undone, redone or read from storage.
+- **The dam in play** is always the starting dam after the melts that are counted, each allowed in its turn, whatever has been undone, redone or read from storage.
 - **Undo and Redo** each move one step along the history, to that step's melts, and add its help to any that there is. A melt adds one step. So do Start over and **Watch it**, if there are melts to clear.
 - **Rule 8.** Starting over and then undoing gives the same melts in the same order, the same squares, the same help and the same steps to undo.
-- **Rule 9.** Melts without help, on the dam or anywhere in its history, only ever come from melting in a game that has no help, or from reopening one that was saved with none.
+- **Rule 9, within one game.** Undo, Redo and Start over never turn melts that had help into melts that had none. Keeping the help across a reload or a visit to another dam also depends on the page saving and reopening the game, which is only tested.
 - **A game's stars** are none unless it's won, and then those given above for its melts, par and help. Any hint or look at the safe order counts as help, and no move but starting over clears it.
-- **Rule 5.** Recording a game keeps the better of its stars and the old ones under its own key, and changes no other dam's. No two dams have the same key, and a numbered dam's key goes with that dam's puzzle. The compiler checks that nothing else writes to storage, apart from the sound's switch, the draft and the list of homemade dams.
+- **Rule 5.** Recording a game keeps the better of its stars and the old ones under its own key, and changes no other dam's. No two dams have the same key, and a numbered dam's key goes with that dam's squares. The compiler checks that nothing else writes to storage, apart from the sound's switch, the draft and the list of homemade dams.
 - **Rule 7.** Recording a game saves its melts and help, and changes no other dam's. Reopening a dam brings back its help, and makes its saved melts again up to the first that's refused.
-- **Rule 11, for playing.** A homemade dam can be in play only with a puzzle that has just its own squares, and so with a safe order that has passed the real rules.
-- **The verdict's first three faults** are each given exactly when they're the first that applies. A draft is called ready only with a puzzle for its squares as they now stand, so a late answer about another draft is never shown. That **Play** and **Copy link** go by that verdict is only tested.
+- **Rule 11, for playing.** A homemade dam can be played only with a safe order that has passed the real rules on its own squares.
+- **The workshop's verdict.** If a run isn't a word, or water already reaches the village or the valley, the verdict is the first of those that applies. A draft is called ready only with a verified safe order for its squares as they now stand, and a late answer about another draft is ignored. It's only tested that a good draft is called ready, that no draft is given a fault that it doesn't have, and that **Play** and **Copy link** go by the verdict.
 - **Rule 12.** A homemade dam's key leads back to the same squares, valley and spur, and no other text does. Putting the key and the name in an address, and reading them back, are only tested.
 - **A draft** always has an allowed size and spur, and only capitals and gaps. Writing in a square changes no other. Resizing keeps the squares that still fit, adds only gaps, and moves the spur only as far as it must.
-- **Rule 14.** The words that **Look up a word** finds are exactly those, beginning with what's typed, in the one list that melts and drafts go by. Showing them, shortest first, is only tested.
+- **Rule 14.** **Look up a word** finds exactly the words that begin with what's typed and that melts and drafts accept. Their order, and the line that says whether a word is in the list, are only tested.
 - **Rule 15.** A melt that the list without the added words allows is still allowed. That this is the list as it used to be is only tested, by a fingerprint.
 - **The homemade list.** Listing a dam puts it first, once, and keeps the others in order. Removing one removes no other.
 
-The proofs are about calls that return. They take on trust the word list, and a few short helpers that read a square, tell its kind, spell a run and lay out a homemade dam's lake and low ground, which are tested. They stop at the browser's storage: writing and reading it are only tested, as is that a game is recorded into the progress that was there, and stars or help that someone edits there are believed.
+The proofs are about calls that return. They take on trust the word list, and a few short helpers that read a square, tell its kind, spell a run and lay out a homemade dam's lake and low ground, which are tested. They stop at the browser's storage. Reading it, and adding to it without losing what was there, are only tested. If someone edits the stars or the help there, the page believes them.
 
 ## What the compiler checks
 
-**Rule 10.** A puzzle's safe order is private, and the only way to it from a view or a handler is **Watch it**. The only way to a hint or to the solver's answer is **Hint**. Both mark the game as helped. The workshop's search hands back a puzzle, whose order is just as private, and only the workshop, the opening of a link and the par in the "Homemade" list can start it. test/no_free_answer.sh plants ways round this, and expects `stet check` to refuse each.
+**Rule 10.** A puzzle's safe order is private, and the only way to it from a view or a handler is **Watch it**. The only way to a hint or to the solver's answer is **Hint**. Both mark the game as helped, though that the page then keeps the mark is only tested. The workshop's search hands back a puzzle, whose order is just as private, and only the workshop, the opening of a link and the par in the "Homemade" list can start it. test/no_free_answer.sh plants ways round this, and expects `stet check` to refuse each.
 
 That doesn't stop an answer that's written out by hand, code that does a search of its own, or a constant in game.stet, play.stet or search/, which may call those functions. A test pins all that's said beside the second dam before any move.
 
