@@ -48,3 +48,8 @@ pub fn homemade(tab: BrowserTab) -> List<Text> {
   tab.press("escape")
   lines
 }
+
+// All that's in the browser's storage.
+pub fn storage_of(tab: BrowserTab) -> Map<Text, Text> {
+  Map.of(tab.stored_keys(:local), key => (copy key, tab.stored(:local, key) else ""))
+}

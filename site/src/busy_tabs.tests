@@ -1,0 +1,72 @@
+// Each tab has its own copy of the storage, which hears of other tabs' saves late, and not at all
+// while the tab is busy. Here a busy tab is a browser of its own, whose saves are passed on later.
+import test_tabs { BrowserTab, open_blank_tab }
+import ./playing { best, follow, melt, open_game, score, small_dam, storage_of }
+
+with test_tabs
+
+data BusyTab { tab: BrowserTab, seen: Map<Text, Text> }
+
+// It sees what `other` has stored so far, and nothing after that.
+fn busy_beside(other: BrowserTab, name: Str = "busy") -> BusyTab {
+  busy = BusyTab { tab: open_blank_tab(browser: name), seen: storage_of(other) }
+  busy.tab.set_frame_rate(5)
+  for key, text in busy.seen { busy.tab.store(:local, key, text) }
+  busy
+}
+
+fn BusyTab.pass_saves_to(self, other: BrowserTab) {
+  now = storage_of(@tab)
+  for key in @seen.keys() + now.keys() {
+    if now.get(key) != @seen.get(key) { other.store(:local, key, now.get(key)) }
+  }
+}
+
+// Every way that playing saves something. Only the last two are on a dam that the other tab plays.
+type Doing = look | melt | undo | start_over | hint | watch | win | look_at_same | win_same_worse
+
+fn Doing.do_in(self, tab: BrowserTab) {
+  follow(tab, if self is :look_at_same | :win_same_worse { "/?dam=1" } else { "/?dam=2" })
+  match self {
+    :look | :look_at_same => {}
+    :melt => melt(tab, "30")
+    :undo => tab.click("Undo")
+    :start_over => tab.click("Start over")
+    :hint => tab.click("Hint")
+    :watch => {
+      tab.click("Watch it")
+      tab.click("Show me")
+    }
+    :win => melt(tab, "30 40")
+    :win_same_worse => melt(tab, "11 10 23 34")
+  }
+}
+
+test "whatever a busy tab saves, the stars and games that it hasn't heard of stay" {
+  set_time_limit(120s)
+  doing = Doing.all[each(0..Doing.all.size)]
+  tab = open_game("/?dam=2")
+  melt(tab, "12")
+  busy = busy_beside(tab)
+  follow(tab, small_dam)
+  tab.click("Hint")
+  melt(tab, "11")
+  follow(tab, "/?dam=1")
+  melt(tab, "11 23 34")
+
+  doing.do_in(busy.tab)
+  busy.pass_saves_to(tab)
+
+  // Of two games on one dam, the one with the later move is kept.
+  tab.reload()
+  expect best(tab) == "3 of 3 stars"
+  expect score(tab)[0] == if doing == :win_same_worse { "4" } else { "3" }
+  follow(tab, small_dam)
+  melt(tab, "31")
+  expect best(tab) == "2 of 3 stars"
+
+  // What the busy tab did is kept too.
+  follow(tab, "/?dam=2")
+  follow(busy.tab, "/?dam=2")
+  expect score(tab) == score(busy.tab) and best(tab) == best(busy.tab)
+}
