@@ -6,7 +6,7 @@ There are eighteen dams in order of difficulty, a dam for each day, random ones 
 
     stet run --watch    # serves it at http://127.0.0.1:8080, with Node 22.15 or later
     stet test           # the page's tests need Chromium
-    stet test --scripts # also plants ways to give the answer away, and expects each to be refused
+    stet test --scripts # also plays in real tabs, and plants ways to give the answer away
     stet prove
     stet release        # writes the site to site/dist
 
@@ -18,7 +18,7 @@ Start over asks nothing, and clears the melts, the help and whatever could be re
 
 Par is the fewest melts that will do. Matching it earns three stars, coming within two earns two, and any other win earns one. A hint or a look at the safe order limits you to two, until you start over. That goes for a hint that finds no way through, too. So someone who has watched the safe order, starts over and plays it by hand earns three. Taking over from **Watch it** earns two at most, also by Undo and Redo at its end.
 
-The browser keeps your stars, and your melts and help on each dam, won or not, until you start that dam over. What Undo or Redo brings back is saved like any move. Two tabs on one dam each play their own game: the later move is the one that's saved, and stars are kept from both. Each dam has its own address, so it can be sent to a friend. Canceling a dam while it freezes returns to your game, or opens the first dam if the canceled one is your game.
+The browser keeps your stars, and your melts and help on each dam, won or not, until you start that dam over. What Undo or Redo brings back is saved like any move. Two tabs on one dam each play their own game: the later move is the one that's saved, and stars are kept from both. Opening a dam isn't a move. Each dam has its own address, so it can be sent to a friend. Canceling a dam while it freezes returns to your game, or opens the first dam if the canceled one is your game.
 
 ## Making a dam
 
@@ -34,15 +34,21 @@ A link holds the whole dam, and no answer, as in `?dam=own-HORNET-O..E.H-R..A.E-
 
 The same squares, valley and spur are the same dam, whatever its name. So an unchanged copy of a homemade dam shares its stars, game and help. A copy of a numbered, daily or random dam shares nothing. "Homemade", in the list of dams, has each that has been opened, latest first. It has the name in the link that was opened last, so a link with no name makes it "Homemade dam" again. Removing one keeps its stars and its game. Opening its link lists it again, and so does reloading that link, but the page's own return to the last game doesn't.
 
+## How it's saved
+
+A tab can't lock the browser's storage, and its copy of it may be seconds old. So each win and each dam's game is a *fact* with a key of its own, and a tab writes only those of the dam in hand. What earlier versions saved is still read, and is never written again. A tab that's still running an earlier version doesn't see the facts, and its moves on a dam count only until this version saves a game for that dam.
+
+If the storage is full or blocked, the page says so, plays on, and tries again at each save.
+
 ## The rules that it keeps
 
 1. Every run of two or more letters, across or down, is in the built-in list.
 2. Only a letter that shares an edge with water can melt, and only if its row and its column still keep rule 1.
 3. Water is in exactly the gaps that are connected to the lake by shared edges.
 4. Each dam comes with a verified safe order of melting, which **Watch it** plays.
-5. Stars are saved only for a drained dam, under that dam's key, and are never taken away.
+5. Stars are saved only for a drained dam, under that dam's key, and are never taken away, whatever other tabs are doing.
 6. A link goes on leading to the same dam.
-7. Opening or playing one dam never changes the game that's saved for another.
+7. Opening or playing one dam never changes the game that's saved for another, whatever other tabs are doing.
 8. Undo straight after Start over brings back exactly the game that was cleared, if it had any melts.
 9. Melts that were made with help never earn three stars, whatever is undone, redone or reloaded. They have to be made again by hand, after starting over.
 10. The page shows no part of the safe order without counting it as help, apart from the first dam's opening message, which the owner has chosen to keep. Par is always on show. A copy is another dam, so this doesn't cover what can be learned from one.
@@ -83,8 +89,8 @@ A dam's *key* is what follows `?dam=` in its link, and its stars and game are sa
 - **Rule 8.** Starting over and then undoing gives the same melts in the same order, the same squares, the same help and the same steps to undo.
 - **Rule 9, within one game.** Undo, Redo and Start over never turn melts that had help into melts that had none. Keeping the help across a reload or a visit to another dam also depends on the page saving and reopening the game, which is only tested.
 - **A game's stars** are none unless it's won, and then those given above for its melts, par and help. Any hint or look at the safe order counts as help, and no move but starting over clears it.
-- **Rule 5.** Recording a game keeps the better of its stars and the old ones under its own key, and changes no other dam's. No two dams have the same key, and a numbered dam's key goes with that dam's squares. The compiler checks that nothing else writes to storage, apart from the sound's switch, the draft and the list of homemade dams.
-- **Rule 7.** Recording a game saves its melts and help, and changes no other dam's. Reopening a dam brings back its help, and makes its saved melts again up to the first that's refused.
+- **Rule 5.** Recording a game saves a win exactly when the dam is drained, with its stars and under its own key. No fact can replace a different win, and a dam has at least the stars of each win that's read back, and those that an earlier version saved. No two dams have the same key, and a numbered dam's key goes with that dam's squares. The compiler checks that nothing else writes to storage, apart from the sound's switch, the draft and the list of homemade dams.
+- **Rule 7.** Recording a game saves its melts and help, and no other dam's. A saved game can be replaced only by another on the same dam, whatever the saving tab has seen. Reopening a dam brings back its help, and makes its saved melts again up to the first that's refused.
 - **Rule 11, for playing.** A homemade dam can be played only with a safe order that has passed the real rules on its own squares.
 - **The workshop's verdict.** If a run isn't a word, or water already reaches the village or the valley, the verdict is the first of those that applies. A draft is called ready only with a verified safe order for its squares as they now stand, and a late answer about another draft is ignored. It's only tested that a good draft is called ready, that no draft is given a fault that it doesn't have, and that **Play** and **Copy link** go by the verdict.
 - **Rule 12.** A homemade dam's key leads back to the same squares, valley and spur, and no other text does. Putting the key and the name in an address, and reading them back, are only tested.
@@ -93,7 +99,7 @@ A dam's *key* is what follows `?dam=` in its link, and its stars and game are sa
 - **Rule 15.** A melt that the list without the added words allows is still allowed. That this is the list as it used to be is only tested, by a fingerprint.
 - **The homemade list.** Listing a dam puts it first, once, and keeps the others in order. Removing one removes no other.
 
-The proofs are about calls that return. They take on trust the word list, and a few short helpers that read a square, tell its kind, spell a run and lay out a homemade dam's lake and low ground, which are tested. They stop at the browser's storage. Reading it, and adding to it without losing what was there, are only tested. If someone edits the stars or the help there, the page believes them.
+The proofs are about calls that return. They take on trust the word list, and a few short helpers that read a square, tell its kind, spell a run and lay out a homemade dam's lake and low ground, which are tested. They stop at the browser's storage. That each fact is written under its key and read back is only tested. If someone edits the stars or the help there, the page believes them.
 
 ## What the compiler checks
 
@@ -116,6 +122,7 @@ That doesn't stop an answer that's written out by hand, code that does a search 
 - **Rule 6.** The tests pin the original word list, the added words, the eighteen dams and some eighty daily and random ones, and make two of those in the browser too. A change to the freezer that alters none of them would get by. That a homemade link still opens, when the added words make its search longer, is tried on three dams.
 - That the freezer finishes, and makes dams of the right size and about the right par.
 - The trusted helpers, the preview's tints and the pieces that a refusal names, against the rules written a second time, in random games on the eighteen dams.
+- **Tabs that save at the same time.** A tab with an old copy of the storage does each thing that saves. test/real_tabs.mjs also plays the built site in real Chromium tabs.
 - The page itself: clicks, keys and taps, the preview and the messages, that each button makes its move on the player's game, that each move is saved, two tabs, links, where Cancel and Back lead, the workshop by keyboard and by touch, and fitting a phone. Tests read the ice, the water, the glow, the marks and the signs back from the canvas's pixels.
 
 Page tests simulate the worker, so the real one has only been run by hand. The scenery has only been looked at. The sounds run in the tests, but nobody has listened to them.
@@ -130,8 +137,9 @@ Page tests simulate the worker, so the real one has only been run by hand. The s
 | play.stet, progress.stet | A game with its history and its help, and the stars that it earns, with their claims |
 | bench.stet, shelf.stet | A draft with its cursor and history, and the list of homemade dams |
 | workshop.stet, checking.stet | The workshop's state, and the worker that checks a design |
+| fact.stet, store.stet | What's saved under each key, and the storage itself |
 | game.stet, travel.stet, saved.stet, sound.stet | The page's state: the game, its address, storage and sound |
 | paint/ | The picture |
 | app.stet, commands.stet, views/ | The page, its shortcuts and its parts |
 
-It uses Stet's look, icons, dialogs, toasts, tooltips and shortcuts, and extra/undo for the draft. The game's own history leaves out extra/undo, which can't clear what could be redone without adding a step. The page also leaves out extra/data_table, since the list of dams is a set of buttons with nothing to sort, and widgets/list_keys, which moves along one axis where the dam has two.
+It uses Stet's look, icons, dialogs, toasts, tooltips and shortcuts, and extra/undo for the draft. The game's own history leaves out extra/undo, which can't clear what could be redone without adding a step. The page also leaves out extra/data_table, since the list of dams is a set of buttons with nothing to sort, and widgets/list_keys, which moves along one axis where the dam has two. It leaves out `storage.records` too, which reads and saves a moment later, so that leaving just after a move could lose it.

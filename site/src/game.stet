@@ -32,11 +32,12 @@ pub live subject = if @dam.outcome() != :holding {
   @notice.refused_spot()
 }
 
-// If this is the dam that was open last, its melts are made again.
+// The dam's saved melts are made again.
 pub fn open(chosen: Chosen) {
+  demonstrate.stop()
   @play = saved.open(chosen)
+  @notice = :nothing
   @pointed = none
-  after_move()
 }
 
 // The game waits while the workshop is open. The safe order's melts aren't saved until the player

@@ -51,7 +51,7 @@ test "case 6: a bad link says what's wrong, and returns to the last game" with t
   set_time_limit(120s)
   tab = open_game("/?dam=2")
   melt(tab, "12 30")
-  saved = tab.stored(:local, "crossword-dam")
+  saved = playing.storage_of(tab)
   not_ready = "That link’s dam isn’t ready."
   for (key, complaint) in [
     ("own-HEART-.....-PLANT-L", "That link names no dam."),
@@ -65,7 +65,7 @@ test "case 6: a bad link says what's wrong, and returns to the last game" with t
     follow(tab, "/?dam={key}")
     expect complaints(tab) == [complaint]
     expect tab.address() == "/?dam=2" and score(tab)[0] == "2"
-    expect tab.stored(:local, "crossword-dam") == saved
+    expect playing.storage_of(tab) == saved
   }
 
   expect playing.homemade(tab).is_empty()
@@ -77,9 +77,8 @@ test "an address with no dam in it has nothing wrong with it" with test_tabs {
 }
 
 test "if the last game's own dam isn't ready, the first dam opens" with test_tabs {
-  tab = open_game()
-  tab.store(:local, "crossword-dam", `{"attempt":{"dam":"own-HEART-.....-.....-L3"}}`)
-  follow(tab, "/")
+  old_game = `{"attempt":{"dam":"own-HEART-.....-.....-L3"}}`
+  tab = playing.open_game_with("/", [("crossword-dam", old_game)])
   expect tab.address() == "/?dam=1" and complaints(tab).size == 1
 }
 

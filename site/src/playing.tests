@@ -11,6 +11,15 @@ pub fn open_game(address: Str = "/", browser: Str = "tab") -> BrowserTab {
   tab
 }
 
+// The storage has these keys and texts before the page first loads.
+pub fn open_game_with(address: Str, stored: [(Str, Str)]) -> BrowserTab {
+  tab = open_blank_tab()
+  tab.set_frame_rate(5)
+  for (key, text) in stored { tab.store(:local, key, text) }
+  follow(tab, address)
+  tab
+}
+
 pub fn wait_for_ice(tab: BrowserTab) {
   expect becomes_true(5s, () => tab.count(css("dialog")) == 0)
 }

@@ -1,6 +1,7 @@
 // What's kept between visits, and how a drained dam is scored.
 import json { Json }
 import ./choice { Chosen }
+import ./fact { Fact }
 import ./play { Play }
 import ./rules/grid { Spot }
 
@@ -35,23 +36,40 @@ pub Attempt is Json
 
 spec fn Attempt.spots(self) -> [Spot] { @melts.map(((row, column)) => Spot { row, column }) }
 
-// Other files can only change one by `record`.
+// All that there is to save about a game. It doesn't depend on what's been saved before.
+pub fn facts_of(play: Play) -> List<Fact> {
+  spec key = play.chosen.choice.key()
+  claim result.any(fact => fact is :game(_)) and result.has(:last_open(key))
+  claim result.has(:won(key, stars_of(play))) == (stars_of(play) > 0)
+
+  // Stars are saved only for a drained dam, and nothing is saved under another dam's key.
+  spec is_drained = play.dam.has_wet(:valley) and not play.dam.has_wet(:village)
+  claim every fact in result {
+    match fact {
+      :won(on, earned) => on == key and earned == stars_of(play) and is_drained
+      :game(it) => it.dam == key and it.spots() == play.dam.melted and it.had_help == play.had_help
+      :last_open(on) => on == key
+    }
+  }
+
+  dam = play.chosen.choice.key()
+  stars = stars_of(play)
+  melts = play.dam.melted.map(spot => (spot.row, spot.column))
+  game: List<Fact> = [:game(Attempt { dam, melts, had_help: play.had_help }), :last_open(dam)]
+  if stars > 0 { [Fact.won(dam, stars)] + game } else { game }
+}
+
+// Earlier versions saved one of these whole. Other files can only change one by `take_in`.
 pub type Progress {
   best: Map<Text, Stars> = Map(),
-  // The game on the dam that was open last.
+  // The game on the dam that an earlier version had open last.
   pub readonly attempt: Attempt = Attempt {},
-  // The games on other dams, apart from those that were only looked at.
+  // The games on other dams.
   set_aside: Map<Text, Attempt> = Map(),
 }
   // Nobody loses a star.
   claim every method {
     every key, earned in old @best { @stars(key) >= earned }
-  }
-  // Opening or playing one dam never costs the melts, or clears the help, on another.
-  claim every method {
-    every dam: Text {
-      dam == @attempt.dam or @attempt_on(dam) == (old self).attempt_on(dam)
-    }
   }
 
 pub Progress is Json
@@ -68,31 +86,44 @@ fn Progress.attempt_on(self, dam: Str) -> Attempt {
   if @attempt.dam == dam { copy @attempt } else { @set_aside.get(dam) else Attempt { dam } }
 }
 
-pub fn Progress.record(edit self, play: Play) {
-  spec key = play.chosen.choice.key()
-  claim @stars(key) == max(stars_of(play), (old self).stars(key))
-  claim @attempt.dam == key
-  claim @attempt_on(key).spots() == play.dam.melted and @attempt_on(key).had_help == play.had_help
+pub fn Progress.take_in(edit self, fact: Fact) {
+  // Only a game on a dam changes that dam's melts or help, and only a win changes its stars.
+  claim every dam: Text {
+    @attempt_on(dam)
+      == if fact is :game(game) and game.dam == dam { game } else { (old self).attempt_on(dam) }
+  }
 
-  // Stars are saved only for a drained dam, and only under that dam's key.
-  claim every other: Text {
-    if @best.get(other) != (old @best).get(other) {
-      other == key and play.dam.has_wet(:valley) and not play.dam.has_wet(:village)
+  claim every dam: Text {
+    @stars(dam)
+      == max((old self).stars(dam), if fact is :won(on, stars) and on == dam { stars } else { 0 })
+  }
+
+  match fact {
+    :won(dam, stars) => @best[dam] = max(stars, @stars(dam))
+    :game(game) if game.dam == @attempt.dam => @attempt = game
+    :game(game) => @set_aside[game.dam] = game
+    else => {}
+  }
+}
+
+pub fn Progress.with_facts(take self, facts: [Fact]) -> Progress {
+  // Nobody loses a star, in whatever order the facts come.
+  claim every dam: Text { result.stars(dam) >= (old self).stars(dam) }
+  claim every fact in facts {
+    if fact is :won(dam, stars) { result.stars(dam) >= stars }
+  }
+
+  // A dam's game is one that was saved for it, and an earlier version's only if there's none.
+  claim every dam: Text {
+    if facts.any(fact => fact is :game(game) and game.dam == dam) {
+      facts.has(:game(result.attempt_on(dam))) and result.attempt_on(dam).dam == dam
+    } else {
+      result.attempt_on(dam) == (old self).attempt_on(dam)
     }
   }
 
-  dam = play.chosen.choice.key()
-  stars = stars_of(play)
-  if stars > @stars(dam) { @best[dam] = stars }
-  melts = play.dam.melted.map(spot => (spot.row, spot.column))
-  left = replace(edit @attempt, Attempt { dam, melts, had_help: play.had_help })
-  if left.melts.is_empty() and not left.had_help {
-    _ = @set_aside.swap_remove(left.dam)
-  } else {
-    @set_aside[left.dam] = left
-  }
-
-  _ = @set_aside.swap_remove(dam)
+  for fact in facts { @take_in(fact) }
+  self
 }
 
 // Makes the dam's saved melts again.

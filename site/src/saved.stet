@@ -3,24 +3,36 @@ import storage
 import ./choice { Choice, Chosen }
 import ./link { Link }
 import ./play { Play }
-import ./progress { Progress, Stars }
+import ./progress { Progress, Stars, facts_of }
 import ./shelf { Shelf }
+import ./store
 
-live slot = storage.slot("crossword-dam", Progress())
+// What earlier versions saved is never written again. Any fact takes precedence over it.
+live old_progress = storage.slot("crossword-dam", Progress())
 live shelf = storage.slot("crossword-dam-homemade", Shelf())
 
+live progress = @old_progress.value.with_facts(store.facts)
+
 // The dam that was open last.
-pub live last_played = link_to(@slot.value.attempt.dam) else Link(:level(0))
+live last_key =
+  store.facts.filter_map(fact => fact.dam_last_open()).first() else @progress.attempt.dam
+
+pub live last_played = link_to(@last_key) else Link(:level(0))
 
 pub live homemade = @shelf.value.listed()
 
 pub fn link_to(key: Str) -> Link? { Link(try Choice.from_key(key), @shelf.value.name_of(key)) }
 
-pub fn best_on(choice: Choice) -> Stars { @slot.value.stars(choice.key()) }
+pub fn best_on(choice: Choice) -> Stars { @progress.stars(choice.key()) }
 
-pub fn open(chosen: Chosen) -> Play { @slot.value.open(chosen) }
+// Opening a dam isn't a move, so its game isn't saved again.
+pub fn open(chosen: Chosen) -> Play {
+  store.read_again()
+  store.save([:last_open(chosen.choice.key())])
+  @progress.open(chosen)
+}
 
-pub fn record(play: Play) { @slot.change(it => it.record(play)) }
+pub fn record(play: Play) { store.save(facts_of(play)) }
 
 pub fn list_homemade(link: Link, par: Int) {
   @shelf.change(it => it.put_first(link.choice.key(), link.name, par))

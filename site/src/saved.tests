@@ -1,6 +1,8 @@
 import json
 import test_tabs { BrowserTab, css, wait }
-import ./playing { best, melt, message, open_game, score, square }
+import ./fact { Fact }
+import ./playing { best, melt, message, open_game, open_game_with, score, square, storage_of }
+import ./progress { Attempt }
 
 with test_tabs
 
@@ -71,9 +73,12 @@ test "a win's stars and melts don't follow the player to the next dam" {
   melt(tab, "11 23 34")
   tab.click("Next dam")
   melt(tab, "12")
-  expect tab.stored(:local, "crossword-dam")
-    == `{"best":{"1":3},"attempt":{"dam":"2","melts":[[1,2]],"had_help":false},`
-      + `"set_aside":{"1":{"dam":"1","melts":[[1,1],[2,3],[3,4]],"had_help":false}}}`
+  expect storage_of(tab).map((key, text) => "{key} {text}") == [
+    `crossword-dam/game/1 {"game":{"dam":"1","melts":[[1,1],[2,3],[3,4]],"had_help":false}}`,
+    `crossword-dam/game/2 {"game":{"dam":"2","melts":[[1,2]],"had_help":false}}`,
+    `crossword-dam/last {"last_open":"2"}`,
+    `crossword-dam/won/3/1 {"won":["1",3]}`,
+  ]
 }
 
 test "stars and help that an earlier version saved are read back" {
@@ -83,13 +88,59 @@ test "stars and help that an earlier version saved are read back" {
   tab.reload()
   expect best(tab) == "1 of 3 stars"
   melt(tab, "34")
-  expect tab.stored(:local, "crossword-dam")
-    == `{"best":{"1":2,"2":3},"attempt":{"dam":"1","melts":[[1,1],[2,3],[3,4]],"had_help":true},`
-      + `"set_aside":{}}`
+  tab.reload()
+  expect tab.has_text(css(".news"), "3 melts, right on par, with help.")
+  expect best(tab) == "2 of 3 stars"
+  tab.visit("/?dam=2")
+  expect best(tab) == "3 of 3 stars" and tab.stored(:local, "crossword-dam") == saved
+}
+
+test "a game that an earlier version saved stays cleared once it's been started over" {
+  saved = `{"attempt":{"dam":"3"},"set_aside":{"2":{"dam":"2","melts":[[1,2]],"had_help":true}}}`
+  tab = open_game_with("/?dam=2", [("crossword-dam", saved)])
+  expect score(tab)[0] == "1"
+  tab.click("Start over")
+  tab.visit("/")
+  expect tab.address() == "/?dam=2" and tab.is_disabled("Start over")
+}
+
+fn cannot_save(tab: BrowserTab) -> Bool { tab.screen().contains("couldn't be saved") }
+
+test "with the storage full, the page says so, plays on, and saves it all once there's room" {
+  tab = open_game()
+  tab.set_storage_full(true)
+  melt(tab, "11 23 34")
+  tab.click("Next dam")
+  tab.back()
+  wait(20s)
+  tab.click("Try again")
+  wait(1s)
+  expect cannot_save(tab) and score(tab)[0] == "3" and best(tab) == "3 of 3 stars"
+
+  tab.set_storage_full(false)
+  if each(false, true) { tab.click("Try again") } else { tab.forward() }
+  wait(1s)
+  expect not cannot_save(tab)
+  tab.visit("/?dam=1")
+  expect score(tab)[0] == "3" and best(tab) == "3 of 3 stars"
+}
+
+test "a game that couldn't be saved never replaces a later one from another tab" {
+  tab = open_game("/?dam=2")
+  tab.set_storage_full(true)
+  melt(tab, "14")
+  tab.click("Dams")
+  tab.click(css(".dam", showing: "First Thaw"))
+  tab.set_storage_full(false)
+  later = Fact.game(Attempt { dam: "2", melts: [(1, 2), (3, 0)] })
+  tab.store(:local, later.key(), json.encode(later), is_heard: each(false, true))
+  melt(tab, "11")
+  tab.back()
+  expect score(tab)[0] == "2"
 }
 
 fn saved_attempt(tab: BrowserTab) -> Text {
-  saved = tab.stored(:local, "crossword-dam") else ""
+  saved = tab.stored(:local, "crossword-dam/game/1") else ""
   (saved.cut_text(`"melts":`).1 else "").cut('}').0
 }
 
@@ -135,8 +186,8 @@ test "a game that's set aside can be started over, and one that's only looked at
   for dam in [3, 2] { tab.visit("/?dam={dam}") }
   tab.click("Start over")
   for dam in [3, 2] { tab.visit("/?dam={dam}") }
-  expect tab.stored(:local, "crossword-dam")
-    == `{"best":{},"attempt":{"dam":"2","melts":[],"had_help":false},"set_aside":{}}`
+  expect tab.stored_keys(:local) == ["crossword-dam/game/2", "crossword-dam/last"]
+  expect tab.is_disabled("Start over")
 }
 
 test "taking over from the safe order with a refused melt keeps the melts so far" {
@@ -170,8 +221,8 @@ test "after any move, what's saved is the game that's shown, unless the safe ord
 
       if move.size == 2 { melt(tab, move) } else { tab.press(move) }
       if message(tab).starts_with("This is the safe order") { continue }
-      saved = json.decode<Progress>(tab.stored(:local, "crossword-dam") else "")
-      expect "{move}: {saved.attempt.melts.size}" == "{move}: {score(tab)[0]}"
+      saved = json.decode<Fact>(tab.stored(:local, "crossword-dam/game/1") else "")
+      expect saved is :game(game) and "{move}: {game.melts.size}" == "{move}: {score(tab)[0]}"
     }
   }
 }

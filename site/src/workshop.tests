@@ -118,7 +118,7 @@ test "nothing that's done in the workshop changes the game, or what's saved of i
   tab = open_game("/?dam=2")
   melt(tab, "12 30")
   tab.click("Undo")
-  saved = tab.stored(:local, "crossword-dam")
+  saved = playing.storage_of(tab)
   make_small_dam(tab)
   type_at(tab, 2, 1, "zyrh")
   tab.press("ctrl+z")
@@ -132,7 +132,8 @@ test "nothing that's done in the workshop changes the game, or what's saved of i
   expect squares(tab) == "..... ..... ....."
 
   tab.click("Back to the game")
-  expect tab.stored(:local, "crossword-dam") == saved and score(tab)[0] == "1"
+  expect playing.storage_of(tab).filter((key, _) => key != "crossword-dam-draft") == saved
+  expect score(tab)[0] == "1"
   tab.click("Redo")
   melt(tab, "40")
   expect best(tab) == "3 of 3 stars"
