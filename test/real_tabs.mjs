@@ -29,6 +29,23 @@ const cases = {
     await other.shows("Melts", "3")
     await other.shows("Best", "3 of 3 stars")
   },
+
+  async "case 7: homemade links that are opened together are all listed"(open) {
+    const first = await open("?dam=1")
+    await first.shows("Melts", "0")
+    const dams = [
+      "HAPPY.ART-.....A...-BIRTHDAY.-R8",
+      "WARRANT-.......-PATTERN-R6",
+      "PLANET-......-SUNLIT-L4",
+      "HORNET-O..E.H-R..A.E-NEARLY-L3",
+      "HEART-.....-PLANT-L3",
+      "PLANET-......-SUNLIT-L5",
+    ]
+    const tabs = await Promise.all(dams.map(dam => open(`?dam=own-${dam}`, { background: true })))
+    for (const tab of tabs) await tab.shows("Title", "Homemade dam")
+    await first.press("Dams")
+    await first.shows("Homemade", 6)
+  },
 }
 
 // How each thing that a case looks at is read from the page.
@@ -36,6 +53,8 @@ const readings = {
   Melts: `document.querySelector(".score dd").textContent`,
   Best: `document.querySelector(".score .stars").ariaLabel`,
   News: `document.querySelector("aside [role=status]").textContent`,
+  Title: `document.querySelector(".heading h2").textContent`,
+  Homemade: `document.querySelectorAll(".homemade li").length`,
 }
 
 // Tries until it works, since the page may be loading or checking a dam.
@@ -138,7 +157,7 @@ for (const [name, play] of Object.entries(cases)) {
 
   // Each case has a browser of its own, with nothing saved.
   const { browserContextId } = await send("Target.createBrowserContext")
-  async function open(address, background = false) {
+  async function open(address, { background = false } = {}) {
     const url = site + address
     const { targetId } = await send("Target.createTarget", { url, browserContextId, background })
     return new Tab((await send("Target.attachToTarget", { targetId, flatten: true })).sessionId)
