@@ -1,7 +1,7 @@
 // Each tab has its own copy of the storage, which hears of other tabs' saves late, and not at all
 // while the tab is busy. Here a busy tab is a browser of its own, whose saves are passed on later.
 import test_tabs { BrowserTab, open_blank_tab }
-import ./playing { best, follow, melt, open_game, score, small_dam, storage_of }
+import ./playing { best, follow, homemade, melt, open_game, score, small_dam, storage_of }
 
 with test_tabs
 
@@ -69,4 +69,36 @@ test "whatever a busy tab saves, the stars and games that it hasn't heard of sta
   follow(tab, "/?dam=2")
   follow(busy.tab, "/?dam=2")
   expect score(tab) == score(busy.tab) and best(tab) == best(busy.tab)
+}
+
+fn listed_names(tab: BrowserTab) -> List<Text> { homemade(tab).map(line => Text(line.cut(' ').0)) }
+
+test "busy tabs that each add, rename or remove a homemade dam undo none of each other's work" {
+  set_time_limit(120s)
+  (spur_2, spur_4) = ("/?dam=own-HEART-.....-PLANT-L2", "/?dam=own-HEART-.....-PLANT-L4")
+  tab = open_game()
+  for address in ["{small_dam}&name=Kept", "{spur_2}&name=Old", "{spur_4}&name=Gone"] {
+    follow(tab, address)
+  }
+
+  var busy = List<BusyTab>()
+  for address in [
+    "{spur_2}&name=Renamed",
+    "/?dam=own-WARRANT-.......-PATTERN-R6&name=One",
+    "/?dam=own-PLANET-......-SUNLIT-L4&name=Two",
+    "/?dam=2",
+  ] {
+    other = busy_beside(tab, "busy {busy.size}")
+    follow(other.tab, address)
+    busy.push(other)
+  }
+
+  busy[3].tab.click("Dams")
+  busy[3].tab.click("Remove Gone")
+
+  // Each takes its turn at being heard last.
+  first = each(0..4)
+  for i in 0..4 { busy[(first + i) % 4].pass_saves_to(tab) }
+  names = listed_names(tab)
+  expect names.sorted() == ["Kept", "One", "Renamed", "Two"] and names.last() == "Kept"
 }
