@@ -32,11 +32,11 @@ The workshop shows par, and never the order. Using it isn't help, and help on a 
 
 A link holds the whole dam, and no answer, as in `?dam=own-HORNET-O..E.H-R..A.E-NEARLY-L3&name=Wasps`. That's the rows, with dots for gaps, then L or R for the valley's side, and the spur's column, all in capitals. A name is cut to 30 characters, counted as Unicode code points, and one that's blank is no name. Opening a link checks the dam afresh. If any link names no dam, or one that isn't ready, the page says what's wrong, and returns to the last game, or the first dam.
 
-The same squares, valley and spur are the same dam, whatever its name. So an unchanged copy of a homemade dam shares its stars, game and help. A copy of a numbered, daily or random dam shares nothing. "Homemade", in the list of dams, has each that has been opened, latest first. It has the name in the link that was opened last, so a link with no name makes it "Homemade dam" again. Removing one keeps its stars and its game. Opening its link lists it again, and so does reloading that link, but the page's own return to the last game doesn't.
+The same squares, valley and spur are the same dam, whatever its name. So an unchanged copy of a homemade dam shares its stars, game and help. A copy of a numbered, daily or random dam shares nothing. "Homemade", in the list of dams, has each that has been opened, latest first, and those opened at once in any order. It has the name in the link that was opened last, so a link with no name makes it "Homemade dam" again. Removing one keeps its stars and its game. Opening its link lists it again, and so does reloading that link, but the page's own return to the last game doesn't.
 
 ## How it's saved
 
-A tab can't lock the browser's storage, and its copy of it may be seconds old. So each win and each dam's game is a *fact* with a key of its own, and a tab writes only those of the dam in hand. What earlier versions saved is still read, and is never written again. A tab that's still running an earlier version doesn't see the facts, and its moves on a dam count only until this version saves a game for that dam.
+A tab can't lock the browser's storage, and its copy of it may be seconds old. So each win, each dam's game and each entry in "Homemade" is a *fact* with a key of its own, and a tab writes only those of the dam in hand. What earlier versions saved is still read, and is never written again. A tab that's still running an earlier version doesn't see the facts, and its moves on a dam count only until this version saves a game for that dam.
 
 If the storage is full or blocked, the page says so, plays on, and tries again at each save.
 
@@ -48,7 +48,7 @@ If the storage is full or blocked, the page says so, plays on, and tries again a
 4. Each dam comes with a verified safe order of melting, which **Watch it** plays.
 5. Stars are saved only for a drained dam, under that dam's key, and are never taken away, whatever other tabs are doing.
 6. A link goes on leading to the same dam.
-7. Opening or playing one dam never changes the game that's saved for another, whatever other tabs are doing.
+7. Opening or playing one dam never changes the game that's saved for another, or takes it out of "Homemade", whatever other tabs are doing.
 8. Undo straight after Start over brings back exactly the game that was cleared, if it had any melts.
 9. Melts that were made with help never earn three stars, whatever is undone, redone or reloaded. They have to be made again by hand, after starting over.
 10. The page shows no part of the safe order without counting it as help, apart from the first dam's opening message, which the owner has chosen to keep. Par is always on show. A copy is another dam, so this doesn't cover what can be learned from one.
@@ -89,7 +89,7 @@ A dam's *key* is what follows `?dam=` in its link, and its stars and game are sa
 - **Rule 8.** Starting over and then undoing gives the same melts in the same order, the same squares, the same help and the same steps to undo.
 - **Rule 9, within one game.** Undo, Redo and Start over never turn melts that had help into melts that had none. Keeping the help across a reload or a visit to another dam also depends on the page saving and reopening the game, which is only tested.
 - **A game's stars** are none unless it's won, and then those given above for its melts, par and help. Any hint or look at the safe order counts as help, and no move but starting over clears it.
-- **Rule 5.** Recording a game saves a win exactly when the dam is drained, with its stars and under its own key. No fact can replace a different win, and a dam has at least the stars of each win that's read back, and those that an earlier version saved. No two dams have the same key, and a numbered dam's key goes with that dam's squares. The compiler checks that nothing else writes to storage, apart from the sound's switch, the draft and the list of homemade dams.
+- **Rule 5.** Recording a game saves a win exactly when the dam is drained, with its stars and under its own key. No fact can replace a different win, and a dam has at least the stars of each win that's read back, and those that an earlier version saved. No two dams have the same key, and a numbered dam's key goes with that dam's squares. The compiler checks that nothing else writes to storage, apart from the sound's switch, the draft, the list of homemade dams and which dam was open last, and that all but the first two are written as facts.
 - **Rule 7.** Recording a game saves its melts and help, and no other dam's. A saved game can be replaced only by another on the same dam, whatever the saving tab has seen. Reopening a dam brings back its help, and makes its saved melts again up to the first that's refused.
 - **Rule 11, for playing.** A homemade dam can be played only with a safe order that has passed the real rules on its own squares.
 - **The workshop's verdict.** If a run isn't a word, or water already reaches the village or the valley, the verdict is the first of those that applies. A draft is called ready only with a verified safe order for its squares as they now stand, and a late answer about another draft is ignored. It's only tested that a good draft is called ready, that no draft is given a fault that it doesn't have, and that **Play** and **Copy link** go by the verdict.
@@ -97,7 +97,7 @@ A dam's *key* is what follows `?dam=` in its link, and its stars and game are sa
 - **A draft** always has an allowed size and spur, and only capitals and gaps. Writing in a square changes no other. Resizing keeps the squares that still fit, adds only gaps, and moves the spur only as far as it must.
 - **Rule 14.** **Look up a word** finds exactly the words that begin with what's typed and that melts and drafts accept. Their order, and the line that says whether a word is in the list, are only tested.
 - **Rule 15.** A melt that the list without the added words allows is still allowed. That this is the list as it used to be is only tested, by a fingerprint.
-- **The homemade list.** Listing a dam puts it first, once, and keeps the others in order. Removing one removes no other.
+- **The homemade list.** Listing a dam puts it first, once, and keeps the others in order. Removing one removes no other. No dam loses its entry but to one that was saved for that dam. That the order is the same when it's read back is only tested.
 
 The proofs are about calls that return. They take on trust the word list, and a few short helpers that read a square, tell its kind, spell a run and lay out a homemade dam's lake and low ground, which are tested. They stop at the browser's storage. That each fact is written under its key and read back is only tested. If someone edits the stars or the help there, the page believes them.
 

@@ -14,6 +14,7 @@ import ./search/advice
 import ./search/solver
 import ./search/verdict
 import ./sound
+import ./store
 import ./travel
 import ./views/dialogs { Checking, Freezing }
 import ./views/draft_panel { DraftPanel }
@@ -35,6 +36,9 @@ claim never uses Storage.set except [
   sound.toggle,
   workshop.store_draft,
 ]
+
+// Stars, games and the homemade list are saved a fact at a time, so no tab can undo another's.
+claim never uses Storage.set except [store.write, sound.toggle, workshop.store_draft]
 
 // The one way to a hint, or to the safe order, is the one that counts it as help.
 claim never uses puzzle.Puzzle.answer except [play.Play.reveal_safe_order]

@@ -49,6 +49,7 @@ pub fn facts_of(play: Play) -> List<Fact> {
       :won(on, earned) => on == key and earned == stars_of(play) and is_drained
       :game(it) => it.dam == key and it.spots() == play.dam.melted and it.had_help == play.had_help
       :last_open(on) => on == key
+      :homemade(_) => false
     }
   }
 
@@ -59,7 +60,7 @@ pub fn facts_of(play: Play) -> List<Fact> {
   if stars > 0 { [Fact.won(dam, stars)] + game } else { game }
 }
 
-// Earlier versions saved one of these whole. Other files can only change one by `take_in`.
+// Earlier versions saved one of these whole. Other files can only add facts to one.
 pub type Progress {
   best: Map<Text, Stars> = Map(),
   // The game on the dam that an earlier version had open last.
@@ -86,7 +87,7 @@ fn Progress.attempt_on(self, dam: Str) -> Attempt {
   if @attempt.dam == dam { copy @attempt } else { @set_aside.get(dam) else Attempt { dam } }
 }
 
-pub fn Progress.take_in(edit self, fact: Fact) {
+fn Progress.take_in(edit self, fact: Fact) {
   // Only a game on a dam changes that dam's melts or help, and only a win changes its stars.
   claim every dam: Text {
     @attempt_on(dam)
@@ -102,7 +103,7 @@ pub fn Progress.take_in(edit self, fact: Fact) {
     :won(dam, stars) => @best[dam] = max(stars, @stars(dam))
     :game(game) if game.dam == @attempt.dam => @attempt = game
     :game(game) => @set_aside[game.dam] = game
-    else => {}
+    :last_open(_) | :homemade(_) => {}
   }
 }
 

@@ -7,11 +7,12 @@ import ./progress { Progress, Stars, facts_of }
 import ./shelf { Shelf }
 import ./store
 
-// What earlier versions saved is never written again. Any fact takes precedence over it.
+// What earlier versions saved is never written again. The facts are laid over it.
 live old_progress = storage.slot("crossword-dam", Progress())
-live shelf = storage.slot("crossword-dam-homemade", Shelf())
+live old_shelf = storage.slot("crossword-dam-homemade", Shelf())
 
 live progress = @old_progress.value.with_facts(store.facts)
+live shelf = @old_shelf.value.with_facts(store.facts)
 
 // The dam that was open last.
 live last_key =
@@ -19,9 +20,9 @@ live last_key =
 
 pub live last_played = link_to(@last_key) else Link(:level(0))
 
-pub live homemade = @shelf.value.listed()
+pub live homemade = @shelf.listed()
 
-pub fn link_to(key: Str) -> Link? { Link(try Choice.from_key(key), @shelf.value.name_of(key)) }
+pub fn link_to(key: Str) -> Link? { Link(try Choice.from_key(key), @shelf.name_of(key)) }
 
 pub fn best_on(choice: Choice) -> Stars { @progress.stars(choice.key()) }
 
@@ -35,7 +36,7 @@ pub fn open(chosen: Chosen) -> Play {
 pub fn record(play: Play) { store.save(facts_of(play)) }
 
 pub fn list_homemade(link: Link, par: Int) {
-  @shelf.change(it => it.put_first(link.choice.key(), link.name, par))
+  store.save([:homemade(@shelf.listing(link.choice.key(), link.name, par))])
 }
 
-pub fn remove_homemade(key: Str) { @shelf.change(it => it.remove(key)) }
+pub fn remove_homemade(key: Str) { store.save([:homemade(@shelf.removal(key) else return)]) }

@@ -1,11 +1,13 @@
 // The homemade dams that have been opened. Their stars and games are in the player's progress.
 import json { Json }
+import ./fact { Fact }
 
-// A dam that's been removed keeps its entry, since it needs its name if it's the last game.
-pub data Entry { key dam: Text, name: Text, par: Int, is_listed: Bool = true }
+// A dam that's been removed keeps its entry, since it needs its name if it's the last game. One
+// that was opened later has a higher rank, unless two tabs opened them at once.
+pub data Entry { key dam: Text, name: Text, par: Int, is_listed: Bool = true, rank: Int = 0 }
 pub Entry is Json
 
-// The latest is first.
+// The latest is first. Earlier versions saved one of these whole, with no ranks.
 pub type Shelf { entries: List<Entry> = [] }
 pub Shelf is Json
 
@@ -13,31 +15,51 @@ pub fn Shelf.new() -> Shelf { Shelf {} }
 
 pub fn Shelf.listed(self) -> List<Entry> { @entries.filter(entry => entry.is_listed) }
 
-pub fn Shelf.name_of(self, dam: Str) -> Text {
-  @entries.first_where(entry => entry.dam == dam)?.name else ""
+fn Shelf.entry_of(self, dam: Str) -> Entry? { @entries.first_where(entry => entry.dam == dam) }
+
+pub fn Shelf.name_of(self, dam: Str) -> Text { @entry_of(dam)?.name else "" }
+
+// The entry that puts this dam first.
+pub fn Shelf.listing(self, dam: Str, name: Str, par: Int) -> Entry {
+  claim result == Entry { dam, name, par, rank: result.rank }
+  claim every other in @entries { other.rank < result.rank }
+
+  Entry { dam, name, par, rank: 1 + (@entries.map(entry => entry.rank).max() else 0) }
 }
 
-pub fn Shelf.put_first(edit self, dam: Str, name: Str, par: Int) {
-  claim @listed().first() == Entry { dam, name, par }
-  claim @listed()[1..] == (old self).listed().filter(entry => entry.dam != dam)
+// The entry that takes this dam off the list.
+pub fn Shelf.removal(self, dam: Str) -> Entry? {
+  claim (result is none) == @entries.all(entry => entry.dam != dam)
+  claim if result is some(entry) { entry.dam == dam and not entry.is_listed }
 
-  proof filters_commute(@entries, dam)
-  @entries = [Entry { dam, name, par }] + @entries.filter(entry => entry.dam != dam)
+  Entry { ..try @entry_of(dam), is_listed: false }
 }
 
-proof fn filters_commute(entries: [Entry], dam: Str) {
-  claim entries.filter(entry => entry.dam != dam).filter(entry => entry.is_listed)
-    == entries.filter(entry => entry.is_listed).filter(entry => entry.dam != dam)
+fn Shelf.take_in(edit self, entry: Entry) {
+  // The dam has just this entry, and the others keep theirs, in order.
+  claim @entries.has(entry) and @entries.count(it => it.dam == entry.dam) == 1
+  claim @entries.filter(it => it.dam != entry.dam)
+    == (old @entries).filter(it => it.dam != entry.dam)
+  claim if (old @entries).all(it => it.rank <= entry.rank) { @entries.first() == entry }
 
-  if entries.size > 0 { filters_commute(entries[..entries.size - 1], dam) }
+  @entries.retain(it => it.dam != entry.dam)
+  @entries.insert(@entries.find_where(it => it.rank <= entry.rank) else @entries.size, entry)
 }
 
-pub fn Shelf.remove(edit self, dam: Str) {
-  claim every entry: Entry {
-    @listed().has(entry) == ((old self).listed().has(entry) and entry.dam != dam)
+pub fn Shelf.with_facts(take self, facts: [Fact]) -> Shelf {
+  // No dam loses its entry, unless it's to one that was saved for that dam.
+  claim every entry in (old self).entries { result.has_kept(entry, facts) }
+  claim every fact in facts {
+    if fact is :homemade(entry) { result.has_kept(entry, facts) }
   }
 
-  for edit entry in @entries {
-    if entry.dam == dam { entry.is_listed = false }
+  for fact in facts {
+    if fact is :homemade(entry) { @take_in(entry) }
   }
+
+  self
+}
+
+spec fn Shelf.has_kept(self, entry: Entry, facts: [Fact]) -> Bool {
+  any it in @entries { it == entry or (it.dam == entry.dam and facts.has(:homemade(it))) }
 }

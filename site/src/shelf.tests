@@ -1,3 +1,4 @@
+import json
 import test_tabs { BrowserTab, css, wait }
 import ./playing { best, follow, homemade, melt, open_game, score, small_dam, title, wait_for_ice }
 
@@ -65,6 +66,45 @@ test "a dam that was won before the words were added shows its new par, and keep
   tab.click(css(".homemade .dam", showing: "Sunny"))
   wait_for_ice(tab)
   expect tab.has_text(css(".news"), "3 melts, 1 over par.") and best(tab) == "3 of 3 stars"
+}
+
+test "dams that an earlier version listed keep their order, and can be moved up or removed" {
+  set_time_limit(120s)
+  entries = [("L2", "Ice"), ("L3", "Snow"), ("L4", "Hail"), ("R3", "Sleet")].map(
+    ((foot, name)) => json.encode(Entry { dam: "own-HEART-.....-PLANT-{foot}", name, par: 2 })
+  )
+  old_list = `{"entries":[` + entries.join(",").replace(`,"rank":0`, "") + "]}"
+  tab = playing.open_game_with("{small_dam}&name=Thaw", [("crossword-dam-homemade", old_list)])
+  tab.click("Dams")
+  expect tab.texts(css(".homemade .name")) == ["Thaw", "Ice", "Hail", "Sleet"]
+  tab.click("Remove Hail")
+  follow(tab, "/?dam=1")
+  tab.click("Dams")
+  expect tab.texts(css(".homemade .name")) == ["Thaw", "Ice", "Sleet"]
+}
+
+// Opens or removes one of a few dams.
+data Visit { dam: u8, is_removed: Bool }
+
+test "the list that's made from the facts has the latest first" (visits: List<Visit>) {
+  earlier = Shelf { entries: ["3", "0", "2"].map(dam => Entry { dam, name: "", par: 1 }) }
+  var stored = Map<Text, Fact>(), plain: List<Text> = ["3", "0", "2"]
+  for visit in visits {
+    dam = "{visit.dam % 6}"
+    shelf = earlier.with_facts(stored.values())
+    entry = if visit.is_removed {
+      shelf.removal(dam) else continue
+    } else {
+      shelf.listing(dam, "", 1)
+    }
+
+    stored[Fact.homemade(entry).key()] = :homemade(entry)
+    plain.retain(it => it != dam)
+    if not visit.is_removed { plain.insert(0, dam) }
+    for facts in [stored.values(), stored.values().reversed()] {
+      expect earlier.with_facts(facts).listed().map(it => copy it.dam) == plain
+    }
+  }
 }
 
 test "two tabs that open dams at the same time both get them listed" {
