@@ -30,6 +30,30 @@ const cases = {
     await other.shows("Best", "3 of 3 stars")
   },
 
+  async "case 2: Back has the melts that were made since"(open) {
+    const tab = await open("?dam=2")
+    await tab.shows("Melts", "0")
+    await tab.visit("")
+    await tab.melt("12 30")
+    await tab.go(-1)
+    await tab.shows("Melts", "2")
+    await tab.press("Hint")
+    await tab.reload()
+    await tab.shows("Melts", "2")
+  },
+
+  async "case 3: Back has the help that was had since"(open) {
+    const tab = await open("?dam=2")
+    await tab.melt("12 30")
+    await tab.visit("")
+    await tab.press("Hint")
+    await tab.shows("News", "Melt the N in row 4, column 1. It’s the last one.")
+    await tab.go(-1)
+    await tab.melt("40")
+    await tab.shows("News", /3 melts, right on par, with help/)
+    await tab.shows("Best", "2 of 3 stars")
+  },
+
   async "case 7: homemade links that are opened together are all listed"(open) {
     const first = await open("?dam=1")
     await first.shows("Melts", "0")
@@ -110,6 +134,16 @@ class Tab {
 
   reload() {
     return this.leave("Page.reload")
+  }
+
+  visit(address) {
+    return this.leave("Page.navigate", { url: site + address })
+  }
+
+  // Back or Forward, to a page that was loaded by itself.
+  async go(steps) {
+    const { entries, currentIndex } = await this.send("Page.getNavigationHistory")
+    await this.leave("Page.navigateToHistoryEntry", { entryId: entries[currentIndex + steps].id })
   }
 }
 
