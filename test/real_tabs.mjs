@@ -54,6 +54,63 @@ const cases = {
     await tab.shows("Best", "2 of 3 stars")
   },
 
+  async "however a page comes back, its dam has the melts and help that were last saved"(open) {
+    const tab = await open("?dam=2")
+    const trips = {
+      async back(change) {
+        await tab.visit("")
+        await change(tab)
+        await tab.go(-1)
+      },
+      async forward(change) {
+        await tab.visit("")
+        await tab.shows("Title", "Hornet Gap")
+        await tab.go(-1)
+        await change(tab)
+        await tab.go(1)
+      },
+      async "past another tab's move"(change) {
+        await tab.visit("?dam=3")
+        const other = await open("?dam=2")
+        await change(other)
+        await other.send("Page.close")
+        await tab.go(-1)
+      },
+      async "by way of the workshop"(change) {
+        await tab.press("Edit a copy")
+        await tab.visit("")
+        await change(tab)
+        await tab.go(-1)
+        await tab.press("Back to the game")
+      },
+    }
+
+    for (const trip of Object.values(trips)) {
+      await tab.press("Start over")
+      await trip(async there => {
+        await there.melt("12")
+        await there.press("Hint")
+      })
+      await tab.shows("Melts", "1")
+      await tab.melt("30 40")
+      await tab.shows("News", /right on par, with help/)
+
+      await trip(there => there.press("Start over"))
+      await tab.shows("Melts", "0")
+      await tab.melt("12 30 40")
+      await tab.shows("News", /right on par\./)
+    }
+  },
+
+  async "Back has the draft that was last saved"(open) {
+    const tab = await open("?dam=2")
+    await tab.press("Edit a copy")
+    await tab.visit("?workshop&again")
+    await tab.press("Clear")
+    await tab.go(-1)
+    await tab.shows("News", "Water already reaches the village.")
+  },
+
   async "case 7: homemade links that are opened together are all listed"(open) {
     const first = await open("?dam=1")
     await first.shows("Melts", "0")

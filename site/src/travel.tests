@@ -172,3 +172,49 @@ test "canceling a dam that Back led to leaves it in the history" {
   tab.back()
   expect tab.address() == "/?dam=brook-1"
 }
+
+// Each way to leave a dam that keeps its game waiting, and doesn't load the page again.
+fn step_aside(tab: BrowserTab, way: Int) {
+  tab.click("Dams")
+  tab.click(if way == 0 { "Make a dam" } else { css(".dam", showing: "Torrent") })
+}
+
+test "after Back, a dam has the melts and help that were last saved, whatever it had before" {
+  set_time_limit(120s)
+  tab = open_game("/?dam=2")
+  melt(tab, "12")
+  other = open_game("/?dam=2")
+  (key, melts, rest, result) = each(
+    ("h", "1", "30 40", "3 melts, right on par, with help."),
+    ("z", "0", "12 30 40", "3 melts, right on par."),
+  )
+
+  other.press(key)
+  step_aside(tab, each(0, 1))
+  tab.back()
+  wait(250ms)
+  expect score(tab)[0] == melts
+  melt(tab, rest)
+  expect tab.has_text(css(".news"), result)
+}
+
+test "the page's own ways back keep this tab's game, whatever another has saved" {
+  set_time_limit(120s)
+  (tab, other) = (open_game("/?dam=2"), open_game("/?dam=2"))
+  melt(tab, "12 30")
+  melt(other, "14")
+  way = each(0, 1)
+  step_aside(tab, way)
+  tab.click(if way == 0 { "Back to the game" } else { "Cancel" })
+  expect tab.address() == "/?dam=2" and score(tab)[0] == "2"
+}
+
+test "Back keeps what can be undone and redone, if nothing else has been saved" {
+  tab = open_game("/?dam=2")
+  melt(tab, "12 30")
+  tab.click("Undo")
+  step_aside(tab, each(0, 1))
+  tab.back()
+  tab.click("Redo")
+  expect score(tab)[0] == "2"
+}
