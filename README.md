@@ -18,7 +18,7 @@ Start over asks nothing, and clears the melts, the help and whatever could be re
 
 Par is the fewest melts that will do. Matching it earns three stars, coming within two earns two, and any other win earns one. A hint or a look at the safe order limits you to two, until you start over. That goes for a hint that finds no way through, too. So someone who has watched the safe order, starts over and plays it by hand earns three. Taking over from **Watch it** earns two at most, also by Undo and Redo at its end.
 
-The browser keeps your stars, and your melts and help on each dam, won or not, until you start that dam over. What Undo or Redo brings back is saved like any move. Two tabs on one dam each play their own game: the later move is the one that's saved, and stars are kept from both. Opening a dam isn't a move. Each dam has its own address, so it can be sent to a friend. Canceling a dam while it freezes returns to your game, or opens the first dam if the canceled one is your game.
+The browser keeps your stars, and your melts and help on each dam, won or not, until you start that dam over. What Undo or Redo brings back is saved like any move. Two tabs on one dam each play their own game: the later move is the one that's saved, and stars are kept from both. Opening a dam isn't a move. After the browser's Back or Forward, a dam has the melts and help that were last saved for it, from any tab, and **Watch it** has stopped. If that changes the game, Undo goes back only through those melts. Each dam has its own address, so it can be sent to a friend. Canceling a dam while it freezes returns to your game, or opens the first dam if the canceled one is your game.
 
 ## Making a dam
 
@@ -90,7 +90,7 @@ A dam's *key* is what follows `?dam=` in its link, and its stars and game are sa
 - **Rule 9, within one game.** Undo, Redo and Start over never turn melts that had help into melts that had none. Keeping the help across a reload or a visit to another dam also depends on the page saving and reopening the game, which is only tested.
 - **A game's stars** are none unless it's won, and then those given above for its melts, par and help. Any hint or look at the safe order counts as help, and no move but starting over clears it.
 - **Rule 5.** Recording a game saves a win exactly when the dam is drained, with its stars and under its own key. No fact can replace a different win, and a dam has at least the stars of each win that's read back, and those that an earlier version saved. No two dams have the same key, and a numbered dam's key goes with that dam's squares. The compiler checks that nothing else writes to storage, apart from the sound's switch, the draft, the list of homemade dams and which dam was open last, and that all but the first two are written as facts.
-- **Rule 7.** Recording a game saves its melts and help, and no other dam's. A saved game can be replaced only by another on the same dam, whatever the saving tab has seen. Reopening a dam brings back its help, and makes its saved melts again up to the first that's refused.
+- **Rule 7.** Recording a game saves its melts and help, and no other dam's. A saved game can be replaced only by another on the same dam, whatever the saving tab has seen. Reopening a dam brings back its help, and makes its saved melts again up to the first that's refused. Catching up after Back or Forward gives the same.
 - **Rule 11, for playing.** A homemade dam can be played only with a safe order that has passed the real rules on its own squares.
 - **The workshop's verdict.** If a run isn't a word, or water already reaches the village or the valley, the verdict is the first of those that applies. A draft is called ready only with a verified safe order for its squares as they now stand, and a late answer about another draft is ignored. It's only tested that a good draft is called ready, that no draft is given a fault that it doesn't have, and that **Play** and **Copy link** go by the verdict.
 - **Rule 12.** A homemade dam's key leads back to the same squares, valley and spur, and no other text does. Putting the key and the name in an address, and reading them back, are only tested.
@@ -122,10 +122,10 @@ That doesn't stop an answer that's written out by hand, code that does a search 
 - **Rule 6.** The tests pin the original word list, the added words, the eighteen dams and some eighty daily and random ones, and make two of those in the browser too. A change to the freezer that alters none of them would get by. That a homemade link still opens, when the added words make its search longer, is tried on three dams.
 - That the freezer finishes, and makes dams of the right size and about the right par.
 - The trusted helpers, the preview's tints and the pieces that a refusal names, against the rules written a second time, in random games on the eighteen dams.
-- **Tabs that save at the same time.** A tab with an old copy of the storage does each thing that saves. test/real_tabs.mjs also plays the built site in real Chromium tabs.
+- **Tabs that save at the same time, and that Back and Forward catch up.** A tab with an old copy of the storage does each thing that saves. test/real_tabs.mjs also plays the built site in real Chromium tabs, with pages that the browser keeps alive.
 - The page itself: clicks, keys and taps, the preview and the messages, that each button makes its move on the player's game, that each move is saved, two tabs, links, where Cancel and Back lead, the workshop by keyboard and by touch, and fitting a phone. Tests read the ice, the water, the glow, the marks and the signs back from the canvas's pixels.
 
-Page tests simulate the worker, so the real one has only been run by hand. The scenery has only been looked at. The sounds run in the tests, but nobody has listened to them.
+Page tests simulate the worker, so only that script runs the real one. The scenery has only been looked at. The sounds run in the tests, but nobody has listened to them.
 
 ## The code
 

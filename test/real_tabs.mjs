@@ -69,8 +69,8 @@ const cases = {
         await change(tab)
         await tab.go(1)
       },
-      async "past another tab's move"(change) {
-        await tab.visit("?dam=3")
+      async "from another site, past another tab's move"(change) {
+        await tab.leave("Page.navigate", { url: "data:text/html,Another site" })
         const other = await open("?dam=2")
         await change(other)
         await other.send("Page.close")

@@ -33,9 +33,17 @@ pub live subject = if @dam.outcome() != :holding {
 }
 
 // The dam's saved melts are made again.
-pub fn open(chosen: Chosen) {
+pub fn open(chosen: Chosen) { take_up(saved.open(chosen)) }
+
+// Returns to the melts and help that were last saved. If they're these, Undo and Redo are kept.
+pub fn catch_up() {
+  if @notice == :demonstration { put_aside() }
+  if saved.in_place_of(@play) is some(play) { take_up(play) }
+}
+
+fn take_up(take play: Play) {
   demonstrate.stop()
-  @play = saved.open(chosen)
+  @play = play
   @notice = :nothing
   @pointed = none
 }

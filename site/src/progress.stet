@@ -36,6 +36,11 @@ pub Attempt is Json
 
 spec fn Attempt.spots(self) -> [Spot] { @melts.map(((row, column)) => Spot { row, column }) }
 
+fn attempt_of(play: Play) -> Attempt {
+  melts = play.dam.melted.map(spot => (spot.row, spot.column))
+  Attempt { dam: play.chosen.choice.key(), melts, had_help: play.had_help }
+}
+
 // All that there is to save about a game. It doesn't depend on what's been saved before.
 pub fn facts_of(play: Play) -> List<Fact> {
   spec key = play.chosen.choice.key()
@@ -55,8 +60,7 @@ pub fn facts_of(play: Play) -> List<Fact> {
 
   dam = play.chosen.choice.key()
   stars = stars_of(play)
-  melts = play.dam.melted.map(spot => (spot.row, spot.column))
-  game: List<Fact> = [:game(Attempt { dam, melts, had_help: play.had_help }), :last_open(dam)]
+  game: List<Fact> = [:game(attempt_of(play)), :last_open(dam)]
   if stars > 0 { [Fact.won(dam, stars)] + game } else { game }
 }
 
@@ -137,6 +141,17 @@ pub fn Progress.open(self, take chosen: Chosen) -> Play {
   attempt = @attempt_on(chosen.choice.key())
   melts = attempt.melts.map(((row, column)) => Spot { row, column })
   Play.resume(chosen, melts, attempt.had_help)
+}
+
+// The game that's saved for this one's dam, or none if it's just this one.
+pub fn Progress.other_than(self, play: Play) -> Play? {
+  spec saved = @attempt_on(play.chosen.choice.key())
+  spec now = result else play
+  claim identical(now.chosen, play.chosen)
+  claim now.had_help == saved.had_help and now.has_resumed(saved.spots())
+
+  attempt = attempt_of(play)
+  if attempt == @attempt_on(attempt.dam) { none } else { @open(play.chosen) }
 }
 
 expect [5, 6, 7, 8].map(melts => stars_for(Size(melts), 5, false)) == [3, 2, 2, 1]

@@ -33,6 +33,12 @@ pub fn open(chosen: Chosen) -> Play {
   @progress.open(chosen)
 }
 
+// The game that another page has saved in this one's place, if there is one.
+pub fn in_place_of(play: Play) -> Play? {
+  store.read_again()
+  @progress.other_than(play)
+}
+
 pub fn record(play: Play) { store.save(facts_of(play)) }
 
 pub fn list_homemade(link: Link, par: Int) {

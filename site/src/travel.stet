@@ -1,4 +1,5 @@
 // Opens the dam that the address names, or the workshop, so that links and the Back button work.
+import browser
 import locale
 import router
 import widgets/toasts
@@ -81,6 +82,16 @@ pub fn new_seed() -> u32 { u32(1 + Random.below(999_999)) }
 
 pub fn todays_dam() -> Choice {
   :daily(locale.local_date(Clock.now()) else panic("the clock is outside the calendar"))
+}
+
+// Back and Forward may lead to a game that has been waiting, even in a page that the browser has
+// kept alive since before the last one was loaded. Cancel goes back too, but to the game as it was.
+task catch_up_after_back {
+  window.on_pageshow(event => if event.persisted { game.catch_up() })
+
+  // This has to hear of it before the router does, which ends `is_returning`.
+  window.on_popstate(_ => if not @is_returning { game.catch_up() }, capture: true)
+  await until false
 }
 
 task open_requested {
