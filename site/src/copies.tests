@@ -112,3 +112,41 @@ test "case 7: a tangled draft is never ready, and no late answer replaces a newe
   wait(5s)
   expect verdict_now(tab) == "AQA and QA aren’t in the word list." and not can_play(tab)
 }
+
+const question = "Replace your draft?"
+
+test "Edit a copy asks before it replaces a draft, and Cancel or Escape changes nothing" {
+  set_time_limit(120s)
+  tab = small_draft()
+  tab.visit("/?dam=2")
+  melt(tab, "12")
+  saved = playing.storage_of(tab)
+  tab.click("Edit a copy")
+  expect tab.is_visible(question)
+  if each(false, true) { tab.press("escape") } else { tab.click("Cancel") }
+  expect tab.address() == "/?dam=2" and title(tab) == "Hornet Gap" and score(tab)[0] == "1"
+  expect tab.count(css("dialog")) == 0 and playing.storage_of(tab) == saved
+  tab.reload()
+  making.open_workshop(tab)
+  expect squares(tab) == "HEART ..... PLANT"
+
+  tab.click("Back to the game")
+  tab.click("Edit a copy")
+  tab.click("Replace")
+  expect squares(tab).starts_with("HORNET ")
+  tab.click("Undo")
+  expect squares(tab) == "HEART ..... PLANT"
+}
+
+test "Edit a copy doesn't ask about a blank draft or the same copy, until that's been named" {
+  set_time_limit(120s)
+  tab = open_game("/?dam=2")
+  tab.click("Edit a copy")
+  expect squares(tab).starts_with("HORNET ")
+  tab.click("Back to the game")
+  tab.click("Edit a copy")
+  tab.type("Name", "Wasps")
+  tab.click("Back to the game")
+  tab.click("Edit a copy")
+  expect tab.is_visible(question)
+}
