@@ -150,3 +150,34 @@ test "Edit a copy doesn't ask about a blank draft or the same copy, until that's
   tab.click("Edit a copy")
   expect tab.is_visible(question)
 }
+
+test "whatever the draft is, a copy takes its letters only after asking" {
+  set_time_limit(120s)
+  (dam, name, should_ask) = each(
+    ("own-HEART-.....-PLANT-L3", "Thaw", false),
+    ("own-....-....-....-R2", "Named, but empty", false),
+    ("own-....-....-...Q-L3", "", true),
+    ("own-HEART-.....-PLANK-L3", "Thaw", true),
+    ("own-HEART-.....-PLANT-.....-L3", "Thaw", true),
+    ("own-HEART-.....-PLANT-R3", "Thaw", true),
+    ("own-HEART-.....-PLANT-L2", "Thaw", true),
+    ("own-HEART-.....-PLANT-L3", "", true),
+  )
+
+  tab = open_game("{small_dam}&name=Thaw")
+  wait_for_ice(tab)
+  melt(tab, "11")
+
+  // It's made in another tab, after this one has opened.
+  draft = "\{\"dam\":\"{dam}\",\"name\":\"{name}\"\}"
+  tab.store(:local, "crossword-dam-draft", draft)
+  tab.click("Edit a copy")
+  expect tab.is_visible(question) == should_ask
+  if should_ask {
+    expect tab.stored(:local, "crossword-dam-draft") == draft
+    tab.click("Replace")
+  }
+
+  expect squares(tab) == "HEART ..... PLANT" and shape(tab) == "5 3 Left 3"
+  expect tab.value("Name") == "Thaw"
+}
