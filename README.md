@@ -22,7 +22,7 @@ The browser keeps your stars, and your melts and help on each dam, won or not, u
 
 ## Making a dam
 
-**Make a dam**, in the list of dams, opens the workshop. A draft has 4 to 9 columns and 3 to 8 rows, a valley on either side, and a spur in any column but the outer two. Pick a square and type, across or down. Space leaves a gap, Backspace empties the square and moves back, the arrow keys move, and Enter switches direction. A finger uses the keys on the page. **Edit a copy** replaces the draft with the dam that's being played, unmelted, and keeps the name only of a homemade one.
+**Make a dam**, in the list of dams, opens the workshop. A draft has 4 to 9 columns and 3 to 8 rows, a valley on either side, and a spur in any column but the outer two. Pick a square and type, across or down. Space leaves a gap, Backspace empties the square and moves back, the arrow keys move, and Enter switches direction. A finger uses the keys on the page. **Edit a copy** replaces the draft with the dam that's being played, unmelted, and keeps the name only of a homemade one. It first asks "Replace your draft?", unless the draft has no letters, or already has the copy's squares, valley, spur and name.
 
 Every change can be undone and redone until a reload, also by Ctrl+Z and Ctrl+Shift+Z, and the draft itself survives one. Typing a name is one step. **Clear** leaves the size, the valley, the spur and the name. Tabs share one draft, and a change in one is a step to undo in the others. The game waits while the workshop is open, but **Watch it** stops, and the melts that it had shown are taken back.
 
@@ -117,7 +117,7 @@ That doesn't stop an answer that's written out by hand, code that does a search 
 
 - **That par is the fewest melts.** A search of every melt confirms it for all eighteen dams, twenty-three daily and random ones, and 150 tiny ones.
 - **That a draft's par is the fewest melts, that "no safe order" is true, and which runs are named.** These are compared with plain versions on 400 small drafts. A copy of each of the eighteen dams, and of twelve others, is ready with the same par.
-- **The draft's cursor, Undo and Redo,** by examples, and by random edits against a plain model.
+- **The draft's cursor, Undo and Redo,** by examples, and by random edits against a plain model. When **Edit a copy** asks is tried with a draft that differs in each way.
 - **That a hint is a shortest way on, or is right to say there's none.** On eight of the eighteen dams, every position is listed, and a hint is tried at each dead end and at up to 300 or so of the others. A search that takes too long says that it couldn't find a way.
 - **Rule 6.** The tests pin the original word list, the added words, the eighteen dams and some eighty daily and random ones, and make two of those in the browser too. A change to the freezer that alters none of them would get by. That a homemade link still opens, when the added words make its search longer, is tried on three dams.
 - That the freezer finishes, and makes dams of the right size and about the right par.

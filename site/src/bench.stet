@@ -7,6 +7,11 @@ import ./rules/runs { Direction, step }
 
 pub data Draft { design: Design, name: Text }
 
+// Whether putting `other` in its place would lose anyone's work.
+pub fn Draft.is_lost_to(self, other: Draft) -> Bool {
+  self != other and @design.rows.any(row => row.bytes.any(symbol => symbol != '.'))
+}
+
 pub type Change =
   | write(Symbol)
   | erase

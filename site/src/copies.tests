@@ -55,6 +55,7 @@ test "case 5: narrowing a copy, and making it, can each be undone" {
   tab.type("Name", "Thaw")
   pick(tab, "The Last Lake")
   tab.click("Edit a copy")
+  tab.click("Replace")
   expect verdict(tab) == "It’s ready, with par 14." and shape(tab) == "9 8 Right 6"
   expect tab.value("Name") == ""
   tab.click("4 columns")

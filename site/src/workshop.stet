@@ -1,6 +1,7 @@
 // The dam that's being made, and the verdict on it.
 import json { Json }
 import storage
+import widgets/dialog
 import ./bench { Bench, Change, Draft }
 import ./checking { check_aside }
 import ./game
@@ -69,8 +70,19 @@ pub fn edit_a_copy() {
   claim never uses Storage.set except [store_draft]
 
   copied = Design.from_grid(game.puzzle.dam.grid) else panic("every dam fits the workshop")
-  make(:replace(Draft { design: copied, name: travel.game_link.name }))
+  draft = Draft { design: copied, name: travel.game_link.name }
+  if @bench.draft().is_lost_to(draft) and not await ask_to_replace() { return }
+  make(:replace(draft))
   travel.go_to_workshop()
+}
+
+fn ask_to_replace() -> Bool {
+  await dialog.confirm(
+    "Replace your draft?",
+    detail: "The copy takes its place in the workshop. Undo brings it back, until you reload.",
+    accept: "Replace",
+    is_destructive: true,
+  )
 }
 
 pub fn undo() {

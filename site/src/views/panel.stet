@@ -109,7 +109,7 @@ pub view CopyOffer() {
     <Icon name={icons.hammer}/>
     <span>
       "Make it your own. "
-      <button class="link" on.click={workshop.edit_a_copy()}>"Edit a copy"</button>
+      <button class="link" on.click={await workshop.edit_a_copy()}>"Edit a copy"</button>
     </span>
   </p>
 }
