@@ -6,7 +6,12 @@ import ./shelf { Entry }
 
 pub const prefix = "crossword-dam/"
 
-pub type Fact = won(dam: Text, stars: Stars) | game(Attempt) | last_open(dam: Text) | homemade(Entry)
+pub type Fact =
+  | won(dam: Text, stars: Stars)
+  | game(Attempt)
+  | last_open(dam: Text)
+  | homemade(Entry)
+
 pub Fact is Json { is_saved = true }
 
 // Each number of stars has its own key, so that a worse win can't replace a better one.

@@ -61,5 +61,7 @@ pub fn Shelf.with_facts(take self, facts: [Fact]) -> Shelf {
 }
 
 spec fn Shelf.has_kept(self, entry: Entry, facts: [Fact]) -> Bool {
-  any it in @entries { it == entry or (it.dam == entry.dam and facts.has(:homemade(it))) }
+  any it in @entries {
+    it == entry or (it.dam == entry.dam and facts.has(:homemade(it)))
+  }
 }
