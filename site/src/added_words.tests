@@ -57,9 +57,6 @@ test "case 3: a dam can be made of nine-letter words, and won" {
   expect verdict(tab) == "It’s ready, with par 3."
   tab.click("Play")
   wait_for_ice(tab)
-
-  // A new picture's squares have no size until its first frame.
-  wait(250ms)
   melt(tab, "15 34 30")
   expect best(tab) == "3 of 3 stars"
 }

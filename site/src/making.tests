@@ -1,6 +1,6 @@
 // Steps and questions that the workshop's page tests share.
 import test_tabs { BrowserTab, becomes_true, css }
-import ./playing { open_game, square }
+import ./playing { open_game, square, wait_for_squares }
 
 pub fn open_workshop(tab: BrowserTab) {
   tab.click("Dams")
@@ -9,6 +9,7 @@ pub fn open_workshop(tab: BrowserTab) {
 
 // Rows and columns count from 1 here, as they do in the ticket and on the page.
 pub fn type_at(tab: BrowserTab, row: Int, column: Int, text: Str) {
+  wait_for_squares(tab)
   tab.click(square(row, column - 1))
   for key in text.chars {
     tab.press(if key == ' ' { "space" } else { "{key}" })

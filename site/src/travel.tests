@@ -192,7 +192,6 @@ test "after Back, a dam has the melts and help that were last saved, whatever it
   other.press(key)
   step_aside(tab, each(0, 1))
   tab.back()
-  wait(250ms)
   expect score(tab)[0] == melts
   melt(tab, rest)
   expect tab.has_text(css(".news"), result)

@@ -208,9 +208,7 @@ test "case 8: a dam can be made, won and removed by touch alone, on a phone" {
   expect squares(tab) == "HEART ..... PLANT" and said(tab) == "It’s ready, with par 2."
   tab.tap("Play")
   playing.wait_for_ice(tab)
-
-  // A new picture's squares have no size until its first frame.
-  wait(250ms)
+  playing.wait_for_squares(tab)
   tap_each(tab, [square(1, 1), square(3, 1)])
   expect best(tab) == "3 of 3 stars"
 
