@@ -113,16 +113,25 @@ test "with the storage full, the page says so, plays on, and saves it all once t
   tab.click("Next dam")
   tab.back()
   wait(20s)
-  tab.click("Try again")
-  wait(1s)
   expect cannot_save(tab) and score(tab)[0] == "3" and best(tab) == "3 of 3 stars"
 
   tab.set_storage_full(false)
-  if each(false, true) { tab.click("Try again") } else { tab.forward() }
+  tab.forward()
   wait(1s)
   expect not cannot_save(tab)
   tab.visit("/?dam=1")
   expect score(tab)[0] == "3" and best(tab) == "3 of 3 stars"
+}
+
+test "the warning that nothing can be saved doesn't come back with each move" {
+  tab = open_game()
+  tab.set_storage_full(true)
+  melt(tab, "11")
+  expect cannot_save(tab)
+  tab.click(each("OK", "Dismiss"))
+  melt(tab, "23")
+  wait(1s)
+  expect not cannot_save(tab)
 }
 
 test "a game that couldn't be saved never replaces a later one from another tab" {

@@ -48,16 +48,15 @@ pub fn save(new: [Fact]) {
     key = it.fact.key()
     if write(it.fact) { @stored[key] = it.fact } else { @unsaved[key] = it }
   }
-
-  if @unsaved.is_empty() { warn.stop() } else { warn() }
 }
 
 // A key is never removed, and only ever holds a fact whose key it is.
 fn write(fact: Fact) -> Bool { Storage.set(:local, fact.key(), json.encode(fact)) }
 
-action warn() {
-  restart if running
+// Once it's dismissed, it stays away until a save has worked.
+task warn {
+  run while not @unsaved.is_empty()
 
   text = "Your changes couldn't be saved on this device."
-  if await toasts.show_with_button(text, "Try again", kind: :error, duration: 0s) { save([]) }
+  _ = await toasts.show_with_button(text, "OK", kind: :error, duration: 0s)
 }
