@@ -89,7 +89,7 @@ A dam's *key* is what follows `?dam=` in its link, and its stars and game are sa
 - **Rule 8.** Starting over and then undoing gives the same melts in the same order, the same squares, the same help and the same steps to undo.
 - **Rule 9, within one game.** Undo, Redo and Start over never turn melts that had help into melts that had none. Keeping the help across a reload or a visit to another dam also depends on the page saving and reopening the game, which is only tested.
 - **A game's stars** are none unless it's won, and then those given above for its melts, par and help. Any hint or look at the safe order counts as help, and no move but starting over clears it.
-- **Rule 5.** Recording a game saves a win exactly when the dam is drained, with its stars and under its own key. No fact can replace a different win, and a dam has at least the stars of each win that's read back, and those that an earlier version saved. No two dams have the same key, and a numbered dam's key goes with that dam's squares. The compiler checks that nothing else writes to storage, apart from the sound's switch, the draft, the list of homemade dams and which dam was open last, and that all but the first two are written as facts.
+- **Rule 5.** Recording a game saves a win exactly when the dam is drained, with its stars and under its own key. No fact can replace a different win, and a dam has at least the stars of each win that's read back, and those that an earlier version saved. No two dams have the same key, and a numbered dam's key goes with that dam's squares. The compiler checks that nothing else writes to storage, apart from the sound's switch, the draft and the list of homemade dams, and that only the first two aren't written as facts.
 - **Rule 7.** Recording a game saves its melts and help, and no other dam's. A saved game can be replaced only by another on the same dam, whatever the saving tab has seen. Reopening a dam brings back its help, and makes its saved melts again up to the first that's refused. Catching up after Back or Forward gives the same.
 - **Rule 11, for playing.** A homemade dam can be played only with a safe order that has passed the real rules on its own squares.
 - **The workshop's verdict.** If a run isn't a word, or water already reaches the village or the valley, the verdict is the first of those that applies. A draft is called ready only with a verified safe order for its squares as they now stand, and a late answer about another draft is ignored. It's only tested that a good draft is called ready, that no draft is given a fault that it doesn't have, and that **Play** and **Copy link** go by the verdict.

@@ -29,7 +29,6 @@ import ./workshop
 
 // Whatever a handler does, storage changes only in these ways.
 claim never uses Storage.set except [
-  saved.open,
   saved.record,
   saved.list_homemade,
   saved.remove_homemade,

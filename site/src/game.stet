@@ -33,7 +33,10 @@ pub live subject = if @dam.outcome() != :holding {
 }
 
 // The dam's saved melts are made again.
-pub fn open(chosen: Chosen) { take_up(saved.open(chosen)) }
+pub fn open(chosen: Chosen) {
+  take_up(saved.open(chosen))
+  saved.record(@play, is_move: false)
+}
 
 // Returns to the melts and help that were last saved. If they're these, Undo and Redo are kept.
 pub fn catch_up() {

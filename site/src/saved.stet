@@ -26,10 +26,8 @@ pub fn link_to(key: Str) -> Link? { Link(try Choice.from_key(key), @shelf.name_o
 
 pub fn best_on(choice: Choice) -> Stars { @progress.stars(choice.key()) }
 
-// Opening a dam isn't a move, so its game isn't saved again.
 pub fn open(chosen: Chosen) -> Play {
   store.read_again()
-  store.save([:last_open(chosen.choice.key())])
   @progress.open(chosen)
 }
 
@@ -39,7 +37,10 @@ pub fn in_place_of(play: Play) -> Play? {
   @progress.other_than(play)
 }
 
-pub fn record(play: Play) { store.save(facts_of(play)) }
+// A dam that has only been opened has no new game to save, and another tab may have.
+pub fn record(play: Play, is_move: Bool = true) {
+  store.save(facts_of(play).filter(fact => is_move or fact is not :game(_)))
+}
 
 pub fn list_homemade(link: Link, par: Int) {
   store.save([:homemade(@shelf.listing(link.choice.key(), link.name, par))])

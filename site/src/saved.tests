@@ -95,6 +95,11 @@ test "stars and help that an earlier version saved are read back" {
   expect best(tab) == "3 of 3 stars" and tab.stored(:local, "crossword-dam") == saved
 }
 
+test "a saved win gets its stars on opening, if they were lost" {
+  saved = `{"best":{"1":1},"attempt":{"dam":"1","melts":[[1,1],[2,3],[3,4]]}}`
+  expect best(open_game_with("/", [("crossword-dam", saved)])) == "3 of 3 stars"
+}
+
 test "a game that an earlier version saved stays cleared once it's been started over" {
   saved = `{"attempt":{"dam":"3"},"set_aside":{"2":{"dam":"2","melts":[[1,2]],"had_help":true}}}`
   tab = open_game_with("/?dam=2", [("crossword-dam", saved)])

@@ -9,8 +9,8 @@ import ./link { Link }
 import ./rules/design { Design, blank_design }
 import ./rules/grid { Spot }
 import ./rules/runs { Direction }
-import ./saved
 import ./search/verdict { Checked, verdict_so_far }
+import ./store
 import ./travel
 
 // The draft is stored apart from the player's progress. `dam` is its design's key.
@@ -100,7 +100,7 @@ pub fn redo() {
 }
 
 fn store_draft() {
-  claim never uses saved.record
+  claim never uses store.save
 
   @slot.set(StoredDraft { dam: @design.key(), name: @name })
 }
