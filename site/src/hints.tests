@@ -1,0 +1,27 @@
+// Following the hints, on dams where the search gives up partway.
+import test_tabs { BrowserTab, css }
+import ./playing { follow, melt, message, open_game, score }
+
+const par_10 =
+  "own-LADDER.AT-......O.R-A.O.....A-.D.BAD..D-HAS..I.WE-IMPACT...-V.A..CLAP-ENRICH.T.-R5"
+
+const par_11 =
+  "own-LADDER.O.-......A.P-O.A.....O-.D.BAD..P-HAS..I.ME-IMPACT.E.-..A..CLAP-ENRICH.N.-R5"
+
+fn follow_a_hint(tab: BrowserTab) {
+  tab.click("Hint")
+  hint = message(tab)
+  expect hint.starts_with("Melt the ")
+  [row, column, ..] = hint.bytes.filter(it => it.is_digit()) else panic("a hint names a square")
+  melt(tab, "{row - '0'}{column - '1'}")
+}
+
+test "case 6: each hint names a melt, and following them wins on par" with test_tabs {
+  set_time_limit(240s)
+  (key, par) = each((par_10, 10), (par_11, 11))
+  tab = open_game()
+  follow(tab, "/?dam={key}")
+  expect score(tab)[1] == "{par}"
+  for _ in 0..par { follow_a_hint(tab) }
+  expect tab.has_text(css(".news"), "{par} melts, right on par, with help.")
+}
