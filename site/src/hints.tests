@@ -1,6 +1,13 @@
 // Following the hints, on dams where the search gives up partway.
+import json
 import test_tabs { BrowserTab, css }
+import ./fact { Fact }
+import ./freezing { chosen_by }
+import ./play { Play }
 import ./playing { follow, melt, message, open_game, score }
+import ./progress { Progress, facts_of }
+import ./rules/grid { Spot }
+import ./rules/helpers { at }
 
 const par_10 =
   "own-LADDER.AT-......O.R-A.O.....A-.D.BAD..D-HAS..I.WE-IMPACT...-V.A..CLAP-ENRICH.T.-R5"
@@ -24,4 +31,29 @@ test "case 6: each hint names a melt, and following them wins on par" with test_
   expect score(tab)[1] == "{par}"
   for _ in 0..par { follow_a_hint(tab) }
   expect tab.has_text(css(".news"), "{par} melts, right on par, with help.")
+}
+
+fn reloaded(play: Play) -> Play {
+  facts = facts_of(play).map(fact => json.decode<Fact>(json.encode(fact)))
+  Progress().with_facts(facts).open(play.chosen)
+}
+
+test "from any first hint, each has fewer to go until the lake is drained, even across reloads" {
+  set_time_limit(240s)
+  chosen = chosen_by(each(par_10, par_11))
+
+  // The player may have begun by themselves.
+  begun: List<Spot> = each([], [at(1, 7)], [at(2, 6)])
+  var play = Play.resume(chosen, begun, false)
+  expect play.dam.melted == begun
+  :follow(promised) = play.hint() else panic("there's a way through from here")
+  var order = promised
+  loop {
+    play.melt(order[0])
+    if play.dam.outcome() == :drained { break }
+    play = reloaded(play)
+    :follow(rest) = play.hint() else panic("the hints ran out")
+    expect rest.size < order.size
+    order = rest
+  }
 }

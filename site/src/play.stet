@@ -182,6 +182,23 @@ pub fn Play.hint(edit self) -> Advice {
   advise(@dam)
 }
 
+// The melt that a hint names is allowed. Either it drains the lake, or the next hint names a melt
+// too, with fewer to go. So following the hints wins in no more melts than the first one promised.
+pub proof fn hints_lead_on(play: Play) {
+  claim if hint_followed(play) returns (:follow(order), after, next) {
+    after.melted == play.dam.melted + [order[0]]
+      and (after.outcome() == :drained or (next is :follow(rest) and 0 < rest.size < order.size))
+  }
+}
+
+// A hint, the dam after its melt, and the next hint.
+fn hint_followed(take play: Play) -> (Advice, Dam, Advice) {
+  first = play.hint()
+  if first is :follow(order) { play.melt(order[0]) catch _ {} }
+  next = play.hint()
+  (first, play.dam, next)
+}
+
 // Starts over, and returns the melts to show.
 pub fn Play.reveal_safe_order(edit self) -> List<Spot> {
   claim @had_help and @dam.melted.is_empty() and result == @chosen.puzzle.answer()
