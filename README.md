@@ -18,6 +18,8 @@ Start over asks nothing, and clears the melts, the help and whatever could be re
 
 Par is the fewest melts that will do. Matching it earns three stars, coming within two earns two, and any other win earns one. A hint or a look at the safe order limits you to two, until you start over. That goes for a hint that finds no way through, too. So someone who has watched the safe order, starts over and plays it by hand earns three. Taking over from **Watch it** earns two at most, also by Undo and Redo at its end.
 
+A hint's way through is kept with the game, so the next hint goes on along it unless it finds one that's as short. That lasts across a reload, or a visit to another dam, as long as the game is the one that's saved. It doesn't if the storage is full or blocked, another tab has since moved on the same dam, or an earlier version gave the hint.
+
 The browser keeps your stars, and your melts and help on each dam, won or not, until you start that dam over. What Undo or Redo brings back is saved like any move. Two tabs on one dam each play their own game: the later move is the one that's saved, and stars are kept from both. Opening a dam isn't a move. After the browser's Back or Forward, a dam has the melts and help that were last saved for it, from any tab, and **Watch it** has stopped. If that changes the game, Undo goes back only through those melts. Each dam has its own address, so it can be sent to a friend. Canceling a dam while it freezes returns to your game, or opens the first dam if the canceled one is your game.
 
 ## Making a dam
@@ -57,6 +59,7 @@ If the storage is full or blocked, the page says so, plays on, and tries again a
 13. Editing a draft never changes any dam's stars or saved game.
 14. A word that **Look up a word** finds is accepted in every melt and every draft, and one that it doesn't find is accepted in none.
 15. A melt that was allowed before words were added to the list is still allowed.
+16. Someone who only follows the hints, once one has named a melt, wins in no more melts than it promised.
 
 The brief left these open:
 
@@ -97,28 +100,29 @@ A dam's *key* is what follows `?dam=` in its link, and its stars and game are sa
 - **A draft** always has an allowed size and spur, and only capitals and gaps. Writing in a square changes no other. Resizing keeps the squares that still fit, adds only gaps, and moves the spur only as far as it must.
 - **Rule 14.** **Look up a word** finds exactly the words that begin with what's typed and that melts and drafts accept. Their order, and the line that says whether a word is in the list, are only tested.
 - **Rule 15.** A melt that the list without the added words allows is still allowed. That this is the list as it used to be is only tested, by a fingerprint.
+- **Rule 16.** In any game, the melt that a hint names is allowed, and then either the lake is drained or the next hint names a melt with fewer to go. The hint's way is recorded and reopened with the game.
 - **The homemade list.** Listing a dam puts it first, once, and keeps the others in order. Removing one removes no other. No dam loses its entry but to one that was saved for that dam. That the order is the same when it's read back is only tested.
 
 The proofs are about calls that return. They take on trust the word list, and a few short helpers that read a square, tell its kind, spell a run and lay out a homemade dam's lake and low ground, which are tested. They stop at the browser's storage. That each fact is written under its key and read back is only tested. If someone edits the stars or the help there, the page believes them.
 
 ## What the compiler checks
 
-**Rule 10.** A puzzle's safe order is private, and the only way to it from a view or a handler is **Watch it**. The only way to a hint or to the solver's answer is **Hint**. Both mark the game as helped, though that the page then keeps the mark is only tested. The workshop's search hands back a puzzle, whose order is just as private, and only the workshop, the opening of a link and the par in the "Homemade" list can start it. test/no_free_answer.sh plants ways round this, and expects `stet check` to refuse each.
+**Rule 10.** A puzzle's safe order is private, and the only way to it from a view or a handler is **Watch it**. The only way to a hint or to the solver's answer is **Hint**, and the way that a hint leaves with the game is private too. Both mark the game as helped, though that the page then keeps the mark is only tested. The workshop's search hands back a puzzle, whose order is just as private, and only the workshop, the opening of a link and the par in the "Homemade" list can start it. test/no_free_answer.sh plants ways round this, and expects `stet check` to refuse each.
 
-That doesn't stop an answer that's written out by hand, code that does a search of its own, or a constant in game.stet, play.stet or search/, which may call those functions. A test pins all that's said beside the second dam before any move.
+That doesn't stop an answer that's written out by hand, code that does a search of its own or reads a saved hint as JSON, or a constant in game.stet, play.stet or search/, which may call those functions. A test pins all that's said beside the second dam before any move.
 
 **Rule 13.** Changing the draft, undoing, redoing and **Edit a copy** write to storage only by the one function that saves the draft, and that never records a game. That the workshop's buttons do nothing else is only tested.
 
 ## What's checked as it runs
 
-**Rule 4 is checked on every dam,** by playing its order through the real rules: when the page is built for the eighteen, and in the browser for the rest. What's proved is that no dam can be made into a puzzle without passing, and that every safe order passes. Each hint's route is checked in the same way, and so are the melts that undo and redo go back to.
+**Rule 4 is checked on every dam,** by playing its order through the real rules: when the page is built for the eighteen, and in the browser for the rest. What's proved is that no dam can be made into a puzzle without passing, and that every safe order passes. Each hint's route is checked in the same way, also one that was saved, and so are the melts that undo and redo go back to.
 
 ## What's only tested
 
 - **That par is the fewest melts.** A search of every melt confirms it for all eighteen dams, twenty-three daily and random ones, and 150 tiny ones.
 - **That a draft's par is the fewest melts, that "no safe order" is true, and which runs are named.** These are compared with plain versions on 400 small drafts. A copy of each of the eighteen dams, and of twelve others, is ready with the same par.
 - **The draft's cursor, Undo and Redo,** by examples, and by random edits against a plain model. When **Edit a copy** asks is tried with a draft that differs in each way.
-- **That a hint is a shortest way on, or is right to say there's none.** On eight of the eighteen dams, every position is listed, and a hint is tried at each dead end and at up to 300 or so of the others. A search that takes too long says that it couldn't find a way.
+- **That a hint is a shortest way on, or is right to say there's none.** On eight of the eighteen dams, every position is listed, and a hint is tried at each dead end and at up to 300 or so of the others. A search that takes too long says that it couldn't find a way, unless an earlier hint's still leads on.
 - **Rule 6.** The tests pin the original word list, the added words, the eighteen dams and some eighty daily and random ones, and make two of those in the browser too. A change to the freezer that alters none of them would get by. That a homemade link still opens, when the added words make its search longer, is tried on three dams.
 - That the freezer finishes, and makes dams of the right size and about the right par.
 - The trusted helpers, the preview's tints and the pieces that a refusal names, against the rules written a second time, in random games on the eighteen dams.

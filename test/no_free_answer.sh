@@ -153,4 +153,15 @@ pub view Planted() {
 }
 END
 
+expect "error: private-field" "a view reads the way that an earlier hint found" <<'END'
+import ./choice { first_dam }
+import ./saved
+
+pub view Planted() {
+  var row = 0
+
+  <button on.click={@row = saved.open(first_dam).route.melts[0].row}>"Row {@row}"</button>
+}
+END
+
 exit $status

@@ -29,7 +29,9 @@ test "case 6: each hint names a melt, and following them wins on par" with test_
   tab = open_game()
   follow(tab, "/?dam={key}")
   expect score(tab)[1] == "{par}"
-  for _ in 0..par { follow_a_hint(tab) }
+  follow_a_hint(tab)
+  if key == par_11 { follow(tab, "/") }
+  for _ in 1..par { follow_a_hint(tab) }
   expect tab.has_text(css(".news"), "{par} melts, right on par, with help.")
 }
 

@@ -3,7 +3,7 @@ import ./choice { Chosen }
 import ./rules/dam { Dam, Refusal }
 import ./rules/grid { Spot }
 import ./rules/puzzle { replay }
-import ./search/advice { Advice, advise }
+import ./search/advice { Advice, Route, advise }
 
 // A point in a game's history. It has no dam, so all that comes back goes through the rules again.
 data Position { melts: List<Spot>, had_help: Bool }
@@ -14,6 +14,7 @@ pub type Play {
   // Whether the player has had a hint or seen the safe order. Starting over clears it, and going
   // back to melts that had help brings it back.
   pub readonly had_help: Bool,
+  pub readonly route: Route = Route(),
   // Where Undo and Redo lead. The nearest of each is last.
   earlier: List<Position> = [],
   later: List<Position> = [],
@@ -26,6 +27,7 @@ pub type Play {
       == if @dam.melted.has(spot) { :gap } else { @chosen.puzzle.dam.grid.at(spot) }
   }
   claim every method { identical(@chosen, old @chosen) }
+  claim every method except [hint] { @route == old @route }
   // Help can't be undone.
   claim every method except [start_over] { @had_help or not old @had_help }
   // Melts that had help never lose it. The only way to new melts without help is to make them.
@@ -54,14 +56,19 @@ pub spec fn Play.has_resumed(self, melts: [Spot]) -> Bool {
     and (made == melts.size or not @dam.allows(melts[made]))
 }
 
-pub fn Play.resume(take chosen: Chosen, melts: [Spot], had_help: Bool) -> Play {
-  claim identical(result.chosen, chosen) and result.had_help == had_help
+pub fn Play.resume(
+  take chosen: Chosen,
+  melts: [Spot],
+  had_help: Bool,
+  route: Route = Route(),
+) -> Play {
+  claim identical(result.chosen, chosen) and result.had_help == had_help and result.route == route
   claim result.has_resumed(melts)
   claim if had_help {
     every made: List<Spot> { not result.has_unaided(made) }
   }
 
-  var play = Play { ..Play(chosen), had_help }
+  var play = Play { ..Play(chosen), had_help, route }
   for spot in melts {
     play.melt(spot) catch _ { break }
   }
@@ -76,6 +83,11 @@ pub fn Play.melt(edit self, spot: Spot) fails Refusal {
   claim @had_help == old @had_help
   claim if succeeds {
     @earlier == old @earlier + [old @position()] and @later.is_empty()
+  }
+
+  // The melt that a hint names is allowed, and the rest of its way still leads on.
+  claim if (old @route).way_on(old @dam) is some(order) and spot == order[0] {
+    succeeds and (@dam.outcome() == :drained or @route.way_on(@dam) == some(order[1..]))
   }
 
   // These are the only melts that can be new, and have no help.
@@ -177,9 +189,13 @@ fn started_over_and_undone(take play: Play) -> Play {
 // Any answer is help, since hearing that there's no way through rules a melt out.
 pub fn Play.hint(edit self) -> Advice {
   claim @had_help and identical(@dam, old @dam)
+  claim if result is :follow(order) { @route.way_on(@dam) == some(order) }
+  claim if (old @route).way_on(@dam) is some(rest) { result is :follow(order) and order.size <= rest.size }
 
   @had_help = true
-  advise(@dam)
+  advice = advise(@dam, @route)
+  if advice is :follow(order) { @route = Route.of(@dam, order) }
+  advice
 }
 
 // The melt that a hint names is allowed. Either it drains the lake, or the next hint names a melt
@@ -194,7 +210,10 @@ pub proof fn hints_lead_on(play: Play) {
 // A hint, the dam after its melt, and the next hint.
 fn hint_followed(take play: Play) -> (Advice, Dam, Advice) {
   first = play.hint()
-  if first is :follow(order) { play.melt(order[0]) catch _ {} }
+  if first is :follow(order) {
+    play.melt(order[0]) catch _ {}
+  }
+
   next = play.hint()
   (first, play.dam, next)
 }

@@ -4,6 +4,7 @@ import ./choice { Chosen }
 import ./fact { Fact }
 import ./play { Play }
 import ./rules/grid { Spot }
+import ./search/advice { Route }
 
 pub type Stars = Int where 0 <= it <= 3
 
@@ -30,15 +31,15 @@ pub fn stars_of(play: Play) -> Stars {
   stars_for(play.dam.melted.size, play.chosen.puzzle.par(), play.had_help)
 }
 
-// A game on one dam: its key, and the row and column of each melt so far.
-pub data Attempt { dam: Text = "1", melts: List<(Int, Int)> = [], had_help: Bool = false }
+// A game on one dam: its key, the row and column of each melt so far, and where its hints lead.
+pub data Attempt { dam: Text = "1", melts: List<(Int, Int)> = [], had_help: Bool = false, route: Route = Route() }
 pub Attempt is Json
 
 spec fn Attempt.spots(self) -> [Spot] { @melts.map(((row, column)) => Spot { row, column }) }
 
 fn attempt_of(play: Play) -> Attempt {
   melts = play.dam.melted.map(spot => (spot.row, spot.column))
-  Attempt { dam: play.chosen.choice.key(), melts, had_help: play.had_help }
+  Attempt { dam: play.chosen.choice.key(), melts, had_help: play.had_help, route: play.route }
 }
 
 // All that there is to save about a game. It doesn't depend on what's been saved before.
@@ -52,7 +53,7 @@ pub fn facts_of(play: Play) -> List<Fact> {
   claim every fact in result {
     match fact {
       :won(on, earned) => on == key and earned == stars_of(play) and is_drained
-      :game(it) => it.dam == key and it.spots() == play.dam.melted and it.had_help == play.had_help
+      :game(it) => it.dam == key and it.spots() == play.dam.melted and it.had_help == play.had_help and it.route == play.route
       :last_open(on) => on == key
       :homemade(_) => false
     }
@@ -137,10 +138,11 @@ pub fn Progress.open(self, take chosen: Chosen) -> Play {
 
   spec saved = @attempt_on((old chosen).choice.key())
   claim result.had_help == saved.had_help and result.has_resumed(saved.spots())
+  claim result.route == saved.route
 
   attempt = @attempt_on(chosen.choice.key())
   melts = attempt.melts.map(((row, column)) => Spot { row, column })
-  Play.resume(chosen, melts, attempt.had_help)
+  Play.resume(chosen, melts, attempt.had_help, route: attempt.route)
 }
 
 // The game that's saved for this one's dam, or none if it's just this one.

@@ -73,9 +73,10 @@ test "a win's stars and melts don't follow the player to the next dam" {
   melt(tab, "11 23 34")
   tab.click("Next dam")
   melt(tab, "12")
+  no_hint = `"had_help":false,"route":{"melts":[]}}}`
   expect storage_of(tab).map((key, text) => "{key} {text}") == [
-    `crossword-dam/game/1 {"game":{"dam":"1","melts":[[1,1],[2,3],[3,4]],"had_help":false}}`,
-    `crossword-dam/game/2 {"game":{"dam":"2","melts":[[1,2]],"had_help":false}}`,
+    `crossword-dam/game/1 {"game":{"dam":"1","melts":[[1,1],[2,3],[3,4]],` + no_hint,
+    `crossword-dam/game/2 {"game":{"dam":"2","melts":[[1,2]],` + no_hint,
     `crossword-dam/last {"last_open":"2"}`,
     `crossword-dam/won/3/1 {"won":["1",3]}`,
   ]
@@ -155,7 +156,7 @@ test "a game that couldn't be saved never replaces a later one from another tab"
 
 fn saved_attempt(tab: BrowserTab) -> Text {
   saved = tab.stored(:local, "crossword-dam/game/1") else ""
-  (saved.cut_text(`"melts":`).1 else "").cut('}').0
+  (saved.cut_text(`"melts":`).1 else "").cut_text(`,"route"`).0
 }
 
 test "undo, redo, a look at the safe order and starting over are each saved at once" {

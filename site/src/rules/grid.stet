@@ -1,4 +1,5 @@
 // The squares of a dam, with the lake above them and the low ground below.
+import json { Json }
 
 pub type Tile = letter(u8) | gap | rock | lake | valley | village
 
@@ -8,6 +9,7 @@ pub fn Tile.is_letter(self) -> Bool { self is :letter(_) }
 pub fn Tile.is_open(self) -> Bool { self is :gap | :lake | :valley | :village }
 
 pub data Spot { row: Int, column: Int }
+pub Spot is Json
 
 // The four spots that share an edge with this one.
 pub fn Spot.neighbors(self) -> [Spot; 4] {

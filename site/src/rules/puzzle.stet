@@ -47,10 +47,26 @@ pub fn replay(start: Dam, order: [Spot]) -> Dam? {
     }
   }
 
+  claim identical(result, in_turn(start, order))
+
   var dam = copy start
-  for spot in order {
+  for i, spot in order {
+    invariant identical(in_turn(start, order), in_turn(dam, order[i..]))
     dam.melt(spot) catch _ { return none }
   }
 
+  dam
+}
+
+// The same, a melt at a time, which shows that the rest of a safe order is safe after its first.
+pub spec fn in_turn(dam: Dam, order: [Spot]) -> Dam? {
+  decreases order.size
+
+  first = order.first() else return dam
+  in_turn(try after_melt(dam, first), order[1..])
+}
+
+fn after_melt(take dam: Dam, spot: Spot) -> Dam? {
+  dam.melt(spot) catch _ { return none }
   dam
 }
