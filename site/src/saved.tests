@@ -1,6 +1,7 @@
 import json
 import test_tabs { BrowserTab, css, wait }
 import ./fact { Fact }
+import ./making
 import ./playing { best, melt, message, open_game, open_game_with, score, square, storage_of }
 import ./progress { Attempt }
 
@@ -94,6 +95,27 @@ test "stars and help that an earlier version saved are read back" {
   expect best(tab) == "2 of 3 stars"
   tab.visit("/?dam=2")
   expect best(tab) == "3 of 3 stars" and tab.stored(:local, "crossword-dam") == saved
+}
+
+test "case 8: all that the last version saved is still there" {
+  set_time_limit(120s)
+  games = `{"best":{"1":3},"attempt":{"dam":"2","melts":[[1,2],[3,0]],"had_help":true},`
+    + `"set_aside":{"1":{"dam":"1","melts":[[1,1],[2,3],[3,4]],"had_help":false}}}`
+  list = `{"entries":[{"dam":"own-HEART-.....-PLANT-L3","name":"Thaw","par":2,"is_listed":true}]}`
+  tab = open_game_with("/", [
+    ("crossword-dam", games),
+    ("crossword-dam-homemade", list),
+    ("crossword-dam-draft", `{"dam":"own-CART-....-....-R2","name":"Mine"}`),
+  ])
+
+  expect tab.address() == "/?dam=2" and score(tab)[0] == "2"
+  melt(tab, "40")
+  expect best(tab) == "2 of 3 stars"
+  tab.visit("/?dam=1")
+  expect best(tab) == "3 of 3 stars" and score(tab)[0] == "3"
+  expect playing.homemade(tab) == ["Thaw Par 2, 0 of 3 stars"]
+  tab.visit("/?workshop")
+  expect making.squares(tab) == "CART .... ...." and tab.value("Name") == "Mine"
 }
 
 test "a saved win gets its stars on opening, if they were lost" {
