@@ -18,7 +18,7 @@ Start over asks nothing, and clears the melts, the help and whatever could be re
 
 Par is the fewest melts that will do. Matching it earns three stars, coming within two earns two, and any other win earns one. A hint or a look at the safe order limits you to two, until you start over. That goes for a hint that finds no way through, too. So someone who has watched the safe order, starts over and plays it by hand earns three. Taking over from **Watch it** earns two at most, also by Undo and Redo at its end.
 
-A hint's way through is kept with the game, so the next hint goes on along it unless it finds one that's as short. That lasts across a reload, or a visit to another dam, as long as the game is the one that's saved. It doesn't if the storage is full or blocked, another tab has since moved on the same dam, or an earlier version gave the hint.
+Make the melt that a hint names, and the next hint names one with fewer to go, since the hint's way through is kept with the game. That holds across a reload too, unless the game couldn't be saved, another tab has since moved on the same dam, or an earlier version gave the hint.
 
 The browser keeps your stars, and your melts and help on each dam, won or not, until you start that dam over. What Undo or Redo brings back is saved like any move. Two tabs on one dam each play their own game: the later move is the one that's saved, and stars are kept from both. Opening a dam isn't a move. After the browser's Back or Forward, a dam has the melts and help that were last saved for it, from any tab, and **Watch it** has stopped. If that changes the game, Undo goes back only through those melts. Each dam has its own address, so it can be sent to a friend. Canceling a dam while it freezes returns to your game, or opens the first dam if the canceled one is your game.
 
@@ -92,7 +92,7 @@ A dam's *key* is what follows `?dam=` in its link, and its stars and game are sa
 - **Rule 8.** Starting over and then undoing gives the same melts in the same order, the same squares, the same help and the same steps to undo.
 - **Rule 9, within one game.** Undo, Redo and Start over never turn melts that had help into melts that had none. Keeping the help across a reload or a visit to another dam also depends on the page saving and reopening the game, which is only tested.
 - **A game's stars** are none unless it's won, and then those given above for its melts, par and help. Any hint or look at the safe order counts as help, and no move but starting over clears it.
-- **Rule 5.** Recording a game saves a win exactly when the dam is drained, with its stars and under its own key. No fact can replace a different win, and a dam has at least the stars of each win that's read back, and those that an earlier version saved. No two dams have the same key, and a numbered dam's key goes with that dam's squares. The compiler checks that nothing else writes to storage, apart from the sound's switch, the draft and the list of homemade dams, and that only the first two aren't written as facts.
+- **Rule 5.** Recording a game saves a win exactly when the dam is drained, with its stars and under its own key. No fact can replace a different win, and a dam's stars are the best of its wins that are read back, and any that an earlier version saved. No two dams have the same key, and a numbered dam's key goes with that dam's squares. The compiler checks that nothing else writes to storage, apart from the sound's switch, the draft and the list of homemade dams, and that only the first two aren't written as facts.
 - **Rule 7.** Recording a game saves its melts and help, and no other dam's. A saved game can be replaced only by another on the same dam, whatever the saving tab has seen. Reopening a dam brings back its help, and makes its saved melts again up to the first that's refused. Catching up after Back or Forward gives the same.
 - **Rule 11, for playing.** A homemade dam can be played only with a safe order that has passed the real rules on its own squares.
 - **The workshop's verdict.** If a run isn't a word, or water already reaches the village or the valley, the verdict is the first of those that applies. A draft is called ready only with a verified safe order for its squares as they now stand, and a late answer about another draft is ignored. It's only tested that a good draft is called ready, that no draft is given a fault that it doesn't have, and that **Play** and **Copy link** go by the verdict.
@@ -101,13 +101,13 @@ A dam's *key* is what follows `?dam=` in its link, and its stars and game are sa
 - **Rule 14.** **Look up a word** finds exactly the words that begin with what's typed and that melts and drafts accept. Their order, and the line that says whether a word is in the list, are only tested.
 - **Rule 15.** A melt that the list without the added words allows is still allowed. That this is the list as it used to be is only tested, by a fingerprint.
 - **Rule 16.** In any game, the melt that a hint names is allowed, and then either the lake is drained or the next hint names a melt with fewer to go. The hint's way is recorded and reopened with the game.
-- **The homemade list.** Listing a dam puts it first, once, and keeps the others in order. Removing one removes no other. No dam loses its entry but to one that was saved for that dam. That the order is the same when it's read back is only tested.
+- **The homemade list.** A dam that's listed outranks all that its tab knows of. Taking in one entry leaves its dam there once, first if nothing outranks it, and keeps the others in order. No dam loses its entry but to one that was saved for that dam, so removing one removes no other. That the whole list comes out latest first is only tested.
 
 The proofs are about calls that return. They take on trust the word list, and a few short helpers that read a square, tell its kind, spell a run and lay out a homemade dam's lake and low ground, which are tested. They stop at the browser's storage. That each fact is written under its key and read back is only tested. If someone edits the stars or the help there, the page believes them.
 
 ## What the compiler checks
 
-**Rule 10.** A puzzle's safe order is private, and the only way to it from a view or a handler is **Watch it**. The only way to a hint or to the solver's answer is **Hint**, and the way that a hint leaves with the game is private too. Both mark the game as helped, though that the page then keeps the mark is only tested. The workshop's search hands back a puzzle, whose order is just as private, and only the workshop, the opening of a link and the par in the "Homemade" list can start it. test/no_free_answer.sh plants ways round this, and expects `stet check` to refuse each.
+**Rule 10.** A puzzle's safe order is private, and the only way to it from a view or a handler is **Watch it**. The only way to a hint or to the solver's answer is **Hint**. Both mark the game as helped, though that the page then keeps the mark is only tested. The way that a hint leaves with the game is private too. The workshop's search hands back a puzzle, whose order is just as private, and only the workshop, the opening of a link and the par in the "Homemade" list can start it. test/no_free_answer.sh plants ways round this, and expects `stet check` to refuse each.
 
 That doesn't stop an answer that's written out by hand, code that does a search of its own or reads a saved hint as JSON, or a constant in game.stet, play.stet or search/, which may call those functions. A test pins all that's said beside the second dam before any move.
 

@@ -14,6 +14,7 @@ pub type Play {
   // Whether the player has had a hint or seen the safe order. Starting over clears it, and going
   // back to melts that had help brings it back.
   pub readonly had_help: Bool,
+  // The way that the last hint found. It outlasts Undo and Start over, since only a hint uses it.
   pub readonly route: Route = Route(),
   // Where Undo and Redo lead. The nearest of each is last.
   earlier: List<Position> = [],
@@ -190,7 +191,9 @@ fn started_over_and_undone(take play: Play) -> Play {
 pub fn Play.hint(edit self) -> Advice {
   claim @had_help and identical(@dam, old @dam)
   claim if result is :follow(order) { @route.way_on(@dam) == some(order) }
-  claim if (old @route).way_on(@dam) is some(rest) { result is :follow(order) and order.size <= rest.size }
+  claim if (old @route).way_on(@dam) is some(rest) {
+    result is :follow(order) and order.size <= rest.size
+  }
 
   @had_help = true
   advice = advise(@dam, @route)

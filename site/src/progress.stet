@@ -32,7 +32,13 @@ pub fn stars_of(play: Play) -> Stars {
 }
 
 // A game on one dam: its key, the row and column of each melt so far, and where its hints lead.
-pub data Attempt { dam: Text = "1", melts: List<(Int, Int)> = [], had_help: Bool = false, route: Route = Route() }
+pub data Attempt {
+  dam: Text = "1",
+  melts: List<(Int, Int)> = [],
+  had_help: Bool = false,
+  route: Route = Route(),
+}
+
 pub Attempt is Json
 
 spec fn Attempt.spots(self) -> [Spot] { @melts.map(((row, column)) => Spot { row, column }) }
@@ -53,7 +59,10 @@ pub fn facts_of(play: Play) -> List<Fact> {
   claim every fact in result {
     match fact {
       :won(on, earned) => on == key and earned == stars_of(play) and is_drained
-      :game(it) => it.dam == key and it.spots() == play.dam.melted and it.had_help == play.had_help and it.route == play.route
+      :game(it) => it.dam == key
+        and it.spots() == play.dam.melted
+        and it.had_help == play.had_help
+        and it.route == play.route
       :last_open(on) => on == key
       :homemade(_) => false
     }
@@ -117,6 +126,11 @@ pub fn Progress.with_facts(take self, facts: [Fact]) -> Progress {
   claim every dam: Text { result.stars(dam) >= (old self).stars(dam) }
   claim every fact in facts {
     if fact is :won(dam, stars) { result.stars(dam) >= stars }
+  }
+
+  // Nor does any dam get stars that weren't won on it.
+  claim every dam: Text {
+    result.stars(dam) == (old self).stars(dam) or facts.has(:won(dam, result.stars(dam)))
   }
 
   // A dam's game is one that was saved for it, and an earlier version's only if there's none.

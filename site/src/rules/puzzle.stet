@@ -52,6 +52,7 @@ pub fn replay(start: Dam, order: [Spot]) -> Dam? {
   var dam = copy start
   for i, spot in order {
     invariant identical(in_turn(start, order), in_turn(dam, order[i..]))
+
     dam.melt(spot) catch _ { return none }
   }
 
