@@ -10,7 +10,7 @@ import { tmpdir } from "node:os"
 import { extname, join } from "node:path"
 import { setTimeout as sleep } from "node:timers/promises"
 
-// Squares are written as in playing.tests, where the first column is 0.
+// Squares are written as in helpers/game_page.tests, where the first column is 0.
 const cases = {
   async "case 1: a slow hint takes away no star that's won meanwhile"(open) {
     const busy = await open(

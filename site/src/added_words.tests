@@ -1,7 +1,7 @@
 // The thirty added words, on the page.
 import test_tabs { BrowserTab, css, wait }
-import ./making { open_workshop, type_at, verdict }
-import ./playing { best, melt, message, open_game, score, square, wait_for_ice }
+import ./helpers/game_page { best, melt, message, open_game, score, square, wait_for_ice }
+import ./helpers/workshop_page { open_workshop, type_at, verdict }
 import ./rules/words { thirty }
 
 with test_tabs

@@ -1,5 +1,5 @@
 import test_tabs { css, wait }
-import ./playing { melt, message, open_game, score, square }
+import ./helpers/game_page { melt, message, open_game, score, square }
 
 with test_tabs
 

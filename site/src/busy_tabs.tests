@@ -1,7 +1,7 @@
 // Each tab has its own copy of the storage, which hears of other tabs' saves late, and not at all
 // while the tab is busy. Here a busy tab is a browser of its own, whose saves are passed on later.
 import test_tabs { BrowserTab, open_blank_tab }
-import ./playing { best, follow, homemade, melt, open_game, score, small_dam, storage_of }
+import ./helpers/game_page { best, follow, homemade, melt, open_game, score, small_dam, storage_of }
 
 with test_tabs
 

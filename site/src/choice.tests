@@ -1,4 +1,4 @@
-import ./freezing { chosen_by }
+import ./helpers/dams { chosen_by }
 import ./search/plain_search { plain_fewest_melts }
 
 expect Choice.from_key("1") == :level(0) and Choice.from_key("18") == :level(17)

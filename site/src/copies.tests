@@ -1,7 +1,11 @@
 // Edit a copy, on the page.
 import test_tabs { BrowserTab, css, wait }
-import ./making { can_play, shape, small_draft, squares, type_at, verdict, verdict_now }
-import ./playing { best, follow, melt, open_game, score, small_dam, title, wait_for_ice }
+import ./helpers/game_page {
+  best, follow, homemade, melt, open_game, score, small_dam, storage_of, title, wait_for_ice,
+}
+import ./helpers/workshop_page {
+  can_play, open_workshop, shape, small_draft, squares, type_at, verdict, verdict_now,
+}
 
 with test_tabs
 
@@ -77,7 +81,7 @@ test "a copy of a homemade dam has its name, and playing it under another rename
   expect tab.value("Name") == "Thaw" and verdict(tab) == "It’s ready, with par 2."
   tab.type("Name", "Frost")
   tab.click("Play")
-  expect title(tab) == "Frost" and playing.homemade(tab) == ["Frost Par 2, 0 of 3 stars"]
+  expect title(tab) == "Frost" and homemade(tab) == ["Frost Par 2, 0 of 3 stars"]
 }
 
 test "an unchanged copy of a homemade dam shares its stars, its game and its help" {
@@ -121,14 +125,14 @@ test "Edit a copy asks before it replaces a draft, and Cancel or Escape changes 
   tab = small_draft()
   tab.visit("/?dam=2")
   melt(tab, "12")
-  saved = playing.storage_of(tab)
+  saved = storage_of(tab)
   tab.click("Edit a copy")
   expect tab.is_visible(question)
   if each(false, true) { tab.press("escape") } else { tab.click("Cancel") }
   expect tab.address() == "/?dam=2" and title(tab) == "Hornet Gap" and score(tab)[0] == "1"
-  expect tab.count(css("dialog")) == 0 and playing.storage_of(tab) == saved
+  expect tab.count(css("dialog")) == 0 and storage_of(tab) == saved
   tab.reload()
-  making.open_workshop(tab)
+  open_workshop(tab)
   expect squares(tab) == "HEART ..... PLANT"
 
   tab.click("Back to the game")

@@ -1,5 +1,5 @@
 import test_tabs { css, wait }
-import ./playing { message, open_game, score }
+import ./helpers/game_page { message, open_game, score }
 
 with test_tabs
 
@@ -7,18 +7,18 @@ test "a hint names the next melt from wherever the player has got to, and costs 
   tab = open_game()
   tab.click("Hint")
   expect message(tab) == "Melt the P in row 1, column 2. That leaves 2 to go."
-  playing.melt(tab, "11 23")
+  game_page.melt(tab, "11 23")
   tab.press("h")
   expect message(tab) == "Melt the D in row 3, column 5. It’s the last one."
 
   // Reloading doesn't hide the hint.
   tab.reload()
-  playing.melt(tab, "34")
+  game_page.melt(tab, "34")
   expect tab.has_text(css(".news"), "3 melts, right on par, with help.")
   expect tab.name_of(css(".news .stars")) == "2 of 3 stars" and tab.is_disabled("Hint")
 
   tab.click("Start over")
-  playing.melt(tab, "11 23 34")
+  game_page.melt(tab, "11 23 34")
   expect tab.name_of(css(".news .stars")) == "3 of 3 stars"
 }
 
@@ -26,31 +26,31 @@ test "a hint can be cleared by starting over, even before the first melt" {
   tab = open_game()
   tab.click("Hint")
   tab.click("Start over")
-  playing.melt(tab, "11 23 34")
+  game_page.melt(tab, "11 23 34")
   expect tab.name_of(css(".news .stars")) == "3 of 3 stars"
 }
 
 test "a hint says so when the player has gone wrong" {
   tab = open_game("/?dam=15")
-  playing.melt(tab, "14")
+  game_page.melt(tab, "14")
   tab.click("Hint")
   expect message(tab).starts_with("There’s no safe way through from here.")
 }
 
 test "a hint that finds no way through still costs a star, even after a reload" {
   tab = open_game("/?dam=15")
-  playing.melt(tab, "14")
+  game_page.melt(tab, "14")
   tab.click("Hint")
   if each(false, true) { tab.reload() }
   tab.click("Undo")
-  playing.melt(tab, "37 46 44 26 24 22 21 20 30 50 60 70")
+  game_page.melt(tab, "37 46 44 26 24 22 21 20 30 50 60 70")
   expect tab.has_text(css(".news"), "12 melts, right on par, with help.")
   expect tab.name_of(css(".score .stars")) == "2 of 3 stars"
 }
 
 test "the safe order plays from the start, and earns no stars" {
   tab = open_game()
-  playing.melt(tab, "11")
+  game_page.melt(tab, "11")
   tab.click("Watch it")
   tab.click("Cancel")
   expect score(tab)[0] == "1"
@@ -70,7 +70,7 @@ test "taking over from the safe order earns two stars, even by undoing all of it
   tab.click("Show me")
   wait(1500ms)
   tab.click("Undo")
-  playing.melt(tab, "11 23 34")
+  game_page.melt(tab, "11 23 34")
   expect tab.name_of(css(".score .stars")) == "2 of 3 stars"
 }
 
@@ -80,8 +80,8 @@ test "any move, or another dam, interrupts the safe order" {
   tab.click("Show me")
   wait(1500ms)
   match each(0..5) {
-    0 => playing.melt(tab, "10")
-    1 => playing.melt(tab, "12")
+    0 => game_page.melt(tab, "10")
+    1 => game_page.melt(tab, "12")
     2 => tab.click("Undo")
     3 => tab.click("Hint")
     else => {

@@ -2,9 +2,9 @@
 import json
 import test_tabs { BrowserTab, css }
 import ./fact { Fact }
-import ./freezing { chosen_by }
+import ./helpers/dams { chosen_by }
+import ./helpers/game_page { follow, melt, message, open_game, score }
 import ./play { Play }
-import ./playing { follow, melt, message, open_game, score }
 import ./progress { Progress, facts_of }
 import ./rules/grid { Spot }
 import ./rules/helpers { at }

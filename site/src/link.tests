@@ -1,6 +1,9 @@
 import test_tabs { BrowserTab, css, wait }
 import url
-import ./playing { best, follow, melt, message, open_game, score, small_dam, title, wait_for_ice }
+import ./helpers/game_page {
+  best, follow, homemade, melt, message, open_game, open_game_with, score, small_dam, storage_of,
+  title, wait_for_ice,
+}
 import ./rules/helpers { design_of }
 
 fn named(name: Str) -> Link { Link(:own(design_of("own-HEART-.....-PLANT-L3")), name) }
@@ -51,7 +54,7 @@ test "case 6: a bad link says what's wrong, and returns to the last game" with t
   set_time_limit(120s)
   tab = open_game("/?dam=2")
   melt(tab, "12 30")
-  saved = playing.storage_of(tab)
+  saved = storage_of(tab)
   not_ready = "That link’s dam isn’t ready."
   for (key, complaint) in [
     ("own-HEART-.....-PLANT-L", "That link names no dam."),
@@ -65,10 +68,10 @@ test "case 6: a bad link says what's wrong, and returns to the last game" with t
     follow(tab, "/?dam={key}")
     expect complaints(tab) == [complaint]
     expect tab.address() == "/?dam=2" and score(tab)[0] == "2"
-    expect playing.storage_of(tab) == saved
+    expect storage_of(tab) == saved
   }
 
-  expect playing.homemade(tab).is_empty()
+  expect homemade(tab).is_empty()
 }
 
 test "an address with no dam in it has nothing wrong with it" with test_tabs {
@@ -78,7 +81,7 @@ test "an address with no dam in it has nothing wrong with it" with test_tabs {
 
 test "if the last game's own dam isn't ready, the first dam opens" with test_tabs {
   old_game = `{"attempt":{"dam":"own-HEART-.....-.....-L3"}}`
-  tab = playing.open_game_with("/", [("crossword-dam", old_game)])
+  tab = open_game_with("/", [("crossword-dam", old_game)])
   expect tab.address() == "/?dam=1" and complaints(tab).size == 1
 }
 

@@ -5,8 +5,8 @@ import codec
 import sha256 { sha256 }
 import test_tabs
 import ./campaign { levels }
-import ./freezing { chosen_by }
-import ./playing { open_game, wait_for_ice }
+import ./helpers/dams { chosen_by }
+import ./helpers/game_page { open_game, square, wait_for_ice }
 import ./rules/words { Edition, all_words, building_words }
 
 fn dam_behind(key: Str) -> Text {
@@ -68,7 +68,7 @@ test "a browser makes the same dams" with test_tabs {
   wait_for_ice(tab)
   grid = chosen_by(key).puzzle.dam.grid
   for spot in grid.spots().filter(spot => 0 < spot.row < grid.height() - 1) {
-    name = tab.name_of(playing.square(spot.row, spot.column))
+    name = tab.name_of(square(spot.row, spot.column))
     match grid.at(spot) {
       :letter(letter) => expect name.starts_with("{Char(letter)},")
       else => expect name.starts_with("Water,") or name.starts_with("Dry gap,")

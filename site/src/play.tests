@@ -1,4 +1,4 @@
-import ./freezing { chosen_by }
+import ./helpers/dams { chosen_by }
 import ./rules/helpers { at }
 
 // `melt` picks among the melts that are allowed, and `poke` among all the squares.

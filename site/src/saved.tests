@@ -1,8 +1,10 @@
 import json
 import test_tabs { BrowserTab, css, wait }
 import ./fact { Fact }
-import ./making
-import ./playing { best, melt, message, open_game, open_game_with, score, square, storage_of }
+import ./helpers/game_page {
+  best, homemade, melt, message, open_game, open_game_with, score, square, storage_of,
+}
+import ./helpers/workshop_page { squares }
 import ./progress { Attempt }
 
 with test_tabs
@@ -113,9 +115,9 @@ test "case 8: all that the last version saved is still there" {
   expect best(tab) == "2 of 3 stars"
   tab.visit("/?dam=1")
   expect best(tab) == "3 of 3 stars" and score(tab)[0] == "3"
-  expect playing.homemade(tab) == ["Thaw Par 2, 0 of 3 stars"]
+  expect homemade(tab) == ["Thaw Par 2, 0 of 3 stars"]
   tab.visit("/?workshop")
-  expect making.squares(tab) == "CART .... ...." and tab.value("Name") == "Mine"
+  expect squares(tab) == "CART .... ...." and tab.value("Name") == "Mine"
 }
 
 test "a saved win gets its stars on opening, if they were lost" {

@@ -1,6 +1,8 @@
 import json
 import test_tabs { BrowserTab, css, wait }
-import ./playing { best, follow, homemade, melt, open_game, score, small_dam, title, wait_for_ice }
+import ./helpers/game_page {
+  best, follow, homemade, melt, open_game, open_game_with, score, small_dam, title, wait_for_ice,
+}
 
 with test_tabs
 
@@ -74,7 +76,7 @@ test "dams that an earlier version listed keep their order, and can be moved up 
     ((foot, name)) => json.encode(Entry { dam: "own-HEART-.....-PLANT-{foot}", name, par: 2 })
   )
   old_list = `{"entries":[` + entries.join(",").replace(`,"rank":0`, "") + "]}"
-  tab = playing.open_game_with("{small_dam}&name=Thaw", [("crossword-dam-homemade", old_list)])
+  tab = open_game_with("{small_dam}&name=Thaw", [("crossword-dam-homemade", old_list)])
   tab.click("Dams")
   expect tab.texts(css(".homemade .name")) == ["Thaw", "Ice", "Hail", "Sleet"]
   tab.click("Remove Hail")

@@ -1,6 +1,6 @@
 // Starting over as a step of the game's history, on the page.
 import test_tabs { BrowserTab, css, wait }
-import ./playing { best, melt, message, open_game, score, square }
+import ./helpers/game_page { best, melt, message, open_game, score, square }
 
 with test_tabs
 

@@ -1,5 +1,5 @@
 import test_tabs { BrowserTab, css, wait }
-import ./playing { melt, message, open_game, score, square, wait_for_ice }
+import ./helpers/game_page { melt, message, open_game, score, square, wait_for_ice }
 
 with test_tabs
 

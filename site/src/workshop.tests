@@ -1,10 +1,16 @@
 import test_tabs { BrowserTab, css, wait }
-import ./making { can_play, make_small_dam, open_workshop, shape, small_draft, squares, type_at }
-import ./playing { best, follow, homemade, melt, message, open_game, score, small_dam, square }
+import ./helpers/game_page {
+  best, follow, homemade, melt, message, open_game, score, small_dam, square, storage_of, title,
+  wait_for_ice, wait_for_squares,
+}
+import ./helpers/workshop_page {
+  can_play, make_small_dam, open_workshop, shape, small_draft, squares, type_at, verdict,
+  verdict_now,
+}
 
 with test_tabs
 
-fn said(tab: BrowserTab) -> Text { making.verdict(tab) }
+fn said(tab: BrowserTab) -> Text { verdict(tab) }
 
 const marked = `[aria-description="Not in the word list"]`
 
@@ -54,8 +60,8 @@ test "case 3: a copied link opens the same dam, with its name, in another browse
   expect copied.starts_with("http") and copied.contains("{small_dam}&name=")
 
   tab = open_game("/?{copied.cut('?').1 else ""}", browser: "friend")
-  playing.wait_for_ice(tab)
-  expect playing.title(tab) == "<b>Ice & fire</b>" and score(tab)[1] == "2"
+  wait_for_ice(tab)
+  expect title(tab) == "<b>Ice & fire</b>" and score(tab)[1] == "2"
   melt(tab, "11 31")
   expect tab.has_text(css(".news"), "2 melts, right on par.") and best(tab) == "3 of 3 stars"
   follow(tab, "{small_dam}&name=Thaw")
@@ -69,7 +75,7 @@ test "a draft that was ready can't be played or sent while its change is being c
   set_time_limit(120s)
   tab = small_draft()
   type_at(tab, 1, 5, " ")
-  expect making.verdict_now(tab) == "Checking…" and not can_play(tab)
+  expect verdict_now(tab) == "Checking…" and not can_play(tab)
 }
 
 test "the name is cut to 30 characters, and isn't typed into the dam" {
@@ -107,7 +113,7 @@ test "a dam can be made and played by the keyboard alone" {
 
   expect said(tab) == "It’s ready, with par 2."
   tab_to(tab, "Play")
-  playing.wait_for_ice(tab)
+  wait_for_ice(tab)
   expect tab.address() == small_dam
   for key in "right enter down down enter".words() { tab.press(key) }
   expect best(tab) == "3 of 3 stars"
@@ -118,7 +124,7 @@ test "nothing that's done in the workshop changes the game, or what's saved of i
   tab = open_game("/?dam=2")
   melt(tab, "12 30")
   tab.click("Undo")
-  saved = playing.storage_of(tab)
+  saved = storage_of(tab)
   make_small_dam(tab)
   type_at(tab, 2, 1, "zyrh")
   tab.press("ctrl+z")
@@ -132,7 +138,7 @@ test "nothing that's done in the workshop changes the game, or what's saved of i
   expect squares(tab) == "..... ..... ....."
 
   tab.click("Back to the game")
-  expect playing.storage_of(tab).filter((key, _) => key != "crossword-dam-draft") == saved
+  expect storage_of(tab).filter((key, _) => key != "crossword-dam-draft") == saved
   expect score(tab)[0] == "1"
   tab.click("Redo")
   melt(tab, "40")
@@ -207,8 +213,8 @@ test "case 8: a dam can be made, won and removed by touch alone, on a phone" {
   tap_each(tab, ["P", "L", "A", "N", "T"])
   expect squares(tab) == "HEART ..... PLANT" and said(tab) == "It’s ready, with par 2."
   tab.tap("Play")
-  playing.wait_for_ice(tab)
-  playing.wait_for_squares(tab)
+  wait_for_ice(tab)
+  wait_for_squares(tab)
   tap_each(tab, [square(1, 1), square(3, 1)])
   expect best(tab) == "3 of 3 stars"
 

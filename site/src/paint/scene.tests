@@ -1,6 +1,6 @@
 import test_tabs { BrowserTab, TestColor, css, wait }
-import ../making { small_draft, type_at }
-import ../playing { melt, open_game, square }
+import ../helpers/game_page { melt, open_game, square }
+import ../helpers/workshop_page { small_draft, type_at }
 
 with test_tabs
 

@@ -1,11 +1,11 @@
 import random
 import ../campaign { levels }
-import ../freezing { chosen_by }
+import ../helpers/dams { chosen_by }
 import ../notice { fault_text }
 import ../rules/helpers { at, design_of }
+import ../rules/words
 import ./advice { advise }
 import ./plain_search { plain_fewest_melts }
-import ../rules/words
 
 fn said_of(key: Str) -> Text {
   match check_design(design_of(key)).verdict {

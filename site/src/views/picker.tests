@@ -1,5 +1,5 @@
 import test_tabs { css }
-import ../playing { open_game }
+import ../helpers/game_page { open_game }
 
 with test_tabs
 

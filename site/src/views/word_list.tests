@@ -1,5 +1,5 @@
 import test_tabs { css }
-import ../playing { melt, open_game, score }
+import ../helpers/game_page { melt, open_game, score }
 
 with test_tabs
 

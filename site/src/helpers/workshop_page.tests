@@ -1,6 +1,6 @@
 // Steps and questions that the workshop's page tests share.
 import test_tabs { BrowserTab, becomes_true, css }
-import ./playing { open_game, square, wait_for_squares }
+import ./game_page { open_game, square, wait_for_squares }
 
 pub fn open_workshop(tab: BrowserTab) {
   tab.click("Dams")

@@ -1,6 +1,6 @@
-// Makes the dam that a key names, for tests that have no page.
-import ./choice { Choice, Chosen }
-import ./search/verdict { check_design }
+// The dam that a key names, frozen or checked if need be, for tests that have no page.
+import ../choice { Choice, Chosen }
+import ../search/verdict { check_design }
 
 pub fn chosen_by(key: Str) -> Chosen {
   match Choice.from_key(key)?.source() else panic("{key} names no dam") {
