@@ -1,16 +1,10 @@
 // The thirty added words, on the page.
-import test_tabs { BrowserTab, css, wait }
-import ./helpers/game_page { best, melt, message, open_game, score, square, wait_for_ice }
-import ./helpers/workshop_page { open_workshop, type_at, verdict }
+import test_tabs { css, wait }
+import ./helpers/game_page { best, melt, message, open_game, score, square, wait_for_dam, watch_it }
+import ./helpers/workshop_page { final_verdict, open_workshop, type_at }
 import ./rules/words { thirty }
 
 with test_tabs
-
-fn open_dam(key: Str) -> BrowserTab {
-  tab = open_game("/?dam={key}")
-  wait_for_ice(tab)
-  tab
-}
 
 test "case 1: each of the thirty can be looked up, and no other form of one" {
   set_time_limit(120s)
@@ -35,7 +29,7 @@ test "case 1: each of the thirty can be looked up, and no other form of one" {
 
 test "case 2: a melt may leave ASTERN, down, and a hint goes on from it" {
   set_time_limit(120s)
-  tab = open_dam("11")
+  tab = open_game("/?dam=11")
   expect score(tab)[1] == "9"
   tab.hover(square(1, 6))
   expect tab.texts(css(".allowed")) == ["ASTERN"] and tab.count(css(".broken")) == 0
@@ -52,18 +46,18 @@ test "case 3: a dam can be made of nine-letter words, and won" {
   for button in ["9 columns", "3 rows", "Left", "Spur in column 6"] { tab.click(button) }
   type_at(tab, 1, 1, "waterfall")
   type_at(tab, 3, 1, "snowflake")
-  expect verdict(tab) == "It’s ready, with par 2."
+  expect final_verdict(tab) == "It’s ready, with par 2."
   tab.click("Spur in column 5")
-  expect verdict(tab) == "It’s ready, with par 3."
+  expect final_verdict(tab) == "It’s ready, with par 3."
   tab.click("Play")
-  wait_for_ice(tab)
+  wait_for_dam(tab)
   melt(tab, "15 34 30")
   expect best(tab) == "3 of 3 stars"
 }
 
 test "case 4: a dam can say HAPPY BIRTHDAY" {
   set_time_limit(120s)
-  tab = open_dam("own-HAPPY.ART-.....A...-BIRTHDAY.-R8")
+  tab = open_game("/?dam=own-HAPPY.ART-.....A...-BIRTHDAY.-R8")
   expect score(tab)[1] == "1"
   melt(tab, "17")
   expect best(tab) == "3 of 3 stars"
@@ -71,7 +65,7 @@ test "case 4: a dam can say HAPPY BIRTHDAY" {
 
 test "case 5: PATTER gives a safe order to a dam that had none, and ARRANT is still refused" {
   set_time_limit(120s)
-  tab = open_dam("own-WARRANT-.......-PATTERN-R6")
+  tab = open_game("/?dam=own-WARRANT-.......-PATTERN-R6")
   expect score(tab)[1] == "2"
   melt(tab, "10")
   expect message(tab) == "Melting that W would leave ARRANT, which isn’t in the word list."
@@ -81,10 +75,9 @@ test "case 5: PATTER gives a safe order to a dam that had none, and ARRANT is st
 
 test "case 6: UNLIT lowers a par, and shortens the safe order" {
   set_time_limit(120s)
-  tab = open_dam("own-PLANET-......-SUNLIT-L4")
+  tab = open_game("/?dam=own-PLANET-......-SUNLIT-L4")
   expect score(tab)[1] == "2"
-  tab.click("Watch it")
-  tab.click("Show me")
+  watch_it(tab)
   wait(4s)
   expect message(tab).starts_with("That’s the safe order.") and score(tab)[0] == "2"
   tab.click("Start over")

@@ -1,7 +1,9 @@
 // Each tab has its own copy of the storage, which hears of other tabs' saves late, and not at all
 // while the tab is busy. Here a busy tab is a browser of its own, whose saves are passed on later.
-import test_tabs { BrowserTab, open_blank_tab }
-import ./helpers/game_page { best, follow, homemade, melt, open_game, score, small_dam, storage_of }
+import test_tabs { BrowserTab }
+import ./helpers/game_page {
+  best, follow, homemade, melt, new_tab, open_game, score, small_dam, storage_of, watch_it,
+}
 
 with test_tabs
 
@@ -9,10 +11,8 @@ data BusyTab { tab: BrowserTab, seen: Map<Text, Text> }
 
 // It sees what `other` has stored so far, and nothing after that.
 fn busy_beside(other: BrowserTab, name: Str = "busy") -> BusyTab {
-  busy = BusyTab { tab: open_blank_tab(browser: name), seen: storage_of(other) }
-  busy.tab.set_frame_rate(5)
-  for key, text in busy.seen { busy.tab.store(:local, key, text) }
-  busy
+  seen = storage_of(other)
+  BusyTab { tab: new_tab(name, seen.map((key, text) => (copy key, copy text))), seen }
 }
 
 fn BusyTab.pass_saves_to(self, other: BrowserTab) {
@@ -33,10 +33,7 @@ fn Doing.do_in(self, tab: BrowserTab) {
     :undo => tab.click("Undo")
     :start_over => tab.click("Start over")
     :hint => tab.click("Hint")
-    :watch => {
-      tab.click("Watch it")
-      tab.click("Show me")
-    }
+    :watch => watch_it(tab)
     :win => melt(tab, "30 40")
     :win_same_worse => melt(tab, "11 10 23 34")
   }

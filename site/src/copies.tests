@@ -1,18 +1,13 @@
 // Edit a copy, on the page.
-import test_tabs { BrowserTab, css, wait }
+import test_tabs { css, wait }
 import ./helpers/game_page {
-  best, follow, homemade, melt, open_game, score, small_dam, storage_of, title, wait_for_ice,
+  best, follow, homemade, melt, open_game, pick, score, small_dam, storage_of, title, wait_for_dam,
 }
 import ./helpers/workshop_page {
-  can_play, open_workshop, shape, small_draft, squares, type_at, verdict, verdict_now,
+  can_play, final_verdict, open_workshop, shape, small_draft, squares, type_at, verdict_now,
 }
 
 with test_tabs
-
-fn pick(tab: BrowserTab, name: Str) {
-  tab.click("Dams")
-  tab.click(css(".dam", showing: name))
-}
 
 test "case 4: a copy is unmelted, and shares no stars, melts or help with its original" {
   set_time_limit(120s)
@@ -20,13 +15,14 @@ test "case 4: a copy is unmelted, and shares no stars, melts or help with its or
   tab.click("Hint")
   melt(tab, "12 30")
   tab.click("Edit a copy")
-  expect squares(tab) == "HORNET O..E.H R..A.E NEARLY" and verdict(tab) == "It’s ready, with par 3."
+  expect squares(tab) == "HORNET O..E.H R..A.E NEARLY"
+    and final_verdict(tab) == "It’s ready, with par 3."
   tab.click("Copy link")
   expect (tab.copied() else "").ends_with("/?dam=own-HORNET-O..E.H-R..A.E-NEARLY-L3")
   tab.click("Right")
-  expect verdict(tab) == "It’s ready, with par 2."
+  expect final_verdict(tab) == "It’s ready, with par 2."
   tab.click("Play")
-  wait_for_ice(tab)
+  wait_for_dam(tab)
   melt(tab, "14 44")
   expect best(tab) == "3 of 3 stars"
 
@@ -40,9 +36,9 @@ test "help on an unchanged copy counts only on the copy" {
   set_time_limit(120s)
   tab = open_game("/?dam=2")
   tab.click("Edit a copy")
-  expect verdict(tab) == "It’s ready, with par 3."
+  expect final_verdict(tab) == "It’s ready, with par 3."
   tab.click("Play")
-  wait_for_ice(tab)
+  wait_for_dam(tab)
   tab.click("Hint")
   melt(tab, "12 30 40")
   expect best(tab) == "2 of 3 stars"
@@ -60,14 +56,14 @@ test "case 5: narrowing a copy, and making it, can each be undone" {
   pick(tab, "The Last Lake")
   tab.click("Edit a copy")
   tab.click("Replace")
-  expect verdict(tab) == "It’s ready, with par 14." and shape(tab) == "9 8 Right 6"
+  expect final_verdict(tab) == "It’s ready, with par 14." and shape(tab) == "9 8 Right 6"
   expect tab.value("Name") == ""
   tab.click("4 columns")
   expect shape(tab) == "4 8 Right 3"
   tab.click("Undo")
   expect squares(tab)
     == "AGAIN.... .R.SOBER. LAB..A..S AT..SNAIL METHOD..Y B.REWARD. .TAR.G.E. ..MODERN."
-  expect verdict(tab) == "It’s ready, with par 14." and shape(tab) == "9 8 Right 6"
+  expect final_verdict(tab) == "It’s ready, with par 14." and shape(tab) == "9 8 Right 6"
   tab.click("Undo")
   expect squares(tab) == "HEART ..... PLANT" and shape(tab) == "5 3 Left 3"
   expect tab.value("Name") == "Thaw"
@@ -76,9 +72,8 @@ test "case 5: narrowing a copy, and making it, can each be undone" {
 test "a copy of a homemade dam has its name, and playing it under another renames it" {
   set_time_limit(120s)
   tab = open_game("{small_dam}&name=Thaw")
-  wait_for_ice(tab)
   tab.click("Edit a copy")
-  expect tab.value("Name") == "Thaw" and verdict(tab) == "It’s ready, with par 2."
+  expect tab.value("Name") == "Thaw" and final_verdict(tab) == "It’s ready, with par 2."
   tab.type("Name", "Frost")
   tab.click("Play")
   expect title(tab) == "Frost" and homemade(tab) == ["Frost Par 2, 0 of 3 stars"]
@@ -87,14 +82,13 @@ test "a copy of a homemade dam has its name, and playing it under another rename
 test "an unchanged copy of a homemade dam shares its stars, its game and its help" {
   set_time_limit(120s)
   tab = open_game(small_dam)
-  wait_for_ice(tab)
   tab.click("Hint")
   melt(tab, "11 31")
   tab.click("Edit a copy")
-  expect verdict(tab) == "It’s ready, with par 2."
+  expect final_verdict(tab) == "It’s ready, with par 2."
   tab.click("Play")
   tab.reload()
-  wait_for_ice(tab)
+  wait_for_dam(tab)
   expect tab.has_text(css(".news"), "2 melts, right on par, with help.")
     and best(tab) == "2 of 3 stars"
 }
@@ -109,7 +103,7 @@ test "case 7: a tangled draft is never ready, and no late answer replaces a newe
   type_at(tab, 8, 1, "zero a a ")
   expect verdict_now(tab) == "Checking…" and not can_play(tab)
   if each(false, true) {
-    expect verdict(tab) == "It’s too tangled to check." and not can_play(tab)
+    expect final_verdict(tab) == "It’s too tangled to check." and not can_play(tab)
   }
 
   type_at(tab, 1, 2, "q")
@@ -170,7 +164,6 @@ test "whatever the draft is, a copy takes its letters only after asking" {
   )
 
   tab = open_game("{small_dam}&name=Thaw")
-  wait_for_ice(tab)
   melt(tab, "11")
 
   // It's made in another tab, after this one has opened.

@@ -1,5 +1,5 @@
 import test_tabs { css, wait }
-import ./helpers/game_page { message, open_game, score }
+import ./helpers/game_page { message, open_game, pick, score, watch_it }
 
 with test_tabs
 
@@ -55,8 +55,7 @@ test "the safe order plays from the start, and earns no stars" {
   tab.click("Cancel")
   expect score(tab)[0] == "1"
 
-  tab.click("Watch it")
-  tab.click("Show me")
+  watch_it(tab)
   expect score(tab)[0] == "0"
   wait(4s)
   expect message(tab).starts_with("That’s the safe order.") and score(tab)[0] == "3"
@@ -66,8 +65,7 @@ test "the safe order plays from the start, and earns no stars" {
 
 test "taking over from the safe order earns two stars, even by undoing all of it" {
   tab = open_game()
-  tab.click("Watch it")
-  tab.click("Show me")
+  watch_it(tab)
   wait(1500ms)
   tab.click("Undo")
   game_page.melt(tab, "11 23 34")
@@ -76,18 +74,14 @@ test "taking over from the safe order earns two stars, even by undoing all of it
 
 test "any move, or another dam, interrupts the safe order" {
   tab = open_game()
-  tab.click("Watch it")
-  tab.click("Show me")
+  watch_it(tab)
   wait(1500ms)
   match each(0..5) {
     0 => game_page.melt(tab, "10")
     1 => game_page.melt(tab, "12")
     2 => tab.click("Undo")
     3 => tab.click("Hint")
-    else => {
-      tab.click("Dams")
-      tab.click(css(".dam", showing: "Hornet Gap"))
-    }
+    else => pick(tab, "Hornet Gap")
   }
 
   melts = copy score(tab)[0]

@@ -1,8 +1,7 @@
 import test_tabs { BrowserTab, css, wait }
 import url
 import ./helpers/game_page {
-  best, follow, homemade, melt, message, open_game, open_game_with, score, small_dam, storage_of,
-  title, wait_for_ice,
+  best, follow, homemade, melt, message, open_game, score, small_dam, storage_of, title, watch_it,
 }
 import ./rules/helpers { design_of }
 
@@ -24,10 +23,8 @@ test "no name can change which dam an address leads to" (name: Text) {
 test "a link's dam plays like any other, and is passed on with its name" with test_tabs {
   set_time_limit(120s)
   tab = open_game("{small_dam}&name=Thaw")
-  wait_for_ice(tab)
   expect title(tab) == "Thaw" and score(tab)[..2] == ["0", "2"]
-  tab.click("Watch it")
-  tab.click("Show me")
+  watch_it(tab)
   wait(3s)
   expect message(tab).starts_with("That’s the safe order.")
 
@@ -81,7 +78,7 @@ test "an address with no dam in it has nothing wrong with it" with test_tabs {
 
 test "if the last game's own dam isn't ready, the first dam opens" with test_tabs {
   old_game = `{"attempt":{"dam":"own-HEART-.....-.....-L3"}}`
-  tab = open_game_with("/", [("crossword-dam", old_game)])
+  tab = open_game(stored: [("crossword-dam", old_game)])
   expect tab.address() == "/?dam=1" and complaints(tab).size == 1
 }
 

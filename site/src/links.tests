@@ -6,7 +6,7 @@ import sha256 { sha256 }
 import test_tabs
 import ./campaign { levels }
 import ./helpers/dams { chosen_by }
-import ./helpers/game_page { open_game, square, wait_for_ice }
+import ./helpers/game_page { open_game, square }
 import ./rules/words { Edition, all_words, building_words }
 
 fn dam_behind(key: Str) -> Text {
@@ -65,7 +65,6 @@ test "a browser makes the same dams" with test_tabs {
   set_time_limit(120s)
   key = each("river-42", "2027-01-09")
   tab = open_game("/?dam={key}")
-  wait_for_ice(tab)
   grid = chosen_by(key).puzzle.dam.grid
   for spot in grid.spots().filter(spot => 0 < spot.row < grid.height() - 1) {
     name = tab.name_of(square(spot.row, spot.column))

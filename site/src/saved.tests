@@ -2,7 +2,7 @@ import json
 import test_tabs { BrowserTab, css, wait }
 import ./fact { Fact }
 import ./helpers/game_page {
-  best, homemade, melt, message, open_game, open_game_with, score, square, storage_of,
+  best, homemade, melt, message, open_game, pick, score, square, storage_of, watch_it,
 }
 import ./helpers/workshop_page { squares }
 import ./progress { Attempt }
@@ -104,7 +104,7 @@ test "case 8: all that the last version saved is still there" {
   games = `{"best":{"1":3},"attempt":{"dam":"2","melts":[[1,2],[3,0]],"had_help":true},`
     + `"set_aside":{"1":{"dam":"1","melts":[[1,1],[2,3],[3,4]],"had_help":false}}}`
   list = `{"entries":[{"dam":"own-HEART-.....-PLANT-L3","name":"Thaw","par":2,"is_listed":true}]}`
-  tab = open_game_with("/", [
+  tab = open_game(stored: [
     ("crossword-dam", games),
     ("crossword-dam-homemade", list),
     ("crossword-dam-draft", `{"dam":"own-CART-....-....-R2","name":"Mine"}`),
@@ -122,12 +122,12 @@ test "case 8: all that the last version saved is still there" {
 
 test "a saved win gets its stars on opening, if they were lost" {
   saved = `{"best":{"1":1},"attempt":{"dam":"1","melts":[[1,1],[2,3],[3,4]]}}`
-  expect best(open_game_with("/", [("crossword-dam", saved)])) == "3 of 3 stars"
+  expect best(open_game(stored: [("crossword-dam", saved)])) == "3 of 3 stars"
 }
 
 test "a game that an earlier version saved stays cleared once it's been started over" {
   saved = `{"attempt":{"dam":"3"},"set_aside":{"2":{"dam":"2","melts":[[1,2]],"had_help":true}}}`
-  tab = open_game_with("/?dam=2", [("crossword-dam", saved)])
+  tab = open_game("/?dam=2", stored: [("crossword-dam", saved)])
   expect score(tab)[0] == "1"
   tab.click("Start over")
   tab.visit("/")
@@ -168,8 +168,7 @@ test "a game that couldn't be saved never replaces a later one from another tab"
   tab = open_game("/?dam=2")
   tab.set_storage_full(true)
   melt(tab, "14")
-  tab.click("Dams")
-  tab.click(css(".dam", showing: "First Thaw"))
+  pick(tab, "First Thaw")
   tab.set_storage_full(false)
   later = Fact.game(Attempt { dam: "2", melts: [(1, 2), (3, 0)] })
   tab.store(:local, later.key(), json.encode(later), is_heard: each(false, true))
@@ -190,8 +189,7 @@ test "undo, redo, a look at the safe order and starting over are each saved at o
   expect saved_attempt(tab) == `[[1,1]],"had_help":false`
   tab.click("Redo")
   expect saved_attempt(tab) == `[[1,1],[2,3]],"had_help":false`
-  tab.click("Watch it")
-  tab.click("Show me")
+  watch_it(tab)
   expect saved_attempt(tab) == `[],"had_help":true`
   tab.click("Start over")
   expect saved_attempt(tab) == `[],"had_help":false`
@@ -206,8 +204,7 @@ test "a game outlasts a look at another dam, in this tab or in another" {
   melt(tab, "12 30")
   tab.click("Hint")
   if each(false, true) {
-    tab.click("Dams")
-    tab.click(css(".dam", showing: "Lamplight"))
+    pick(tab, "Lamplight")
     tab.back()
   } else {
     _ = open_game("/?dam=3")
@@ -231,8 +228,7 @@ test "a game that's set aside can be started over, and one that's only looked at
 
 test "taking over from the safe order with a refused melt keeps the melts so far" {
   tab = open_game()
-  tab.click("Watch it")
-  tab.click("Show me")
+  watch_it(tab)
   wait(2500ms)
   melt(tab, "15")
   expect score(tab)[0] == "2"
@@ -250,8 +246,7 @@ test "after any move, what's saved is the game that's shown, unless the safe ord
     for move in moves {
       tab.press("r")
       if is_watching {
-        tab.click("Watch it")
-        tab.click("Show me")
+        watch_it(tab)
         wait(1500ms)
       } else {
         melt(tab, "11 10")

@@ -1,7 +1,7 @@
 import json
 import test_tabs { BrowserTab, css, wait }
 import ./helpers/game_page {
-  best, follow, homemade, melt, open_game, open_game_with, score, small_dam, title, wait_for_ice,
+  best, follow, homemade, melt, new_tab, open_game, score, small_dam, title, wait_for_dam,
 }
 
 with test_tabs
@@ -10,7 +10,6 @@ const harder_dam = "/?dam=own-HEART-.....-PLANT-L2"
 
 fn small_dam_won(name: Str) -> BrowserTab {
   tab = open_game("{small_dam}&name={name}")
-  wait_for_ice(tab)
   melt(tab, "11 31")
   tab
 }
@@ -28,7 +27,7 @@ test "a dam is the same under any name, and another if its spur moves" {
 
   tab.click("Dams")
   tab.click(css(".homemade .dam", showing: "Thaw"))
-  wait_for_ice(tab)
+  wait_for_dam(tab)
   expect tab.address() == "{small_dam}&name=Thaw" and score(tab)[0] == "2"
   expect homemade(tab) == ["Thaw Par 2, 3 of 3 stars", "Homemade dam Par 3, 0 of 3 stars"]
 }
@@ -66,7 +65,7 @@ test "a dam that was won before the words were added shows its new par, and keep
   expect tab.texts(css(".homemade .dam")) == ["Sunny Par 2", "Thaw Par 3"]
 
   tab.click(css(".homemade .dam", showing: "Sunny"))
-  wait_for_ice(tab)
+  wait_for_dam(tab)
   expect tab.has_text(css(".news"), "3 melts, 1 over par.") and best(tab) == "3 of 3 stars"
 }
 
@@ -76,7 +75,7 @@ test "dams that an earlier version listed keep their order, and can be moved up 
     ((foot, name)) => json.encode(Entry { dam: "own-HEART-.....-PLANT-{foot}", name, par: 2 })
   )
   old_list = `{"entries":[` + entries.join(",").replace(`,"rank":0`, "") + "]}"
-  tab = open_game_with("{small_dam}&name=Thaw", [("crossword-dam-homemade", old_list)])
+  tab = open_game("{small_dam}&name=Thaw", stored: [("crossword-dam-homemade", old_list)])
   tab.click("Dams")
   expect tab.texts(css(".homemade .name")) == ["Thaw", "Ice", "Hail", "Sleet"]
   tab.click("Remove Hail")
@@ -110,7 +109,9 @@ test "the list that's made from the facts has the latest first" (visits: List<Vi
 }
 
 test "two tabs that open dams at the same time both get them listed" {
-  (first, second) = (open_game("{small_dam}&name=One"), open_game("{harder_dam}&name=Two"))
+  (first, second) = (new_tab(), new_tab())
+  first.visit("{small_dam}&name=One")
+  second.visit("{harder_dam}&name=Two")
   wait(1s)
   expect homemade(first).size == 2 and homemade(second) == homemade(first)
   expect title(first) == "One" and title(second) == "Two"
@@ -119,7 +120,6 @@ test "two tabs that open dams at the same time both get them listed" {
 test "each dam's Remove button is beside it and in the list, however long its name is" {
   set_time_limit(120s)
   tab = open_game("{small_dam}&name={"W".repeat(30)}")
-  wait_for_ice(tab)
   follow(tab, harder_dam)
   tab.resize(each(390, 1280), 844)
   tab.click("Dams")

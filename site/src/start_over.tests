@@ -1,6 +1,6 @@
 // Starting over as a step of the game's history, on the page.
 import test_tabs { BrowserTab, css, wait }
-import ./helpers/game_page { best, melt, message, open_game, score, square }
+import ./helpers/game_page { best, melt, message, open_game, pick, score, square, watch_it }
 
 with test_tabs
 
@@ -23,8 +23,7 @@ fn expect_a_win_with_help(tab: BrowserTab) {
 }
 
 fn watch_to_the_end(tab: BrowserTab) {
-  tab.click("Watch it")
-  tab.click("Show me")
+  watch_it(tab)
   wait(4s)
   expect message(tab).starts_with("That’s the safe order.")
 }
@@ -127,8 +126,7 @@ test "a new start has the opening message, and can't be undone after a reload or
   tab.click("Start over")
   expect message(tab).ends_with("SPROUT becomes S and ROUT.") and not tab.is_disabled("Undo")
   if each(false, true) {
-    tab.click("Dams")
-    tab.click(css(".dam", showing: "Lamplight"))
+    pick(tab, "Lamplight")
     tab.back()
   } else {
     tab.reload()

@@ -1,5 +1,6 @@
 import test_tabs { BrowserTab, css, wait }
-import ./helpers/game_page { melt, message, open_game, score, square, wait_for_ice }
+import ./helpers/game_page { melt, message, open_game, pick, score, square, wait_for_dam, watch_it }
+import ./helpers/workshop_page { open_workshop }
 
 with test_tabs
 
@@ -28,8 +29,7 @@ test "any dam can be picked from the list" {
 test "picking the dam that's open doesn't lose its melts" {
   tab = open_game()
   melt(tab, "11")
-  tab.click("Dams")
-  tab.click(css(".dam", showing: "First Thaw"))
+  pick(tab, "First Thaw")
   expect score(tab)[0] == "1"
 }
 
@@ -37,8 +37,7 @@ test "a link to no dam opens the first" { expect open_game("/?dam=99").address()
 
 test "going to a smaller dam leaves nothing pointing outside it" {
   tab = open_game("/?dam=1")
-  tab.click("Dams")
-  tab.click(css(".dam", showing: "The Last Lake"))
+  pick(tab, "The Last Lake")
   melt(tab, "87")
   tab.back()
   expect message(tab).starts_with("Let the lake")
@@ -53,28 +52,25 @@ fn some_squares(tab: BrowserTab) -> List<Text> {
 test "a wild dam comes with a safe order, and its link gives the same dam again" {
   set_time_limit(120s)
   tab = open_game()
-  tab.click("Dams")
-  tab.click(css(".dam", showing: "Brook"))
-  wait_for_ice(tab)
+  pick(tab, "Brook")
+  wait_for_dam(tab)
   expect tab.is_visible("Wild Brook") and tab.address().starts_with("/?dam=brook-")
   before = some_squares(tab)
 
-  tab.click("Watch it")
-  tab.click("Show me")
+  watch_it(tab)
   wait(9s)
   expect message(tab).starts_with("That’s the safe order.")
 
   tab.reload()
-  wait_for_ice(tab)
+  wait_for_dam(tab)
   expect some_squares(tab) == before
 }
 
 test "today's dam goes by the date" {
   set_time_limit(120s)
   tab = open_game()
-  tab.click("Dams")
-  tab.click(css(".dam", showing: "Today’s dam"))
-  wait_for_ice(tab)
+  pick(tab, "Today’s dam")
+  wait_for_dam(tab)
   expect tab.address() == "/?dam=2027-03-01" and tab.is_visible("The Daily Dam")
   expect tab.count(css(".squares button")) == 56
 }
@@ -82,8 +78,7 @@ test "today's dam goes by the date" {
 test "canceling a new dam leaves the old game as it was" {
   tab = open_game("/?dam=2")
   melt(tab, "12")
-  tab.click("Dams")
-  tab.click(css(".dam", showing: "Torrent"))
+  pick(tab, "Torrent")
   tab.press("r")
   tab.click("Cancel")
   wait(1s)
@@ -93,9 +88,7 @@ test "canceling a new dam leaves the old game as it was" {
 test "canceling goes straight back to a wild dam, without making it again" {
   set_time_limit(120s)
   tab = open_game("/?dam=brook-1")
-  wait_for_ice(tab)
-  tab.click("Dams")
-  tab.click(css(".dam", showing: "Torrent"))
+  pick(tab, "Torrent")
   tab.click("Cancel")
   expect tab.count(css("dialog")) == 0 and tab.address() == "/?dam=brook-1"
 }
@@ -113,22 +106,19 @@ test "canceling a link's dam goes to the game that was last played, and Back has
 test "canceling the last dam itself opens the first, and Back has its melts" {
   set_time_limit(120s)
   tab = open_game("/?dam=brook-1")
-  wait_for_ice(tab)
   melt(tab, "12")
   tab.reload()
   tab.press("escape")
   expect tab.address() == "/?dam=1" and tab.count(css("dialog")) == 0
   tab.back()
-  wait_for_ice(tab)
+  wait_for_dam(tab)
   expect tab.address() == "/?dam=brook-1" and score(tab)[0] == "1"
 }
 
 test "however a new dam was asked for, canceling it returns to the game as it was" {
   set_time_limit(120s)
   tab = open_game("/?dam=brook-1")
-  wait_for_ice(tab)
-  tab.click("Dams")
-  tab.click(css(".dam", showing: "The Last Lake"))
+  pick(tab, "The Last Lake")
   melt(tab, "26 10 12 14 24 52 44 54 55 25 45 47 48 58")
   match each(0..5) {
     0 => tab.click("Next dam")
@@ -138,10 +128,7 @@ test "however a new dam was asked for, canceling it returns to the game as it wa
       tab.back()
       tab.reload()
     }
-    else => {
-      tab.click("Dams")
-      tab.click(css(".dam", showing: "Today’s dam"))
-    }
+    else => pick(tab, "Today’s dam")
   }
 
   tab.click("Cancel")
@@ -150,10 +137,7 @@ test "however a new dam was asked for, canceling it returns to the game as it wa
 
 test "canceling a new dam leaves no step for Back to stick on" {
   tab = open_game("/?dam=1")
-  for name in ["Hornet Gap", "Torrent"] {
-    tab.click("Dams")
-    tab.click(css(".dam", showing: name))
-  }
+  for name in ["Hornet Gap", "Torrent"] { pick(tab, name) }
 
   if each(false, true) { tab.double_click("Cancel") } else { tab.click("Cancel") }
   expect tab.address() == "/?dam=2"
@@ -164,9 +148,7 @@ test "canceling a new dam leaves no step for Back to stick on" {
 test "canceling a dam that Back led to leaves it in the history" {
   set_time_limit(120s)
   tab = open_game("/?dam=brook-1")
-  wait_for_ice(tab)
-  tab.click("Dams")
-  tab.click(css(".dam", showing: "Hornet Gap"))
+  pick(tab, "Hornet Gap")
   tab.back()
   tab.click("Cancel")
   tab.back()
@@ -175,8 +157,7 @@ test "canceling a dam that Back led to leaves it in the history" {
 
 // Each way to leave a dam that keeps its game waiting, and doesn't load the page again.
 fn step_aside(tab: BrowserTab, way: Int) {
-  tab.click("Dams")
-  tab.click(if way == 0 { "Make a dam" } else { css(".dam", showing: "Torrent") })
+  if way == 0 { open_workshop(tab) } else { pick(tab, "Torrent") }
 }
 
 test "after Back, a dam has the melts and help that were last saved, whatever it had before" {

@@ -1,16 +1,14 @@
 import test_tabs { BrowserTab, css, wait }
 import ./helpers/game_page {
-  best, follow, homemade, melt, message, open_game, score, small_dam, square, storage_of, title,
-  wait_for_ice, wait_for_squares,
+  best, follow, homemade, melt, message, open_game, pick, score, small_dam, square, storage_of,
+  title, wait_for_dam, wait_for_squares, watch_it,
 }
 import ./helpers/workshop_page {
-  can_play, make_small_dam, open_workshop, shape, small_draft, squares, type_at, verdict,
+  can_play, final_verdict, make_small_dam, open_workshop, shape, small_draft, squares, type_at,
   verdict_now,
 }
 
 with test_tabs
-
-fn said(tab: BrowserTab) -> Text { verdict(tab) }
 
 const marked = `[aria-description="Not in the word list"]`
 
@@ -18,17 +16,19 @@ test "case 1: the verdict follows the draft from empty to ready" {
   set_time_limit(120s)
   tab = open_game()
   open_workshop(tab)
-  expect said(tab) == "Water already reaches the village." and not can_play(tab)
+  expect final_verdict(tab) == "Water already reaches the village." and not can_play(tab)
   expect shape(tab) == "6 5 Left 3" and squares(tab) == "...... ...... ...... ...... ......"
   tab.click("5 columns")
   tab.click("3 rows")
   type_at(tab, 1, 1, "heart")
-  expect said(tab) == "There’s no safe order." and not can_play(tab)
+  expect final_verdict(tab) == "There’s no safe order." and not can_play(tab)
   type_at(tab, 3, 1, "plxnt")
-  expect said(tab) == "PLXNT isn’t in the word list." and not can_play(tab)
+  expect final_verdict(tab) == "PLXNT isn’t in the word list." and not can_play(tab)
   expect tab.count(css(marked)) == 5 and tab.count(css("{marked}[id^=square-3]")) == 5
   type_at(tab, 3, 3, "A")
-  expect said(tab) == "It’s ready, with par 2." and can_play(tab) and tab.count(css(marked)) == 0
+  expect final_verdict(tab) == "It’s ready, with par 2."
+    and can_play(tab)
+    and tab.count(css(marked)) == 0
   expect squares(tab) == "HEART ..... PLANT"
 }
 
@@ -36,19 +36,19 @@ test "case 2: the spur, the gaps and the valley each change the verdict, and out
   set_time_limit(120s)
   tab = small_draft()
   tab.click("Spur in column 2")
-  expect said(tab) == "It’s ready, with par 3."
+  expect final_verdict(tab) == "It’s ready, with par 3."
   tab.click("Undo")
-  expect said(tab) == "It’s ready, with par 2."
+  expect final_verdict(tab) == "It’s ready, with par 2."
   tab.click(square(1, 4))
   tab.press("backspace")
-  expect said(tab) == "It’s ready, with par 1."
+  expect final_verdict(tab) == "It’s ready, with par 1."
   type_at(tab, 3, 1, "  ")
-  expect said(tab) == "Water already reaches the valley."
+  expect final_verdict(tab) == "Water already reaches the valley."
   tab.click("Right")
-  expect said(tab) == "Water already reaches the village."
+  expect final_verdict(tab) == "Water already reaches the village."
   tab.reload()
   expect squares(tab) == "HEAR. ..... ..ANT" and shape(tab) == "5 3 Right 3"
-  expect said(tab) == "Water already reaches the village." and tab.is_disabled("Undo")
+  expect final_verdict(tab) == "Water already reaches the village." and tab.is_disabled("Undo")
 }
 
 test "case 3: a copied link opens the same dam, with its name, in another browser" {
@@ -60,7 +60,6 @@ test "case 3: a copied link opens the same dam, with its name, in another browse
   expect copied.starts_with("http") and copied.contains("{small_dam}&name=")
 
   tab = open_game("/?{copied.cut('?').1 else ""}", browser: "friend")
-  wait_for_ice(tab)
   expect title(tab) == "<b>Ice & fire</b>" and score(tab)[1] == "2"
   melt(tab, "11 31")
   expect tab.has_text(css(".news"), "2 melts, right on par.") and best(tab) == "3 of 3 stars"
@@ -111,9 +110,9 @@ test "a dam can be made and played by the keyboard alone" {
   expect squares(tab) == "HEART ....X ....."
   for key in "up space enter left left left left left p l a n t".words() { tab.press(key) }
 
-  expect said(tab) == "It’s ready, with par 2."
+  expect final_verdict(tab) == "It’s ready, with par 2."
   tab_to(tab, "Play")
-  wait_for_ice(tab)
+  wait_for_dam(tab)
   expect tab.address() == small_dam
   for key in "right enter down down enter".words() { tab.press(key) }
   expect best(tab) == "3 of 3 stars"
@@ -148,8 +147,7 @@ test "nothing that's done in the workshop changes the game, or what's saved of i
 test "opening the workshop stops the safe order, and earns nothing by it" {
   set_time_limit(120s)
   tab = open_game()
-  tab.click("Watch it")
-  tab.click("Show me")
+  watch_it(tab)
   wait(each(1500ms, 4s))
   open_workshop(tab)
   wait(3s)
@@ -162,12 +160,10 @@ test "opening the workshop stops the safe order, and earns nothing by it" {
 test "from the workshop, the last game can be picked, and Cancel comes back" {
   set_time_limit(120s)
   tab = open_game("/?workshop")
-  tab.click("Dams")
-  tab.click(css(".dam", showing: "Torrent"))
+  pick(tab, "Torrent")
   tab.click("Cancel")
   expect tab.address() == "/?workshop" and tab.is_visible("The workshop")
-  tab.click("Dams")
-  tab.click(css(".dam", showing: "First Thaw"))
+  pick(tab, "First Thaw")
   expect tab.address() == "/?dam=1" and not tab.is_visible("The workshop")
 }
 
@@ -192,28 +188,19 @@ test "a stored draft that's been damaged gives way to a blank one" {
   expect shape(tab) == "6 5 Left 3"
 }
 
-fn open_phone(address: Str) -> BrowserTab {
-  tab = test_tabs.open_blank_tab()
-  tab.add_touch_screen()
-  tab.resize(390, 844)
-  tab.set_frame_rate(5)
-  tab.visit(address)
-  tab
-}
-
 fn tap_each(tab: BrowserTab, targets: [Str]) {
   for target in targets { tab.tap(target) }
 }
 
 test "case 8: a dam can be made, won and removed by touch alone, on a phone" {
   set_time_limit(120s)
-  tab = open_phone("/")
+  tab = open_game(on_phone: true)
   tap_each(tab, ["Dams", "Make a dam", "5 columns", "3 rows", "H", "E", "A", "R", "T"])
   tap_each(tab, [square(1, 4), "Down", "T", "X", "Backspace", "Gap", "Across", square(3, 0)])
   tap_each(tab, ["P", "L", "A", "N", "T"])
-  expect squares(tab) == "HEART ..... PLANT" and said(tab) == "It’s ready, with par 2."
+  expect squares(tab) == "HEART ..... PLANT" and final_verdict(tab) == "It’s ready, with par 2."
   tab.tap("Play")
-  wait_for_ice(tab)
+  wait_for_dam(tab)
   wait_for_squares(tab)
   tap_each(tab, [square(1, 1), square(3, 1)])
   expect best(tab) == "3 of 3 stars"
@@ -226,7 +213,7 @@ test "case 8: a dam can be made, won and removed by touch alone, on a phone" {
 }
 
 test "the largest draft, its keys and its verdict all show on a phone at once" {
-  tab = open_phone("/?workshop")
+  tab = open_game("/?workshop", on_phone: true)
   tap_each(tab, ["9 columns", "8 rows", square(8, 8), "Q"])
   wait(1s)
   expect not tab.overflows_horizontally(css("html"))

@@ -3,25 +3,53 @@ import test_tabs { BrowserTab, becomes_true, css, open_blank_tab }
 
 pub const small_dam = "/?dam=own-HEART-.....-PLANT-L3"
 
-// The scene is slow to paint without a graphics card, so these tabs have few frames.
-pub fn open_game(address: Str = "/", browser: Str = "tab") -> BrowserTab {
+// A tab that hasn't loaded the page yet, whose storage has these keys and texts. The scene is slow
+// to paint without a graphics card, so it has few frames.
+pub fn new_tab(browser: Str = "tab", stored: [(Text, Text)] = []) -> BrowserTab {
   tab = open_blank_tab(browser: browser)
   tab.set_frame_rate(5)
-  tab.visit(address)
+  for (key, text) in stored { tab.store(:local, key, text) }
   tab
 }
 
-// The storage has these keys and texts before the page first loads.
-pub fn open_game_with(address: Str, stored: [(Str, Str)]) -> BrowserTab {
-  tab = open_blank_tab()
-  tab.set_frame_rate(5)
-  for (key, text) in stored { tab.store(:local, key, text) }
+pub fn open_game(
+  address: Str = "/",
+  browser: Str = "tab",
+  stored: [(Text, Text)] = [],
+  on_phone: Bool = false,
+) -> BrowserTab {
+  tab = new_tab(browser, stored)
+  if on_phone {
+    tab.add_touch_screen()
+    tab.resize(390, 844)
+  }
+
   follow(tab, address)
   tab
 }
 
-pub fn wait_for_ice(tab: BrowserTab) {
-  expect becomes_true(5s, () => tab.count(css("dialog")) == 0)
+// Loads an address, and waits for its dam.
+pub fn follow(tab: BrowserTab, address: Str) {
+  tab.visit(address)
+  wait_for_dam(tab)
+}
+
+// Waits while a dam is frozen or checked. Nothing else may be left in its way.
+pub fn wait_for_dam(tab: BrowserTab) {
+  expect becomes_true(5s, () => tab.count(css(".freezing, .checking")) == 0)
+  expect tab.count(css("dialog")) == 0
+}
+
+// Chooses a dam from the list of dams, and doesn't wait for it.
+pub fn pick(tab: BrowserTab, name: Str) {
+  tab.click("Dams")
+  tab.click(css(".dam", showing: name))
+}
+
+// Starts the safe order, which makes a melt every 1.1 seconds.
+pub fn watch_it(tab: BrowserTab) {
+  tab.click("Watch it")
+  tab.click("Show me")
 }
 
 // Rows and columns are as in the rules, where the lake is row 0 and the first column is 0.
@@ -45,12 +73,6 @@ pub fn score(tab: BrowserTab) -> List<Text> { tab.texts(css(".score dd")) }
 pub fn best(tab: BrowserTab) -> Text { tab.name_of(css(".score .stars")) }
 
 pub fn title(tab: BrowserTab) -> Text { tab.texts(css(".heading h2")).join(" ") }
-
-// Loads an address, and waits until its dam has been checked.
-pub fn follow(tab: BrowserTab, address: Str) {
-  tab.visit(address)
-  wait_for_ice(tab)
-}
 
 // Reads the list of homemade dams, as in "Thaw Par 2, 3 of 3 stars".
 pub fn homemade(tab: BrowserTab) -> List<Text> {

@@ -19,7 +19,7 @@ pub fn type_at(tab: BrowserTab, row: Int, column: Int, text: Str) {
 pub fn verdict_now(tab: BrowserTab) -> Text { tab.texts(css(".verdict [role=status]")).join(" ") }
 
 // Waits for the search, if there is one.
-pub fn verdict(tab: BrowserTab) -> Text {
+pub fn final_verdict(tab: BrowserTab) -> Text {
   expect becomes_true(5s, () => verdict_now(tab) != "Checking…")
   verdict_now(tab)
 }
@@ -54,7 +54,7 @@ pub fn make_small_dam(tab: BrowserTab) {
   tab.click("3 rows")
   type_at(tab, 1, 1, "heart")
   type_at(tab, 3, 1, "plant")
-  expect verdict(tab) == "It’s ready, with par 2."
+  expect final_verdict(tab) == "It’s ready, with par 2."
 }
 
 pub fn small_draft() -> BrowserTab {

@@ -11,14 +11,16 @@ fn color_of(tab: BrowserTab, layer: Str, row: Int, column: Int) -> TestColor {
   tab.color_at(css("canvas#{layer}"), box.x + box.width * 0.09, box.y + box.height * 0.75)
 }
 
-// Reads the first dam back from the pixels: `W` is wet ice, `D` dry ice, `~` water and `.` a gap.
-fn painted(tab: BrowserTab) -> Text {
+// Reads the squares back from the pixels: `W` is wet ice, `D` dry ice, `X` ice that's tinted red,
+// `~` water and `.` a gap. The first dam is 6 by 4.
+fn painted(tab: BrowserTab, columns: Int = 6, rows: Int = 4) -> Text {
   var picture = ""
-  for row in 1..=4 {
-    for column in 0..6 {
+  for row in 1..=rows {
+    for column in 0..columns {
       color = color_of(tab, "middle", row, column)
       picture.add(match color.r {
         _ if color.a == 0 => "."
+        _ if color.r > color.g + 40 => "X"
         0..=100 => "~"
         101..=199 => "D"
         else => "W"
@@ -134,35 +136,16 @@ test "each block has its own letter: O and U are hollow, and T and I aren't" {
     == [false, false, true, true]
 }
 
-// Reads a draft of 5 columns by 3 rows back from the pixels, with `X` for a marked letter.
-fn painted_draft(tab: BrowserTab) -> Text {
-  wait(2s)
-  var picture = ""
-  for row in 1..=3 {
-    for column in 0..5 {
-      color = color_of(tab, "middle", row, column)
-      picture.add(match color.r {
-        _ if color.a == 0 => "."
-        _ if color.r > color.g + 40 => "X"
-        0..=100 => "~"
-        101..=199 => "D"
-        else => "W"
-      })
-    }
-
-    picture.add(" ")
-  }
-
-  picture.trim()
-}
-
 test "the workshop's picture marks a run that isn't a word, and shows the water and the sides" {
   set_time_limit(120s)
   tab = small_draft()
-  expect painted_draft(tab) == "WWWWW ..... DDDDD" and sides_under(tab, 3, [0, 4]) == "_^"
+  wait(2s)
+  expect painted(tab, 5, 3) == "WWWWW ..... DDDDD" and sides_under(tab, 3, [0, 4]) == "_^"
   type_at(tab, 3, 3, "x")
-  expect painted_draft(tab) == "WWWWW ..... XXXXX"
+  wait(2s)
+  expect painted(tab, 5, 3) == "WWWWW ..... XXXXX"
   type_at(tab, 1, 5, " ")
   tab.click("Right")
-  expect painted_draft(tab) == "WWWW~ ~~~~~ XXXXX" and sides_under(tab, 3, [0, 4]) == "^_"
+  wait(2s)
+  expect painted(tab, 5, 3) == "WWWW~ ~~~~~ XXXXX" and sides_under(tab, 3, [0, 4]) == "^_"
 }
