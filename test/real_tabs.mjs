@@ -10,7 +10,7 @@ import { tmpdir } from "node:os"
 import { extname, join } from "node:path"
 import { setTimeout as sleep } from "node:timers/promises"
 
-// Squares are written as in helpers/game_page.tests, where the first column is 0.
+// A square is written as its row and its column, which count from 1, as in "12 24".
 const cases = {
   async "case 1: a slow hint takes away no star that's won meanwhile"(open) {
     const busy = await open(
@@ -18,10 +18,10 @@ const cases = {
     )
     await busy.shows("Melts", "0")
     const other = await open("?dam=1")
-    await other.melt("11 23")
+    await other.melt("12 24")
     const hint = busy.press("Hint")
     await sleep(300)
-    await other.melt("34")
+    await other.melt("35")
     await hint
     await busy.shows("News", /^Melt the/)
     await sleep(300)
@@ -34,7 +34,7 @@ const cases = {
     const tab = await open("?dam=2")
     await tab.shows("Melts", "0")
     await tab.visit("")
-    await tab.melt("12 30")
+    await tab.melt("13 31")
     await tab.go(-1)
     await tab.shows("Melts", "2")
     await tab.press("Hint")
@@ -44,12 +44,12 @@ const cases = {
 
   async "case 3: Back has the help that was had since"(open) {
     const tab = await open("?dam=2")
-    await tab.melt("12 30")
+    await tab.melt("13 31")
     await tab.visit("")
     await tab.press("Hint")
     await tab.shows("News", "Melt the N in row 4, column 1. It’s the last one.")
     await tab.go(-1)
-    await tab.melt("40")
+    await tab.melt("41")
     await tab.shows("News", /3 melts, right on par, with help/)
     await tab.shows("Best", "2 of 3 stars")
   },
@@ -88,16 +88,16 @@ const cases = {
     for (const trip of Object.values(trips)) {
       await tab.press("Start over")
       await trip(async there => {
-        await there.melt("12")
+        await there.melt("13")
         await there.press("Hint")
       })
       await tab.shows("Melts", "1")
-      await tab.melt("30 40")
+      await tab.melt("31 41")
       await tab.shows("News", /right on par, with help/)
 
       await trip(there => there.press("Start over"))
       await tab.shows("Melts", "0")
-      await tab.melt("12 30 40")
+      await tab.melt("13 31 41")
       await tab.shows("News", /right on par\./)
     }
   },
@@ -178,7 +178,8 @@ class Tab {
 
   async melt(squares) {
     for (const [row, column] of squares.split(" ")) {
-      await soon(() => this.onceOpen(`document.querySelector("#square-${row}-${column}").click()`))
+      const square = `document.querySelector("#square-${row}-${column - 1}")`
+      await soon(() => this.onceOpen(`${square}.click()`))
     }
   }
 

@@ -31,9 +31,9 @@ test "case 2: a melt may leave ASTERN, down, and a hint goes on from it" {
   set_time_limit(120s)
   tab = open_game("/?dam=11")
   expect score(tab)[1] == "9"
-  tab.hover(square(1, 6))
+  tab.hover(square(1, 7))
   expect tab.texts(css(".allowed")) == ["ASTERN"] and tab.count(css(".broken")) == 0
-  melt(tab, "16")
+  melt(tab, "17")
   expect score(tab)[0] == "1"
   tab.click("Hint")
   expect message(tab).starts_with("Melt the ") and message(tab).ends_with("That leaves 8 to go.")
@@ -51,7 +51,7 @@ test "case 3: a dam can be made of nine-letter words, and won" {
   expect final_verdict(tab) == "It’s ready, with par 3."
   tab.click("Play")
   wait_for_dam(tab)
-  melt(tab, "15 34 30")
+  melt(tab, "16 35 31")
   expect best(tab) == "3 of 3 stars"
 }
 
@@ -59,7 +59,7 @@ test "case 4: a dam can say HAPPY BIRTHDAY" {
   set_time_limit(120s)
   tab = open_game("/?dam=own-HAPPY.ART-.....A...-BIRTHDAY.-R8")
   expect score(tab)[1] == "1"
-  melt(tab, "17")
+  melt(tab, "18")
   expect best(tab) == "3 of 3 stars"
 }
 
@@ -67,9 +67,9 @@ test "case 5: PATTER gives a safe order to a dam that had none, and ARRANT is st
   set_time_limit(120s)
   tab = open_game("/?dam=own-WARRANT-.......-PATTERN-R6")
   expect score(tab)[1] == "2"
-  melt(tab, "10")
+  melt(tab, "11")
   expect message(tab) == "Melting that W would leave ARRANT, which isn’t in the word list."
-  melt(tab, "13 36")
+  melt(tab, "14 37")
   expect best(tab) == "3 of 3 stars"
 }
 
@@ -81,6 +81,6 @@ test "case 6: UNLIT lowers a par, and shortens the safe order" {
   wait(4s)
   expect message(tab).starts_with("That’s the safe order.") and score(tab)[0] == "2"
   tab.click("Start over")
-  melt(tab, "15 30")
+  melt(tab, "16 31")
   expect tab.has_text(css(".news"), "2 melts, right on par.") and best(tab) == "3 of 3 stars"
 }

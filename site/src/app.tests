@@ -11,67 +11,67 @@ with test_tabs
 
 test "a melt lets the water into the gaps behind it, and wets more letters" {
   tab = open_game()
-  expect tab.name_of(square(3, 1)) == "Dry gap, row 3, column 2"
-  expect tab.name_of(square(2, 3)) == "M, dry, row 2, column 4"
-  melt(tab, "11")
-  expect tab.name_of(square(1, 1)) == "Water, row 1, column 2"
-  expect tab.name_of(square(3, 1)) == "Water, row 3, column 2"
-  expect tab.name_of(square(2, 3)) == "M, wet, row 2, column 4"
-  expect tab.name_of(square(2, 4)) == "Dry gap, row 2, column 5"
+  expect tab.name_of(square(3, 2)) == "Dry gap, row 3, column 2"
+  expect tab.name_of(square(2, 4)) == "M, dry, row 2, column 4"
+  melt(tab, "12")
+  expect tab.name_of(square(1, 2)) == "Water, row 1, column 2"
+  expect tab.name_of(square(3, 2)) == "Water, row 3, column 2"
+  expect tab.name_of(square(2, 4)) == "M, wet, row 2, column 4"
+  expect tab.name_of(square(2, 5)) == "Dry gap, row 2, column 5"
 }
 
 test "a refused melt says why, and leaves the letter" {
   tab = open_game()
-  melt(tab, "23")
+  melt(tab, "24")
   expect message(tab) == "That M isn’t touching the water yet."
-  melt(tab, "12")
-  expect message(tab) == "Melting that R would leave SP, which isn’t in the word list."
   melt(tab, "13")
+  expect message(tab) == "Melting that R would leave SP, which isn’t in the word list."
+  melt(tab, "14")
   expect message(tab)
     == "Melting that O would leave SPR, UT and MIT, which aren’t in the word list."
-  expect tab.name_of(square(1, 2)) == "R, wet, row 1, column 3"
+  expect tab.name_of(square(1, 3)) == "R, wet, row 1, column 3"
 }
 
 test "a channel to the valley frees the lake" {
   tab = open_game()
-  melt(tab, "11 23 34")
+  melt(tab, "12 24 35")
   expect message(tab).starts_with("The lake is free")
 }
 
 test "a channel to the village floods it, and nothing more melts" {
   tab = open_game()
-  melt(tab, "11 41 23")
+  melt(tab, "12 42 24")
   expect message(tab).starts_with("The village is flooded")
-  expect tab.name_of(square(2, 3)) == "M, wet, row 2, column 4"
+  expect tab.name_of(square(2, 4)) == "M, wet, row 2, column 4"
 }
 
 test "undo and redo step through the melts, and a refused one isn't a step" {
   tab = open_game()
   expect score(tab)[..2] == ["0", "3"] and tab.is_disabled("Undo") and tab.is_disabled("Redo")
-  melt(tab, "11 13 41")
+  melt(tab, "12 14 42")
   expect score(tab)[0] == "2"
   tab.click("Undo")
-  expect score(tab)[0] == "1" and tab.name_of(square(4, 1)) == "A, wet, row 4, column 2"
+  expect score(tab)[0] == "1" and tab.name_of(square(4, 2)) == "A, wet, row 4, column 2"
   tab.click("Redo")
   expect message(tab).starts_with("The village is flooded")
   tab.click("Undo")
-  melt(tab, "23")
+  melt(tab, "24")
   expect score(tab)[0] == "2" and tab.is_disabled("Redo")
 }
 
 test "starting over freezes everything again" {
   tab = open_game()
-  melt(tab, "11 23 12")
+  melt(tab, "12 24 13")
   tab.click("Start over")
   expect score(tab)[0] == "0" and not tab.is_disabled("Undo")
-  expect tab.name_of(square(2, 1)) == "Dry gap, row 2, column 2"
+  expect tab.name_of(square(2, 2)) == "Dry gap, row 2, column 2"
   expect message(tab).starts_with("Let the lake")
 }
 
 test "a double click melts once, and a click on a gap does nothing" {
   tab = open_game()
-  tab.double_click(square(1, 1))
-  melt(tab, "24")
+  tab.double_click(square(1, 2))
+  melt(tab, "25")
   expect score(tab)[0] == "1" and message(tab).starts_with("The water has reached")
 }
 
@@ -85,7 +85,7 @@ test "a dam can be played by the keyboard alone, whose cursor stops at the edges
   tab.press("z")
   tab.press("ctrl+z")
   tab.press("y")
-  expect score(tab)[0] == "2" and tab.is_focused(square(3, 4))
+  expect score(tab)[0] == "2" and tab.is_focused(square(3, 5))
   tab.press("r")
   expect score(tab)[0] == "0"
 }
@@ -108,7 +108,7 @@ test "sound can be turned off, and stays off" {
 
 test "a result can be copied, with a link to its dam" {
   tab = open_game("/?dam=2")
-  melt(tab, "12 30 40")
+  melt(tab, "13 31 41")
   tab.click("Challenge a friend")
   copied = tab.copied() else ""
   expect copied.starts_with("I drained Hornet Gap: 3 melts, right on par. Can you? http")
@@ -120,11 +120,11 @@ test "the largest dam and the main buttons fit on a phone, and take taps" {
   tab.resize(360, 700)
   wait(1s)
   expect not tab.overflows_horizontally(css("html"))
-  corner = tab.bounding_box(square(8, 8))
+  corner = tab.bounding_box(square(8, 9))
   expect corner.width >= 30.0 and corner.x + corner.width <= 360.0
   hint = tab.bounding_box("Hint")
   expect hint.y + hint.height <= 700.0
-  tab.tap(square(2, 6))
+  tab.tap(square(2, 7))
   expect score(tab)[0] == "1"
 }
 
@@ -135,7 +135,7 @@ test "nothing that a restless player does breaks the page" {
 
 test "a screen reader is told which squares open onto each side" {
   tab = open_game()
-  expect tab.attribute(square(4, 1), "aria-description") == "Opens onto the village"
-  expect tab.attribute(square(3, 4), "aria-description") == "Opens onto the valley"
-  expect tab.attribute(square(4, 2), "aria-description") is none
+  expect tab.attribute(square(4, 2), "aria-description") == "Opens onto the village"
+  expect tab.attribute(square(3, 5), "aria-description") == "Opens onto the valley"
+  expect tab.attribute(square(4, 3), "aria-description") is none
 }

@@ -29,13 +29,13 @@ fn Doing.do_in(self, tab: BrowserTab) {
   follow(tab, if self is :look_at_same | :win_same_worse { "/?dam=1" } else { "/?dam=2" })
   match self {
     :look | :look_at_same => {}
-    :melt => melt(tab, "30")
+    :melt => melt(tab, "31")
     :undo => tab.click("Undo")
     :start_over => tab.click("Start over")
     :hint => tab.click("Hint")
     :watch => watch_it(tab)
-    :win => melt(tab, "30 40")
-    :win_same_worse => melt(tab, "11 10 23 34")
+    :win => melt(tab, "31 41")
+    :win_same_worse => melt(tab, "12 11 24 35")
   }
 }
 
@@ -43,13 +43,13 @@ test "whatever a busy tab saves, the stars and games that it hasn't heard of sta
   set_time_limit(120s)
   doing = Doing.all[each(0..Doing.all.size)]
   tab = open_game("/?dam=2")
-  melt(tab, "12")
+  melt(tab, "13")
   busy = busy_beside(tab)
   follow(tab, small_dam)
   tab.click("Hint")
-  melt(tab, "11")
+  melt(tab, "12")
   follow(tab, "/?dam=1")
-  melt(tab, "11 23 34")
+  melt(tab, "12 24 35")
 
   doing.do_in(busy.tab)
   busy.pass_saves_to(tab)
@@ -59,7 +59,7 @@ test "whatever a busy tab saves, the stars and games that it hasn't heard of sta
   expect best(tab) == "3 of 3 stars"
   expect score(tab)[0] == if doing == :win_same_worse { "4" } else { "3" }
   follow(tab, small_dam)
-  melt(tab, "31")
+  melt(tab, "32")
   expect best(tab) == "2 of 3 stars"
 
   // What the busy tab did is kept too.

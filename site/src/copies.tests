@@ -13,7 +13,7 @@ test "case 4: a copy is unmelted, and shares no stars, melts or help with its or
   set_time_limit(120s)
   tab = open_game("/?dam=2")
   tab.click("Hint")
-  melt(tab, "12 30")
+  melt(tab, "13 31")
   tab.click("Edit a copy")
   expect squares(tab) == "HORNET O..E.H R..A.E NEARLY"
     and final_verdict(tab) == "It’s ready, with par 3."
@@ -23,12 +23,12 @@ test "case 4: a copy is unmelted, and shares no stars, melts or help with its or
   expect final_verdict(tab) == "It’s ready, with par 2."
   tab.click("Play")
   wait_for_dam(tab)
-  melt(tab, "14 44")
+  melt(tab, "15 45")
   expect best(tab) == "3 of 3 stars"
 
   pick(tab, "Hornet Gap")
   expect best(tab) == "0 of 3 stars" and score(tab)[0] == "2"
-  melt(tab, "40")
+  melt(tab, "41")
   expect tab.has_text(css(".news"), "3 melts, right on par, with help.")
 }
 
@@ -40,12 +40,12 @@ test "help on an unchanged copy counts only on the copy" {
   tab.click("Play")
   wait_for_dam(tab)
   tab.click("Hint")
-  melt(tab, "12 30 40")
+  melt(tab, "13 31 41")
   expect best(tab) == "2 of 3 stars"
 
   pick(tab, "Hornet Gap")
   expect best(tab) == "0 of 3 stars" and score(tab)[0] == "0"
-  melt(tab, "12 30 40")
+  melt(tab, "13 31 41")
   expect best(tab) == "3 of 3 stars"
 }
 
@@ -83,7 +83,7 @@ test "an unchanged copy of a homemade dam shares its stars, its game and its hel
   set_time_limit(120s)
   tab = open_game(small_dam)
   tab.click("Hint")
-  melt(tab, "11 31")
+  melt(tab, "12 32")
   tab.click("Edit a copy")
   expect final_verdict(tab) == "It’s ready, with par 2."
   tab.click("Play")
@@ -118,7 +118,7 @@ test "Edit a copy asks before it replaces a draft, and Cancel or Escape changes 
   set_time_limit(120s)
   tab = small_draft()
   tab.visit("/?dam=2")
-  melt(tab, "12")
+  melt(tab, "13")
   saved = storage_of(tab)
   tab.click("Edit a copy")
   expect tab.is_visible(question)
@@ -164,7 +164,7 @@ test "whatever the draft is, a copy takes its letters only after asking" {
   )
 
   tab = open_game("{small_dam}&name=Thaw")
-  melt(tab, "11")
+  melt(tab, "12")
 
   // It's made in another tab, after this one has opened.
   draft = "\{\"dam\":\"{dam}\",\"name\":\"{name}\"\}"

@@ -7,18 +7,18 @@ test "a hint names the next melt from wherever the player has got to, and costs 
   tab = open_game()
   tab.click("Hint")
   expect message(tab) == "Melt the P in row 1, column 2. That leaves 2 to go."
-  game_page.melt(tab, "11 23")
+  game_page.melt(tab, "12 24")
   tab.press("h")
   expect message(tab) == "Melt the D in row 3, column 5. It’s the last one."
 
   // Reloading doesn't hide the hint.
   tab.reload()
-  game_page.melt(tab, "34")
+  game_page.melt(tab, "35")
   expect tab.has_text(css(".news"), "3 melts, right on par, with help.")
   expect tab.name_of(css(".news .stars")) == "2 of 3 stars" and tab.is_disabled("Hint")
 
   tab.click("Start over")
-  game_page.melt(tab, "11 23 34")
+  game_page.melt(tab, "12 24 35")
   expect tab.name_of(css(".news .stars")) == "3 of 3 stars"
 }
 
@@ -26,31 +26,31 @@ test "a hint can be cleared by starting over, even before the first melt" {
   tab = open_game()
   tab.click("Hint")
   tab.click("Start over")
-  game_page.melt(tab, "11 23 34")
+  game_page.melt(tab, "12 24 35")
   expect tab.name_of(css(".news .stars")) == "3 of 3 stars"
 }
 
 test "a hint says so when the player has gone wrong" {
   tab = open_game("/?dam=15")
-  game_page.melt(tab, "14")
+  game_page.melt(tab, "15")
   tab.click("Hint")
   expect message(tab).starts_with("There’s no safe way through from here.")
 }
 
 test "a hint that finds no way through still costs a star, even after a reload" {
   tab = open_game("/?dam=15")
-  game_page.melt(tab, "14")
+  game_page.melt(tab, "15")
   tab.click("Hint")
   if each(false, true) { tab.reload() }
   tab.click("Undo")
-  game_page.melt(tab, "37 46 44 26 24 22 21 20 30 50 60 70")
+  game_page.melt(tab, "38 47 45 27 25 23 22 21 31 51 61 71")
   expect tab.has_text(css(".news"), "12 melts, right on par, with help.")
   expect tab.name_of(css(".score .stars")) == "2 of 3 stars"
 }
 
 test "the safe order plays from the start, and earns no stars" {
   tab = open_game()
-  game_page.melt(tab, "11")
+  game_page.melt(tab, "12")
   tab.click("Watch it")
   tab.click("Cancel")
   expect score(tab)[0] == "1"
@@ -68,7 +68,7 @@ test "taking over from the safe order earns two stars, even by undoing all of it
   watch_it(tab)
   wait(1500ms)
   tab.click("Undo")
-  game_page.melt(tab, "11 23 34")
+  game_page.melt(tab, "12 24 35")
   expect tab.name_of(css(".score .stars")) == "2 of 3 stars"
 }
 
@@ -77,8 +77,8 @@ test "any move, or another dam, interrupts the safe order" {
   watch_it(tab)
   wait(1500ms)
   match each(0..5) {
-    0 => game_page.melt(tab, "10")
-    1 => game_page.melt(tab, "12")
+    0 => game_page.melt(tab, "11")
+    1 => game_page.melt(tab, "13")
     2 => tab.click("Undo")
     3 => tab.click("Hint")
     else => pick(tab, "Hornet Gap")

@@ -20,7 +20,7 @@ fn follow_a_hint(tab: BrowserTab) {
   hint = message(tab)
   expect hint.starts_with("Melt the ")
   [row, column, ..] = hint.bytes.filter(it => it.is_digit()) else panic("a hint names a square")
-  melt(tab, "{row - '0'}{column - '1'}")
+  melt(tab, "{row - '0'}{column - '0'}")
 }
 
 test "case 6: each hint names a melt, and following them wins on par" with test_tabs {

@@ -31,7 +31,7 @@ test "a link's dam plays like any other, and is passed on with its name" with te
   tab.click("Start over")
   tab.click("Hint")
   expect message(tab).ends_with("That leaves 1 to go.")
-  melt(tab, "11 31")
+  melt(tab, "12 32")
   expect best(tab) == "2 of 3 stars"
   tab.click("Challenge a friend")
   copied = tab.copied() else ""
@@ -50,7 +50,7 @@ fn complaints(tab: BrowserTab) -> List<Text> {
 test "case 6: a bad link says what's wrong, and returns to the last game" with test_tabs {
   set_time_limit(120s)
   tab = open_game("/?dam=2")
-  melt(tab, "12 30")
+  melt(tab, "13 31")
   saved = storage_of(tab)
   not_ready = "That link’s dam isn’t ready."
   for (key, complaint) in [

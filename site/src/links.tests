@@ -67,7 +67,7 @@ test "a browser makes the same dams" with test_tabs {
   tab = open_game("/?dam={key}")
   grid = chosen_by(key).puzzle.dam.grid
   for spot in grid.spots().filter(spot => 0 < spot.row < grid.height() - 1) {
-    name = tab.name_of(square(spot.row, spot.column))
+    name = tab.name_of(square(spot.row, spot.column + 1))
     match grid.at(spot) {
       :letter(letter) => expect name.starts_with("{Char(letter)},")
       else => expect name.starts_with("Water,") or name.starts_with("Dry gap,")

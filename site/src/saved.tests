@@ -12,13 +12,13 @@ with test_tabs
 test "stars go by the number of melts, and the best are kept" {
   tab = open_game()
   expect best(tab) == "0 of 3 stars"
-  melt(tab, "11 10 30 20 23 34")
+  melt(tab, "12 11 31 21 24 35")
   expect best(tab) == "1 of 3 stars" and tab.has_text(css(".news"), "6 melts, 3 over par.")
   tab.click("Start over")
-  melt(tab, "11 23 34")
+  melt(tab, "12 24 35")
   expect best(tab) == "3 of 3 stars" and tab.has_text(css(".news"), "3 melts, right on par.")
   tab.click("Start over")
-  melt(tab, "11 10 23 34")
+  melt(tab, "12 11 24 35")
   expect tab.name_of(css(".news .stars")) == "2 of 3 stars" and best(tab) == "3 of 3 stars"
 
   tab.reload()
@@ -29,17 +29,17 @@ test "stars go by the number of melts, and the best are kept" {
 
 test "a flooded village earns nothing" {
   tab = open_game()
-  melt(tab, "11 41")
+  melt(tab, "12 42")
   expect best(tab) == "0 of 3 stars" and not tab.is_visible("Next dam")
 }
 
 test "a later visit picks up where this one stopped, and can still undo" {
   tab = open_game("/?dam=2")
-  melt(tab, "12 30")
+  melt(tab, "13 31")
   tab.visit("/")
   expect tab.address() == "/?dam=2" and score(tab)[0] == "2"
   tab.click("Undo")
-  expect tab.name_of(square(3, 0)) == "R, wet, row 3, column 1"
+  expect tab.name_of(square(3, 1)) == "R, wet, row 3, column 1"
 }
 
 test "saved melts are held to the rules" {
@@ -52,18 +52,18 @@ test "saved melts are held to the rules" {
 
 test "two tabs keep each other's stars, and their own games" {
   (first, second) = (open_game("/?dam=1"), open_game("/?dam=2"))
-  melt(first, "11 23")
-  melt(second, "12 30 40")
+  melt(first, "12 24")
+  melt(second, "13 31 41")
   expect score(first)[0] == "2"
-  melt(first, "34")
+  melt(first, "35")
   second.reload()
   expect best(first) == "3 of 3 stars" and best(second) == "3 of 3 stars"
 }
 
 test "two tabs on one dam play their own games, and the later move is the one that's saved" {
   (first, second) = (open_game("/?dam=2"), open_game("/?dam=2"))
-  melt(second, "14")
-  melt(first, "12 30 40")
+  melt(second, "15")
+  melt(first, "13 31 41")
   second.click("Start over")
   second.click("Undo")
   expect score(first)[0] == "3" and score(second)[0] == "1"
@@ -73,9 +73,9 @@ test "two tabs on one dam play their own games, and the later move is the one th
 
 test "a win's stars and melts don't follow the player to the next dam" {
   tab = open_game()
-  melt(tab, "11 23 34")
+  melt(tab, "12 24 35")
   tab.click("Next dam")
-  melt(tab, "12")
+  melt(tab, "13")
   no_hint = `"had_help":false,"route":{"melts":[]}}}`
   expect storage_of(tab).map((key, text) => "{key} {text}") == [
     `crossword-dam/game/1 {"game":{"dam":"1","melts":[[1,1],[2,3],[3,4]],` + no_hint,
@@ -91,7 +91,7 @@ test "stars and help that an earlier version saved are read back" {
   tab.store(:local, "crossword-dam", saved)
   tab.reload()
   expect best(tab) == "1 of 3 stars"
-  melt(tab, "34")
+  melt(tab, "35")
   tab.reload()
   expect tab.has_text(css(".news"), "3 melts, right on par, with help.")
   expect best(tab) == "2 of 3 stars"
@@ -111,7 +111,7 @@ test "case 8: all that the last version saved is still there" {
   ])
 
   expect tab.address() == "/?dam=2" and score(tab)[0] == "2"
-  melt(tab, "40")
+  melt(tab, "41")
   expect best(tab) == "2 of 3 stars"
   tab.visit("/?dam=1")
   expect best(tab) == "3 of 3 stars" and score(tab)[0] == "3"
@@ -139,7 +139,7 @@ fn cannot_save(tab: BrowserTab) -> Bool { tab.screen().contains("couldn't be sav
 test "with the storage full, the page says so, plays on, and saves it all once there's room" {
   tab = open_game()
   tab.set_storage_full(true)
-  melt(tab, "11 23 34")
+  melt(tab, "12 24 35")
   tab.click("Next dam")
   tab.back()
   wait(20s)
@@ -156,10 +156,10 @@ test "with the storage full, the page says so, plays on, and saves it all once t
 test "the warning that nothing can be saved doesn't come back with each move" {
   tab = open_game()
   tab.set_storage_full(true)
-  melt(tab, "11")
+  melt(tab, "12")
   expect cannot_save(tab)
   tab.click(each("OK", "Dismiss"))
-  melt(tab, "23")
+  melt(tab, "24")
   wait(1s)
   expect not cannot_save(tab)
 }
@@ -167,12 +167,12 @@ test "the warning that nothing can be saved doesn't come back with each move" {
 test "a game that couldn't be saved never replaces a later one from another tab" {
   tab = open_game("/?dam=2")
   tab.set_storage_full(true)
-  melt(tab, "14")
+  melt(tab, "15")
   pick(tab, "First Thaw")
   tab.set_storage_full(false)
   later = Fact.game(Attempt { dam: "2", melts: [(1, 2), (3, 0)] })
   tab.store(:local, later.key(), json.encode(later), is_heard: each(false, true))
-  melt(tab, "11")
+  melt(tab, "12")
   tab.back()
   expect score(tab)[0] == "2"
 }
@@ -184,7 +184,7 @@ fn saved_attempt(tab: BrowserTab) -> Text {
 
 test "undo, redo, a look at the safe order and starting over are each saved at once" {
   tab = open_game()
-  melt(tab, "11 23")
+  melt(tab, "12 24")
   tab.click("Undo")
   expect saved_attempt(tab) == `[[1,1]],"had_help":false`
   tab.click("Redo")
@@ -201,7 +201,7 @@ test "undo, redo, a look at the safe order and starting over are each saved at o
 
 test "a game outlasts a look at another dam, in this tab or in another" {
   tab = open_game("/?dam=2")
-  melt(tab, "12 30")
+  melt(tab, "13 31")
   tab.click("Hint")
   if each(false, true) {
     pick(tab, "Lamplight")
@@ -212,13 +212,13 @@ test "a game outlasts a look at another dam, in this tab or in another" {
   }
 
   expect score(tab)[0] == "2"
-  melt(tab, "40")
+  melt(tab, "41")
   expect tab.has_text(css(".news"), "3 melts, right on par, with help.")
 }
 
 test "a game that's set aside can be started over, and one that's only looked at takes no room" {
   tab = open_game("/?dam=2")
-  melt(tab, "12")
+  melt(tab, "13")
   for dam in [3, 2] { tab.visit("/?dam={dam}") }
   tab.click("Start over")
   for dam in [3, 2] { tab.visit("/?dam={dam}") }
@@ -230,14 +230,14 @@ test "taking over from the safe order with a refused melt keeps the melts so far
   tab = open_game()
   watch_it(tab)
   wait(2500ms)
-  melt(tab, "15")
+  melt(tab, "16")
   expect score(tab)[0] == "2"
   tab.reload()
   expect score(tab)[0] == "2"
 }
 
 // Each kind of move: a melt that's allowed, dry, breaks a word or has no letter, and each shortcut.
-const moves: [Str; _] = ["23", "45", "15", "24", "z", "y", "r", "h"]
+const moves: [Str; _] = ["24", "46", "16", "25", "z", "y", "r", "h"]
 
 test "after any move, what's saved is the game that's shown, unless the safe order is playing" {
   set_time_limit(120s)
@@ -249,7 +249,7 @@ test "after any move, what's saved is the game that's shown, unless the safe ord
         watch_it(tab)
         wait(1500ms)
       } else {
-        melt(tab, "11 10")
+        melt(tab, "12 11")
         tab.press("z")
       }
 

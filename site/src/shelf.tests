@@ -10,7 +10,7 @@ const harder_dam = "/?dam=own-HEART-.....-PLANT-L2"
 
 fn small_dam_won(name: Str) -> BrowserTab {
   tab = open_game("{small_dam}&name={name}")
-  melt(tab, "11 31")
+  melt(tab, "12 32")
   tab
 }
 

@@ -5,9 +5,9 @@ import ./helpers/game_page { best, melt, message, open_game, pick, score, square
 with test_tabs
 
 // On the second dam, whose par is 3, the N drains the lake after the two Rs.
-const two_rs = "12 30"
-const the_n = "40"
-const the_e = "14"
+const two_rs = "13 31"
+const the_n = "41"
+const the_e = "15"
 
 // Presses a button several times, and lists the number of melts after each.
 fn melts_after(tab: BrowserTab, button: Str, times: Size) -> List<Text> {
@@ -60,8 +60,8 @@ test "Undo and Redo go through a new start and the melts on each side of it" {
   melt(tab, the_e)
   expect melts_after(tab, "Undo", 3) == ["0", "2", "1"]
   expect melts_after(tab, "Redo", 3) == ["2", "0", "1"]
-  expect tab.name_of(square(1, 4)) == "Water, row 1, column 5"
-  expect tab.name_of(square(1, 2)) == "R, wet, row 1, column 3"
+  expect tab.name_of(square(1, 5)) == "Water, row 1, column 5"
+  expect tab.name_of(square(1, 3)) == "R, wet, row 1, column 3"
 }
 
 test "a win comes back won, and starting over with no melts clears the help and Redo" {
@@ -82,7 +82,7 @@ test "a win comes back won, and starting over with no melts clears the help and 
 
 test "a flood comes back flooded" {
   tab = open_game()
-  melt(tab, "11 41")
+  melt(tab, "12 42")
   tab.click("Start over")
   tab.click("Undo")
   expect message(tab).starts_with("The village is flooded")
@@ -122,7 +122,7 @@ test "the safe order earns two stars if it's brought back, and three if it's pla
 
 test "a new start has the opening message, and can't be undone after a reload or another dam" {
   tab = open_game()
-  melt(tab, "11")
+  melt(tab, "12")
   tab.click("Start over")
   expect message(tab).ends_with("SPROUT becomes S and ROUT.") and not tab.is_disabled("Undo")
   if each(false, true) {

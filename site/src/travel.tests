@@ -7,11 +7,11 @@ with test_tabs
 test "the next dam is offered once this one is drained, and Back returns" {
   tab = open_game()
   expect tab.address() == "/?dam=1" and not tab.is_visible("Next dam")
-  melt(tab, "11 23 34")
+  melt(tab, "12 24 35")
   tab.click("Next dam")
   expect tab.address() == "/?dam=2" and tab.is_visible("Hornet Gap")
   expect score(tab)[0] == "0" and tab.is_disabled("Undo")
-  expect tab.name_of(square(1, 0)) == "H, wet, row 1, column 1"
+  expect tab.name_of(square(1, 1)) == "H, wet, row 1, column 1"
   tab.back()
   expect tab.is_visible("First Thaw")
 }
@@ -28,7 +28,7 @@ test "any dam can be picked from the list" {
 
 test "picking the dam that's open doesn't lose its melts" {
   tab = open_game()
-  melt(tab, "11")
+  melt(tab, "12")
   pick(tab, "First Thaw")
   expect score(tab)[0] == "1"
 }
@@ -38,15 +38,15 @@ test "a link to no dam opens the first" { expect open_game("/?dam=99").address()
 test "going to a smaller dam leaves nothing pointing outside it" {
   tab = open_game("/?dam=1")
   pick(tab, "The Last Lake")
-  melt(tab, "87")
+  melt(tab, "88")
   tab.back()
   expect message(tab).starts_with("Let the lake")
   tab.press("left")
-  expect tab.is_focused(square(4, 4))
+  expect tab.is_focused(square(4, 5))
 }
 
 fn some_squares(tab: BrowserTab) -> List<Text> {
-  [1, 2, 3, 4, 5].map(row => tab.name_of(square(row, row)))
+  [1, 2, 3, 4, 5].map(row => tab.name_of(square(row, row + 1)))
 }
 
 test "a wild dam comes with a safe order, and its link gives the same dam again" {
@@ -77,7 +77,7 @@ test "today's dam goes by the date" {
 
 test "canceling a new dam leaves the old game as it was" {
   tab = open_game("/?dam=2")
-  melt(tab, "12")
+  melt(tab, "13")
   pick(tab, "Torrent")
   tab.press("r")
   tab.click("Cancel")
@@ -95,7 +95,7 @@ test "canceling goes straight back to a wild dam, without making it again" {
 
 test "canceling a link's dam goes to the game that was last played, and Back has the link" {
   tab = open_game("/?dam=2")
-  melt(tab, "12")
+  melt(tab, "13")
   tab.visit("/?dam=torrent-5")
   tab.click("Cancel")
   expect tab.address() == "/?dam=2" and score(tab)[0] == "1"
@@ -106,7 +106,7 @@ test "canceling a link's dam goes to the game that was last played, and Back has
 test "canceling the last dam itself opens the first, and Back has its melts" {
   set_time_limit(120s)
   tab = open_game("/?dam=brook-1")
-  melt(tab, "12")
+  melt(tab, "13")
   tab.reload()
   tab.press("escape")
   expect tab.address() == "/?dam=1" and tab.count(css("dialog")) == 0
@@ -119,7 +119,7 @@ test "however a new dam was asked for, canceling it returns to the game as it wa
   set_time_limit(120s)
   tab = open_game("/?dam=brook-1")
   pick(tab, "The Last Lake")
-  melt(tab, "26 10 12 14 24 52 44 54 55 25 45 47 48 58")
+  melt(tab, "27 11 13 15 25 53 45 55 56 26 46 48 49 59")
   match each(0..5) {
     0 => tab.click("Next dam")
     1 => tab.back()
@@ -163,11 +163,11 @@ fn step_aside(tab: BrowserTab, way: Int) {
 test "after Back, a dam has the melts and help that were last saved, whatever it had before" {
   set_time_limit(120s)
   tab = open_game("/?dam=2")
-  melt(tab, "12")
+  melt(tab, "13")
   other = open_game("/?dam=2")
   (key, melts, rest, result) = each(
-    ("h", "1", "30 40", "3 melts, right on par, with help."),
-    ("z", "0", "12 30 40", "3 melts, right on par."),
+    ("h", "1", "31 41", "3 melts, right on par, with help."),
+    ("z", "0", "13 31 41", "3 melts, right on par."),
   )
 
   other.press(key)
@@ -181,8 +181,8 @@ test "after Back, a dam has the melts and help that were last saved, whatever it
 test "the page's own ways back keep this tab's game, whatever another has saved" {
   set_time_limit(120s)
   (tab, other) = (open_game("/?dam=2"), open_game("/?dam=2"))
-  melt(tab, "12 30")
-  melt(other, "14")
+  melt(tab, "13 31")
+  melt(other, "15")
   way = each(0, 1)
   step_aside(tab, way)
   tab.click(if way == 0 { "Back to the game" } else { "Cancel" })
@@ -191,7 +191,7 @@ test "the page's own ways back keep this tab's game, whatever another has saved"
 
 test "Back keeps what can be undone and redone, if nothing else has been saved" {
   tab = open_game("/?dam=2")
-  melt(tab, "12 30")
+  melt(tab, "13 31")
   tab.click("Undo")
   step_aside(tab, each(0, 1))
   tab.back()

@@ -39,7 +39,7 @@ test "case 2: the spur, the gaps and the valley each change the verdict, and out
   expect final_verdict(tab) == "It’s ready, with par 3."
   tab.click("Undo")
   expect final_verdict(tab) == "It’s ready, with par 2."
-  tab.click(square(1, 4))
+  tab.click(square(1, 5))
   tab.press("backspace")
   expect final_verdict(tab) == "It’s ready, with par 1."
   type_at(tab, 3, 1, "  ")
@@ -61,7 +61,7 @@ test "case 3: a copied link opens the same dam, with its name, in another browse
 
   tab = open_game("/?{copied.cut('?').1 else ""}", browser: "friend")
   expect title(tab) == "<b>Ice & fire</b>" and score(tab)[1] == "2"
-  melt(tab, "11 31")
+  melt(tab, "12 32")
   expect tab.has_text(css(".news"), "2 melts, right on par.") and best(tab) == "3 of 3 stars"
   follow(tab, "{small_dam}&name=Thaw")
   expect message(tab).starts_with("The lake is free")
@@ -102,7 +102,7 @@ test "a dam can be made and played by the keyboard alone" {
   tab = open_game()
   tab_to(tab, "Dams")
   tab_to(tab, "Make a dam")
-  expect tab.is_focused(square(1, 0))
+  expect tab.is_focused(square(1, 1))
   tab_to(tab, "5 columns", key: "space")
   tab_to(tab, "3 rows")
   for key in "h e a r z t enter down x o ctrl+z ctrl+z ctrl+shift+z".words() { tab.press(key) }
@@ -121,7 +121,7 @@ test "a dam can be made and played by the keyboard alone" {
 test "nothing that's done in the workshop changes the game, or what's saved of it" {
   set_time_limit(120s)
   tab = open_game("/?dam=2")
-  melt(tab, "12 30")
+  melt(tab, "13 31")
   tab.click("Undo")
   saved = storage_of(tab)
   make_small_dam(tab)
@@ -140,7 +140,7 @@ test "nothing that's done in the workshop changes the game, or what's saved of i
   expect storage_of(tab).filter((key, _) => key != "crossword-dam-draft") == saved
   expect score(tab)[0] == "1"
   tab.click("Redo")
-  melt(tab, "40")
+  melt(tab, "41")
   expect best(tab) == "3 of 3 stars"
 }
 
@@ -153,7 +153,7 @@ test "opening the workshop stops the safe order, and earns nothing by it" {
   wait(3s)
   tab.back()
   expect score(tab)[0] == "0" and best(tab) == "0 of 3 stars"
-  melt(tab, "11 23 34")
+  melt(tab, "12 24 35")
   expect best(tab) == "2 of 3 stars"
 }
 
@@ -196,13 +196,13 @@ test "case 8: a dam can be made, won and removed by touch alone, on a phone" {
   set_time_limit(120s)
   tab = open_game(on_phone: true)
   tap_each(tab, ["Dams", "Make a dam", "5 columns", "3 rows", "H", "E", "A", "R", "T"])
-  tap_each(tab, [square(1, 4), "Down", "T", "X", "Backspace", "Gap", "Across", square(3, 0)])
+  tap_each(tab, [square(1, 5), "Down", "T", "X", "Backspace", "Gap", "Across", square(3, 1)])
   tap_each(tab, ["P", "L", "A", "N", "T"])
   expect squares(tab) == "HEART ..... PLANT" and final_verdict(tab) == "It’s ready, with par 2."
   tab.tap("Play")
   wait_for_dam(tab)
   wait_for_squares(tab)
-  tap_each(tab, [square(1, 1), square(3, 1)])
+  tap_each(tab, [square(1, 2), square(3, 2)])
   expect best(tab) == "3 of 3 stars"
 
   tap_each(tab, ["Dams", "Remove Homemade dam"])
@@ -214,10 +214,10 @@ test "case 8: a dam can be made, won and removed by touch alone, on a phone" {
 
 test "the largest draft, its keys and its verdict all show on a phone at once" {
   tab = open_game("/?workshop", on_phone: true)
-  tap_each(tab, ["9 columns", "8 rows", square(8, 8), "Q"])
+  tap_each(tab, ["9 columns", "8 rows", square(8, 9), "Q"])
   wait(1s)
   expect not tab.overflows_horizontally(css("html"))
-  expect tab.bounding_box(square(1, 0)).y >= 0.0 and tab.bounding_box(square(8, 8)).width >= 30.0
+  expect tab.bounding_box(square(1, 1)).y >= 0.0 and tab.bounding_box(square(8, 9)).width >= 30.0
   expect tab.bounding_box("Q").width >= 30.0
   undo = tab.bounding_box("Undo")
   expect undo.y + undo.height <= 844.0

@@ -52,15 +52,15 @@ pub fn watch_it(tab: BrowserTab) {
   tab.click("Show me")
 }
 
-// Rows and columns are as in the rules, where the lake is row 0 and the first column is 0.
-pub fn square(row: Int, column: Int) -> Text { css("#square-{row}-{column}") }
+// In every page test, rows and columns count from 1, as they do on the page.
+pub fn square(row: Int, column: Int) -> Text { css("#square-{row}-{column - 1}") }
 
 // A new picture's squares have no size until its first frame.
 pub fn wait_for_squares(tab: BrowserTab) {
-  expect becomes_true(5s, () => tab.bounding_box(square(1, 0)).width > 0.0)
+  expect becomes_true(5s, () => tab.bounding_box(square(1, 1)).width > 0.0)
 }
 
-// Clicks each square in turn. A square is written as its row and its column, as in "11 23".
+// Clicks each square in turn. A square is written as its row and its column, as in "12 24".
 pub fn melt(tab: BrowserTab, squares: Str) {
   wait_for_squares(tab)
   for digits in squares.words() { tab.click(square(digits[0] - '0', digits[1] - '0')) }

@@ -7,10 +7,9 @@ pub fn open_workshop(tab: BrowserTab) {
   tab.click("Make a dam")
 }
 
-// Rows and columns count from 1 here, as they do in the ticket and on the page.
 pub fn type_at(tab: BrowserTab, row: Int, column: Int, text: Str) {
   wait_for_squares(tab)
-  tab.click(square(row, column - 1))
+  tab.click(square(row, column))
   for key in text.chars {
     tab.press(if key == ' ' { "space" } else { "{key}" })
   }

@@ -16,7 +16,7 @@ fn color_of(tab: BrowserTab, layer: Str, row: Int, column: Int) -> TestColor {
 fn painted(tab: BrowserTab, columns: Int = 6, rows: Int = 4) -> Text {
   var picture = ""
   for row in 1..=rows {
-    for column in 0..columns {
+    for column in 1..=columns {
       color = color_of(tab, "middle", row, column)
       picture.add(match color.r {
         _ if color.a == 0 => "."
@@ -37,20 +37,20 @@ test "the canvas shows the ice, the wet letters and the water where the rules ha
   tab = open_game()
   wait(1s)
   expect painted(tab) == "WWWWWW D..D.D D.DDDD DDDD.D"
-  melt(tab, "11")
+  melt(tab, "12")
   wait(2s)
   expect painted(tab) == "W~WWWW W~~W.D W~WDDD DWDD.D"
 }
 
 test "a move doesn't make the water creep in from the lake all over again" {
   tab = open_game()
-  melt(tab, "11")
+  melt(tab, "12")
   wait(2s)
 
   // At fewer frames a second, a single frame would fill every gap again.
   tab.set_frame_rate(20)
   wait(400ms)
-  tab.click(each("Hint", square(1, 0)))
+  tab.click(each("Hint", square(1, 1)))
   wait(200ms)
   expect painted(tab).words().list()[2].starts_with("W~")
 }
@@ -64,18 +64,18 @@ fn is_wet_below(tab: BrowserTab, column: Int) -> Bool {
 
 test "the water comes out on the side that was opened, and only there" {
   tab = open_game()
-  melt(tab, each("11 23 34", "11 41"))
+  melt(tab, each("12 24 35", "12 42"))
   wait(4s)
-  is_drained = tab.name_of(square(3, 4)).starts_with("Water")
-  expect is_wet_below(tab, 4) == is_drained
-  expect is_wet_below(tab, 0) == not is_drained
+  is_drained = tab.name_of(square(3, 5)).starts_with("Water")
+  expect is_wet_below(tab, 5) == is_drained
+  expect is_wet_below(tab, 1) == not is_drained
 }
 
 test "pointing at a letter tints the pieces that it would leave" {
   tab = open_game()
-  tab.hover(square(1, 2))
+  tab.hover(square(1, 3))
   wait(1s)
-  (p, o) = (color_of(tab, "middle", 1, 1), color_of(tab, "middle", 1, 3))
+  (p, o) = (color_of(tab, "middle", 1, 2), color_of(tab, "middle", 1, 4))
   expect p.r > p.g + 40 and o.g > o.r + 40
 }
 
@@ -83,7 +83,7 @@ test "the hinted letter is gold" {
   tab = open_game()
   tab.click("Hint")
   wait(1s)
-  expect color_of(tab, "middle", 1, 1).b < 130 and color_of(tab, "middle", 1, 4).b > 200
+  expect color_of(tab, "middle", 1, 2).b < 130 and color_of(tab, "middle", 1, 5).b > 200
 }
 
 // Names the glow in a gap of the third dam, whose valley is on the left and village on the right.
@@ -95,7 +95,7 @@ fn glow_in(tab: BrowserTab, row: Int, column: Int) -> Text {
 test "gaps glow green toward the valley and orange toward the village, and are otherwise dark" {
   tab = open_game("/?dam=3")
   wait(1s)
-  gaps = [(5, 1), (4, 2), (5, 5), (4, 4), (2, 2), (2, 4)]
+  gaps = [(5, 2), (4, 3), (5, 6), (4, 5), (2, 3), (2, 5)]
   expect gaps.map(((row, column)) => glow_in(tab, row, column))
     == ["green", "green", "orange", "orange", "dark", "dark"]
 }
@@ -105,7 +105,7 @@ fn sides_under(tab: BrowserTab, row: Int, columns: [Int]) -> Text {
   var sides = ""
   for column in columns {
     box = tab.bounding_box(square(row, column))
-    x = box.x + box.width * if column == 0 { 0.15 } else { 0.85 }
+    x = box.x + box.width * if column == 1 { 0.15 } else { 0.85 }
     color = tab.color_at(css("canvas#front"), x, box.y + box.height * 1.21)
     sides.add(if color.a < 200 { "?" } else if color.r > color.g { "^" } else { "_" })
   }
@@ -116,11 +116,11 @@ fn sides_under(tab: BrowserTab, row: Int, columns: [Int]) -> Text {
 test "the signs say which side is which, and change over with a dam of the same size" {
   tab = open_game()
   wait(1s)
-  expect sides_under(tab, 4, [0, 1, 3, 5]) == "^^__"
-  melt(tab, "11 23 34")
+  expect sides_under(tab, 4, [1, 2, 4, 6]) == "^^__"
+  melt(tab, "12 24 35")
   tab.click("Next dam")
   wait(1s)
-  expect sides_under(tab, 4, [0, 1, 3, 5]) == "__^^"
+  expect sides_under(tab, 4, [1, 2, 4, 6]) == "__^^"
 }
 
 fn has_ink_in_the_middle(tab: BrowserTab, row: Int, column: Int) -> Bool {
@@ -131,7 +131,7 @@ fn has_ink_in_the_middle(tab: BrowserTab, row: Int, column: Int) -> Bool {
 test "each block has its own letter: O and U are hollow, and T and I aren't" {
   tab = open_game()
   wait(1s)
-  blocks = [(1, 3), (1, 4), (1, 5), (3, 3)]
+  blocks = [(1, 4), (1, 5), (1, 6), (3, 4)]
   expect blocks.map(((row, column)) => has_ink_in_the_middle(tab, row, column))
     == [false, false, true, true]
 }
@@ -140,12 +140,12 @@ test "the workshop's picture marks a run that isn't a word, and shows the water 
   set_time_limit(120s)
   tab = small_draft()
   wait(2s)
-  expect painted(tab, 5, 3) == "WWWWW ..... DDDDD" and sides_under(tab, 3, [0, 4]) == "_^"
+  expect painted(tab, 5, 3) == "WWWWW ..... DDDDD" and sides_under(tab, 3, [1, 5]) == "_^"
   type_at(tab, 3, 3, "x")
   wait(2s)
   expect painted(tab, 5, 3) == "WWWWW ..... XXXXX"
   type_at(tab, 1, 5, " ")
   tab.click("Right")
   wait(2s)
-  expect painted(tab, 5, 3) == "WWWW~ ~~~~~ XXXXX" and sides_under(tab, 3, [0, 4]) == "^_"
+  expect painted(tab, 5, 3) == "WWWW~ ~~~~~ XXXXX" and sides_under(tab, 3, [1, 5]) == "^_"
 }

@@ -6,7 +6,7 @@ with test_tabs
 test "words can be looked up, and typing them doesn't set off the shortcuts" {
   tab = open_game()
   expect tab.texts(css(".shortest .words"))[0].starts_with("AD AH AM AN AS AT AW AX BE BY DO")
-  melt(tab, "11")
+  melt(tab, "12")
   tab.click("Look up a word")
   tab.type("Word", " rout")
   expect tab.is_visible("ROUT is in the list.")
