@@ -66,7 +66,7 @@ The brief left these open:
 - A melt that floods the village is allowed, and loses the game, even if it opens the valley too. It can be undone. A refused melt costs nothing.
 - The dam's sides are sealed, and a spur of rock divides the valley from the village.
 - The list has 4,413 words and was written by hand, so not every real word is in it. A single letter may always stand alone.
-- A daily or random dam is made from its date or seed, the original word list and the freezer. Changing either of the last two changes those dams, and site/src/links.tests then fails.
+- A daily or random dam is made from its date or seed, the original word list and the freezer. Changing either of the last two changes those dams, and site/src/pinned_dams.tests then fails.
 
 ## The added words
 

@@ -12,7 +12,7 @@ import { setTimeout as sleep } from "node:timers/promises"
 
 // A square is written as its row and its column, which count from 1, as in "12 24".
 const cases = {
-  async "case 1: a slow hint takes away no star that's won meanwhile"(open) {
+  async "a slow hint takes away no star that's won meanwhile"(open) {
     const busy = await open(
       "?dam=own-LADDER..G-O..OX.GAL-.O...TO.A-O..BAH.AD-.AS..A..E-IMPACT.B.-..A..CLAP-ENRICH.M.-R5",
     )
@@ -30,7 +30,7 @@ const cases = {
     await other.shows("Best", "3 of 3 stars")
   },
 
-  async "case 2: Back has the melts that were made since"(open) {
+  async "Back has the melts that were made since"(open) {
     const tab = await open("?dam=2")
     await tab.shows("Melts", "0")
     await tab.visit("")
@@ -42,7 +42,7 @@ const cases = {
     await tab.shows("Melts", "2")
   },
 
-  async "case 3: Back has the help that was had since"(open) {
+  async "Back has the help that was had since"(open) {
     const tab = await open("?dam=2")
     await tab.melt("13 31")
     await tab.visit("")
@@ -111,7 +111,7 @@ const cases = {
     await tab.shows("News", "Water already reaches the village.")
   },
 
-  async "case 7: homemade links that are opened together are all listed"(open) {
+  async "homemade links that are opened together are all listed"(open) {
     const first = await open("?dam=1")
     await first.shows("Melts", "0")
     const dams = [

@@ -1,4 +1,4 @@
-// The thirty added words, on the page.
+// The added words count like any others. These lean on ASTERN, HAPPY, BIRTHDAY, PATTER and UNLIT.
 import test_tabs { css, wait }
 import ./helpers/game_page { best, melt, message, open_game, score, square, wait_for_dam, watch_it }
 import ./helpers/workshop_page { final_verdict, open_workshop, type_at }
@@ -6,7 +6,7 @@ import ./rules/words { thirty }
 
 with test_tabs
 
-test "case 1: each of the thirty can be looked up, and no other form of one" {
+test "each added word can be looked up, and no other form of one" {
   set_time_limit(120s)
   tab = open_game()
   tab.click("Look up a word")
@@ -27,7 +27,7 @@ test "case 1: each of the thirty can be looked up, and no other form of one" {
   expect tab.texts(css(".matches")) == ["LAD LADE LADS LADY LADEN LADLE LADDER"]
 }
 
-test "case 2: a melt may leave ASTERN, down, and a hint goes on from it" {
+test "a melt may leave an added word, and a hint goes on from it" {
   set_time_limit(120s)
   tab = open_game("/?dam=11")
   expect score(tab)[1] == "9"
@@ -39,7 +39,7 @@ test "case 2: a melt may leave ASTERN, down, and a hint goes on from it" {
   expect message(tab).starts_with("Melt the ") and message(tab).ends_with("That leaves 8 to go.")
 }
 
-test "case 3: a dam can be made of nine-letter words, and won" {
+test "a dam can be made of nine-letter words, and won" {
   set_time_limit(120s)
   tab = open_game()
   open_workshop(tab)
@@ -55,7 +55,7 @@ test "case 3: a dam can be made of nine-letter words, and won" {
   expect best(tab) == "3 of 3 stars"
 }
 
-test "case 4: a dam can say HAPPY BIRTHDAY" {
+test "a link to a dam that's made of added words opens, and can be won" {
   set_time_limit(120s)
   tab = open_game("/?dam=own-HAPPY.ART-.....A...-BIRTHDAY.-R8")
   expect score(tab)[1] == "1"
@@ -63,7 +63,7 @@ test "case 4: a dam can say HAPPY BIRTHDAY" {
   expect best(tab) == "3 of 3 stars"
 }
 
-test "case 5: PATTER gives a safe order to a dam that had none, and ARRANT is still refused" {
+test "an added word can give a dam its only safe order, and an unlisted one is still refused" {
   set_time_limit(120s)
   tab = open_game("/?dam=own-WARRANT-.......-PATTERN-R6")
   expect score(tab)[1] == "2"
@@ -73,7 +73,7 @@ test "case 5: PATTER gives a safe order to a dam that had none, and ARRANT is st
   expect best(tab) == "3 of 3 stars"
 }
 
-test "case 6: UNLIT lowers a par, and shortens the safe order" {
+test "an added word can lower a par, and shorten the safe order" {
   set_time_limit(120s)
   tab = open_game("/?dam=own-PLANET-......-SUNLIT-L4")
   expect score(tab)[1] == "2"

@@ -40,7 +40,7 @@ test "Undo goes all the way back, however many changes there have been" {
   expect bench.draft().design == blank_design
 }
 
-// The ticket's rules a second time, with a Map of letters and a list of every version.
+// The workshop's rules a second time, with a Map of letters and a list of every version.
 data PlainDraft {
   letters: Map<Spot, u8> = Map(),
   columns: Int = 6,

@@ -23,7 +23,7 @@ fn follow_a_hint(tab: BrowserTab) {
   melt(tab, "{row - '0'}{column - '0'}")
 }
 
-test "case 6: each hint names a melt, and following them wins on par" with test_tabs {
+test "each hint names a melt, and following them wins on par" with test_tabs {
   set_time_limit(240s)
   (key, par) = each((par_10, 10), (par_11, 11))
   tab = open_game()

@@ -47,7 +47,7 @@ fn complaints(tab: BrowserTab) -> List<Text> {
   tab.texts(css(".toast")).map(text => Text(text.trim_suffix(" ×")))
 }
 
-test "case 6: a bad link says what's wrong, and returns to the last game" with test_tabs {
+test "a bad link says what's wrong, and returns to the last game" with test_tabs {
   set_time_limit(120s)
   tab = open_game("/?dam=2")
   melt(tab, "13 31")

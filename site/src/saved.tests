@@ -99,7 +99,7 @@ test "stars and help that an earlier version saved are read back" {
   expect best(tab) == "3 of 3 stars" and tab.stored(:local, "crossword-dam") == saved
 }
 
-test "case 8: all that the last version saved is still there" {
+test "the stars, games, homemade list and draft that an earlier version saved are all there" {
   set_time_limit(120s)
   games = `{"best":{"1":3},"attempt":{"dam":"2","melts":[[1,2],[3,0]],"had_help":true},`
     + `"set_aside":{"1":{"dam":"1","melts":[[1,1],[2,3],[3,4]],"had_help":false}}}`

@@ -12,7 +12,7 @@ with test_tabs
 
 const marked = `[aria-description="Not in the word list"]`
 
-test "case 1: the verdict follows the draft from empty to ready" {
+test "the verdict follows the draft from empty to ready" {
   set_time_limit(120s)
   tab = open_game()
   open_workshop(tab)
@@ -32,7 +32,7 @@ test "case 1: the verdict follows the draft from empty to ready" {
   expect squares(tab) == "HEART ..... PLANT"
 }
 
-test "case 2: the spur, the gaps and the valley each change the verdict, and outlast a reload" {
+test "the spur, the gaps and the valley each change the verdict, and outlast a reload" {
   set_time_limit(120s)
   tab = small_draft()
   tab.click("Spur in column 2")
@@ -51,7 +51,7 @@ test "case 2: the spur, the gaps and the valley each change the verdict, and out
   expect final_verdict(tab) == "Water already reaches the village." and tab.is_disabled("Undo")
 }
 
-test "case 3: a copied link opens the same dam, with its name, in another browser" {
+test "a copied link opens the same dam, with its name, in another browser" {
   set_time_limit(120s)
   maker = small_draft()
   maker.type("Name", "<b>Ice & fire</b>")
@@ -192,7 +192,7 @@ fn tap_each(tab: BrowserTab, targets: [Str]) {
   for target in targets { tab.tap(target) }
 }
 
-test "case 8: a dam can be made, won and removed by touch alone, on a phone" {
+test "a dam can be made, won and removed by touch alone, on a phone" {
   set_time_limit(120s)
   tab = open_game(on_phone: true)
   tap_each(tab, ["Dams", "Make a dam", "5 columns", "3 rows", "H", "E", "A", "R", "T"])

@@ -3,7 +3,7 @@ import ../helpers/game_page { open_game }
 
 with test_tabs
 
-test "case 7: on a phone, each random dam's size is on one line" {
+test "on a phone, each random dam's size is on one line" {
   set_time_limit(120s)
   tab = open_game()
   tab.resize(each(390, 360), 844)

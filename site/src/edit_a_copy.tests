@@ -9,7 +9,7 @@ import ./helpers/workshop_page {
 
 with test_tabs
 
-test "case 4: a copy is unmelted, and shares no stars, melts or help with its original" {
+test "a copy is unmelted, and shares no stars, melts or help with its original" {
   set_time_limit(120s)
   tab = open_game("/?dam=2")
   tab.click("Hint")
@@ -49,7 +49,7 @@ test "help on an unchanged copy counts only on the copy" {
   expect best(tab) == "3 of 3 stars"
 }
 
-test "case 5: narrowing a copy, and making it, can each be undone" {
+test "narrowing a copy, and making it, can each be undone" {
   set_time_limit(120s)
   tab = small_draft()
   tab.type("Name", "Thaw")
@@ -93,7 +93,7 @@ test "an unchanged copy of a homemade dam shares its stars, its game and its hel
     and best(tab) == "2 of 3 stars"
 }
 
-test "case 7: a tangled draft is never ready, and no late answer replaces a newer verdict" {
+test "a tangled draft is never ready, and no late answer replaces a newer verdict" {
   set_time_limit(120s)
   tab = open_game()
   follow(tab, "/?dam=own-{"A.A.A.A.A-.A.A.A.A.-".repeat(4)}L2")
