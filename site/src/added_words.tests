@@ -1,31 +1,8 @@
 // The added words count like any others. These lean on ASTERN, HAPPY, BIRTHDAY, PATTER and UNLIT.
 import test_tabs { css, wait }
-import ./helpers/game_page { best, melt, message, open_game, score, square, wait_for_dam, watch_it }
-import ./helpers/workshop_page { final_verdict, open_workshop, type_at }
-import ./rules/words { thirty }
+import ./helpers/game_page { best, melt, message, open_game, score, square, watch_it }
 
 with test_tabs
-
-test "each added word can be looked up, and no other form of one" {
-  set_time_limit(120s)
-  tab = open_game()
-  tab.click("Look up a word")
-  expect tab.is_visible("The list has 4,413 words.")
-  for word in thirty.words() {
-    tab.type("Word", word.lower_ascii())
-    expect tab.is_visible("{word} is in the list.")
-  }
-
-  for word in ["ZEBRAS", "MINERS", "ARRANT"] {
-    tab.type("Word", word)
-    expect tab.is_visible("{word} isn’t in the list.")
-  }
-
-  tab.type("Word", "cross")
-  expect tab.texts(css(".matches")) == ["CROSS CROSSWORD"]
-  tab.type("Word", "lad")
-  expect tab.texts(css(".matches")) == ["LAD LADE LADS LADY LADEN LADLE LADDER"]
-}
 
 test "a melt may leave an added word, and a hint goes on from it" {
   set_time_limit(120s)
@@ -37,22 +14,6 @@ test "a melt may leave an added word, and a hint goes on from it" {
   expect score(tab)[0] == "1"
   tab.click("Hint")
   expect message(tab).starts_with("Melt the ") and message(tab).ends_with("That leaves 8 to go.")
-}
-
-test "a dam can be made of nine-letter words, and won" {
-  set_time_limit(120s)
-  tab = open_game()
-  open_workshop(tab)
-  for button in ["9 columns", "3 rows", "Left", "Spur in column 6"] { tab.click(button) }
-  type_at(tab, 1, 1, "waterfall")
-  type_at(tab, 3, 1, "snowflake")
-  expect final_verdict(tab) == "It’s ready, with par 2."
-  tab.click("Spur in column 5")
-  expect final_verdict(tab) == "It’s ready, with par 3."
-  tab.click("Play")
-  wait_for_dam(tab)
-  melt(tab, "16 35 31")
-  expect best(tab) == "3 of 3 stars"
 }
 
 test "a link to a dam that's made of added words opens, and can be won" {

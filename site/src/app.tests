@@ -139,3 +139,28 @@ test "a screen reader is told which squares open onto each side" {
   expect tab.attribute(square(3, 5), "aria-description") == "Opens onto the valley"
   expect tab.attribute(square(4, 3), "aria-description") is none
 }
+
+// This takes in all that's said beside the dam, so it also catches an answer that's written by
+// hand.
+test "with no help, the page gives par and nothing about where the safe order goes" {
+  tab = open_game("/?dam=2")
+  two_letter_words = tab.texts(css(".shortest .words")).join("")
+  beside = tab.screen().lines()[3..].filter(line => line != two_letter_words).join("\n")
+  expect beside == """
+    Dam 2 of 18
+    Hornet Gap
+    Melts
+    0
+    Par
+    3
+    Best
+    (0 of 3 stars)
+    A letter where two words cross has to leave real words both across and down.
+    [Undo, disabled] [Redo, disabled] [Start over, disabled] [Hint]
+    White letters are touching the water. Point at any letter to see what melting it would leave.
+    The two-letter words
+    [Look up a word]
+    This dam has a verified safe order. [Watch it]
+    Make it your own. [Edit a copy]
+    """
+}

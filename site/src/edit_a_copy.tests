@@ -1,11 +1,9 @@
 // Edit a copy, on the page.
-import test_tabs { css, wait }
+import test_tabs { css }
 import ./helpers/game_page {
-  best, follow, homemade, melt, open_game, pick, score, small_dam, storage_of, title, wait_for_dam,
+  best, homemade, melt, open_game, pick, score, small_dam, storage_of, title, wait_for_dam,
 }
-import ./helpers/workshop_page {
-  can_play, final_verdict, open_workshop, shape, small_draft, squares, type_at, verdict_now,
-}
+import ./helpers/workshop_page { final_verdict, open_workshop, shape, small_draft, squares }
 
 with test_tabs
 
@@ -91,25 +89,6 @@ test "an unchanged copy of a homemade dam shares its stars, its game and its hel
   wait_for_dam(tab)
   expect tab.has_text(css(".news"), "2 melts, right on par, with help.")
     and best(tab) == "2 of 3 stars"
-}
-
-test "a tangled draft is never ready, and no late answer replaces a newer verdict" {
-  set_time_limit(120s)
-  tab = open_game()
-  follow(tab, "/?dam=own-{"A.A.A.A.A-.A.A.A.A.-".repeat(4)}L2")
-  expect score(tab)[1] == "4"
-  tab.click("Edit a copy")
-  type_at(tab, 7, 1, "    a a a")
-  type_at(tab, 8, 1, "zero a a ")
-  expect verdict_now(tab) == "Checking…" and not can_play(tab)
-  if each(false, true) {
-    expect final_verdict(tab) == "It’s too tangled to check." and not can_play(tab)
-  }
-
-  type_at(tab, 1, 2, "q")
-  expect verdict_now(tab) == "AQA and QA aren’t in the word list."
-  wait(5s)
-  expect verdict_now(tab) == "AQA and QA aren’t in the word list." and not can_play(tab)
 }
 
 const question = "Replace your draft?"

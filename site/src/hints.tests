@@ -1,4 +1,4 @@
-// Following the hints, on dams where the search gives up partway.
+// What a hint says, what it costs, and where following the hints leads.
 import json
 import test_tabs { BrowserTab, css }
 import ./fact { Fact }
@@ -9,6 +9,53 @@ import ./progress { Progress, facts_of }
 import ./rules/grid { Spot }
 import ./rules/helpers { at }
 
+test "a hint names the next melt from wherever the player has got to, and costs a star"
+    with test_tabs {
+  tab = open_game()
+  tab.click("Hint")
+  expect message(tab) == "Melt the P in row 1, column 2. That leaves 2 to go."
+  melt(tab, "12 24")
+  tab.press("h")
+  expect message(tab) == "Melt the D in row 3, column 5. It’s the last one."
+
+  // Reloading doesn't hide the hint.
+  tab.reload()
+  melt(tab, "35")
+  expect tab.has_text(css(".news"), "3 melts, right on par, with help.")
+  expect tab.name_of(css(".news .stars")) == "2 of 3 stars" and tab.is_disabled("Hint")
+
+  tab.click("Start over")
+  melt(tab, "12 24 35")
+  expect tab.name_of(css(".news .stars")) == "3 of 3 stars"
+}
+
+test "a hint can be cleared by starting over, even before the first melt" with test_tabs {
+  tab = open_game()
+  tab.click("Hint")
+  tab.click("Start over")
+  melt(tab, "12 24 35")
+  expect tab.name_of(css(".news .stars")) == "3 of 3 stars"
+}
+
+test "a hint says so when the player has gone wrong" with test_tabs {
+  tab = open_game("/?dam=15")
+  melt(tab, "15")
+  tab.click("Hint")
+  expect message(tab).starts_with("There’s no safe way through from here.")
+}
+
+test "a hint that finds no way through still costs a star, even after a reload" with test_tabs {
+  tab = open_game("/?dam=15")
+  melt(tab, "15")
+  tab.click("Hint")
+  if each(false, true) { tab.reload() }
+  tab.click("Undo")
+  melt(tab, "38 47 45 27 25 23 22 21 31 51 61 71")
+  expect tab.has_text(css(".news"), "12 melts, right on par, with help.")
+  expect tab.name_of(css(".score .stars")) == "2 of 3 stars"
+}
+
+// On these two, the search gives up partway along the way that it first found.
 const par_10 =
   "own-LADDER.AT-......O.R-A.O.....A-.D.BAD..D-HAS..I.WE-IMPACT...-V.A..CLAP-ENRICH.T.-R5"
 

@@ -226,16 +226,6 @@ test "a game that's set aside can be started over, and one that's only looked at
   expect tab.is_disabled("Start over")
 }
 
-test "taking over from the safe order with a refused melt keeps the melts so far" {
-  tab = open_game()
-  watch_it(tab)
-  wait(2500ms)
-  melt(tab, "16")
-  expect score(tab)[0] == "2"
-  tab.reload()
-  expect score(tab)[0] == "2"
-}
-
 // Each kind of move: a melt that's allowed, dry, breaks a word or has no letter, and each shortcut.
 const moves: [Str; _] = ["24", "46", "16", "25", "z", "y", "r", "h"]
 

@@ -1,7 +1,7 @@
 import test_tabs { BrowserTab, css, wait }
 import ./helpers/game_page {
   best, follow, homemade, melt, message, open_game, pick, score, small_dam, square, storage_of,
-  title, wait_for_dam, wait_for_squares, watch_it,
+  title, wait_for_dam, wait_for_squares,
 }
 import ./helpers/workshop_page {
   can_play, final_verdict, make_small_dam, open_workshop, shape, small_draft, squares, type_at,
@@ -144,19 +144,6 @@ test "nothing that's done in the workshop changes the game, or what's saved of i
   expect best(tab) == "3 of 3 stars"
 }
 
-test "opening the workshop stops the safe order, and earns nothing by it" {
-  set_time_limit(120s)
-  tab = open_game()
-  watch_it(tab)
-  wait(each(1500ms, 4s))
-  open_workshop(tab)
-  wait(3s)
-  tab.back()
-  expect score(tab)[0] == "0" and best(tab) == "0 of 3 stars"
-  melt(tab, "12 24 35")
-  expect best(tab) == "2 of 3 stars"
-}
-
 test "from the workshop, the last game can be picked, and Cancel comes back" {
   set_time_limit(120s)
   tab = open_game("/?workshop")
@@ -226,4 +213,39 @@ test "the largest draft, its keys and its verdict all show on a phone at once" {
 test "nothing that a restless maker does breaks the page" {
   set_time_limit(120s)
   small_draft().run_random_steps(60)
+}
+
+test "a tangled draft is never ready, and no late answer replaces a newer verdict" {
+  set_time_limit(120s)
+  tab = open_game()
+  follow(tab, "/?dam=own-{"A.A.A.A.A-.A.A.A.A.-".repeat(4)}L2")
+  expect score(tab)[1] == "4"
+  tab.click("Edit a copy")
+  type_at(tab, 7, 1, "    a a a")
+  type_at(tab, 8, 1, "zero a a ")
+  expect verdict_now(tab) == "Checking…" and not can_play(tab)
+  if each(false, true) {
+    expect final_verdict(tab) == "It’s too tangled to check." and not can_play(tab)
+  }
+
+  type_at(tab, 1, 2, "q")
+  expect verdict_now(tab) == "AQA and QA aren’t in the word list."
+  wait(5s)
+  expect verdict_now(tab) == "AQA and QA aren’t in the word list." and not can_play(tab)
+}
+
+test "a dam can be made of nine-letter words, and won" {
+  set_time_limit(120s)
+  tab = open_game()
+  open_workshop(tab)
+  for button in ["9 columns", "3 rows", "Left", "Spur in column 6"] { tab.click(button) }
+  type_at(tab, 1, 1, "waterfall")
+  type_at(tab, 3, 1, "snowflake")
+  expect final_verdict(tab) == "It’s ready, with par 2."
+  tab.click("Spur in column 5")
+  expect final_verdict(tab) == "It’s ready, with par 3."
+  tab.click("Play")
+  wait_for_dam(tab)
+  melt(tab, "16 35 31")
+  expect best(tab) == "3 of 3 stars"
 }

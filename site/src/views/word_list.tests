@@ -1,5 +1,6 @@
 import test_tabs { css }
 import ../helpers/game_page { melt, open_game, score }
+import ../rules/words { thirty }
 
 with test_tabs
 
@@ -15,4 +16,25 @@ test "words can be looked up, and typing them doesn't set off the shortcuts" {
   expect tab.is_visible("ZR isn’t in the list.") and tab.texts(css(".matches")) == [""]
   tab.press("escape")
   expect tab.count(css("dialog")) == 0 and score(tab)[0] == "1"
+}
+
+test "each added word can be looked up, and no other form of one" {
+  set_time_limit(120s)
+  tab = open_game()
+  tab.click("Look up a word")
+  expect tab.is_visible("The list has 4,413 words.")
+  for word in thirty.words() {
+    tab.type("Word", word.lower_ascii())
+    expect tab.is_visible("{word} is in the list.")
+  }
+
+  for word in ["ZEBRAS", "MINERS", "ARRANT"] {
+    tab.type("Word", word)
+    expect tab.is_visible("{word} isn’t in the list.")
+  }
+
+  tab.type("Word", "cross")
+  expect tab.texts(css(".matches")) == ["CROSS CROSSWORD"]
+  tab.type("Word", "lad")
+  expect tab.texts(css(".matches")) == ["LAD LADE LADS LADY LADEN LADLE LADDER"]
 }
