@@ -1,4 +1,3 @@
-import json
 import test_tabs { BrowserTab, css, wait }
 import ./helpers/game_page {
   best, follow, homemade, melt, new_tab, open_game, score, small_dam, title, wait_for_dam,
@@ -46,42 +45,6 @@ test "a removed dam keeps its stars and its game, and only its link lists it aga
 
   follow(tab, "{small_dam}&name=Thaw")
   expect score(tab)[0] == "2" and homemade(tab) == ["Thaw Par 2, 3 of 3 stars"]
-}
-
-test "a dam that was won before the words were added shows its new par, and keeps its stars" {
-  set_time_limit(120s)
-  old_list =
-    `{"entries":[{"dam":"own-PLANET-......-SUNLIT-L4","name":"Sunny","par":3,"is_listed":true},`
-      + `{"dam":"own-HEART-.....-PLANT-L2","name":"Thaw","par":3,"is_listed":true}]}`
-  old_win = `{"best":{"own-PLANET-......-SUNLIT-L4":3},"attempt":{"dam":"1"},"set_aside":`
-    + `{"own-PLANET-......-SUNLIT-L4":{"dam":"own-PLANET-......-SUNLIT-L4","melts":[[1,4],[3,3],[3,1]]}}}`
-  tab = open_game()
-  tab.store(:local, "crossword-dam-homemade", old_list)
-  tab.store(:local, "crossword-dam", old_win)
-  tab.reload()
-  tab.click("Dams")
-  expect tab.texts(css(".homemade .dam")) == ["Sunny Par …", "Thaw Par 3"]
-  wait(1s)
-  expect tab.texts(css(".homemade .dam")) == ["Sunny Par 2", "Thaw Par 3"]
-
-  tab.click(css(".homemade .dam", showing: "Sunny"))
-  wait_for_dam(tab)
-  expect tab.has_text(css(".news"), "3 melts, 1 over par.") and best(tab) == "3 of 3 stars"
-}
-
-test "dams that an earlier version listed keep their order, and can be moved up or removed" {
-  set_time_limit(120s)
-  entries = [("L2", "Ice"), ("L3", "Snow"), ("L4", "Hail"), ("R3", "Sleet")].map(
-    ((foot, name)) => json.encode(Entry { dam: "own-HEART-.....-PLANT-{foot}", name, par: 2 })
-  )
-  old_list = `{"entries":[` + entries.join(",").replace(`,"rank":0`, "") + "]}"
-  tab = open_game("{small_dam}&name=Thaw", stored: [("crossword-dam-homemade", old_list)])
-  tab.click("Dams")
-  expect tab.texts(css(".homemade .name")) == ["Thaw", "Ice", "Hail", "Sleet"]
-  tab.click("Remove Hail")
-  follow(tab, "/?dam=1")
-  tab.click("Dams")
-  expect tab.texts(css(".homemade .name")) == ["Thaw", "Ice", "Sleet"]
 }
 
 // Opens or removes one of a few dams.

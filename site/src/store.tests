@@ -1,0 +1,50 @@
+// What the page does when the storage won't take a save.
+import json
+import test_tabs { BrowserTab, wait }
+import ./helpers/game_page { best, melt, open_game, pick, score }
+import ./progress { Attempt }
+
+with test_tabs
+
+fn cannot_save(tab: BrowserTab) -> Bool { tab.screen().contains("couldn't be saved") }
+
+test "with the storage full, the page says so, plays on, and saves it all once there's room" {
+  tab = open_game()
+  tab.set_storage_full(true)
+  melt(tab, "12 24 35")
+  tab.click("Next dam")
+  tab.back()
+  wait(20s)
+  expect cannot_save(tab) and score(tab)[0] == "3" and best(tab) == "3 of 3 stars"
+
+  tab.set_storage_full(false)
+  tab.forward()
+  wait(1s)
+  expect not cannot_save(tab)
+  tab.visit("/?dam=1")
+  expect score(tab)[0] == "3" and best(tab) == "3 of 3 stars"
+}
+
+test "the warning that nothing can be saved doesn't come back with each move" {
+  tab = open_game()
+  tab.set_storage_full(true)
+  melt(tab, "12")
+  expect cannot_save(tab)
+  tab.click(each("OK", "Dismiss"))
+  melt(tab, "24")
+  wait(1s)
+  expect not cannot_save(tab)
+}
+
+test "a game that couldn't be saved never replaces a later one from another tab" {
+  tab = open_game("/?dam=2")
+  tab.set_storage_full(true)
+  melt(tab, "15")
+  pick(tab, "First Thaw")
+  tab.set_storage_full(false)
+  later = Fact.game(Attempt { dam: "2", melts: [(1, 2), (3, 0)] })
+  tab.store(:local, later.key(), json.encode(later), is_heard: each(false, true))
+  melt(tab, "12")
+  tab.back()
+  expect score(tab)[0] == "2"
+}
