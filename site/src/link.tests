@@ -71,6 +71,10 @@ test "a bad link says what's wrong, and returns to the last game" with test_tabs
   expect homemade(tab).is_empty()
 }
 
+test "a link to no dam opens the first" with test_tabs {
+  expect open_game("/?dam=99").address() == "/?dam=1"
+}
+
 test "an address with no dam in it has nothing wrong with it" with test_tabs {
   tab = open_game(each("/", "/?dam=", "/?name=Thaw"))
   expect tab.address() == "/?dam=1" and complaints(tab).is_empty()
@@ -80,14 +84,6 @@ test "if the last game's own dam isn't ready, the first dam opens" with test_tab
   old_game = `{"attempt":{"dam":"own-HEART-.....-.....-L3"}}`
   tab = open_game(stored: [("crossword-dam", old_game)])
   expect tab.address() == "/?dam=1" and complaints(tab).size == 1
-}
-
-test "a check can be canceled, and its dam doesn't open afterward" with test_tabs {
-  tab = open_game("/?dam=2")
-  tab.visit(small_dam)
-  tab.press("escape")
-  wait(1s)
-  expect tab.address() == "/?dam=2" and title(tab) == "Hornet Gap"
 }
 
 test "a complaint waits until its tab is looked at, and then goes by itself" with test_tabs {

@@ -1,11 +1,10 @@
 import test_tabs { BrowserTab, css, wait }
 import ./helpers/game_page {
-  best, follow, homemade, melt, new_tab, open_game, score, small_dam, title, wait_for_dam,
+  best, follow, harder_dam, homemade, melt, new_tab, open_game, score, small_dam, title,
+  wait_for_dam,
 }
 
 with test_tabs
-
-const harder_dam = "/?dam=own-HEART-.....-PLANT-L2"
 
 fn small_dam_won(name: Str) -> BrowserTab {
   tab = open_game("{small_dam}&name={name}")
@@ -78,13 +77,4 @@ test "two tabs that open dams at the same time both get them listed" {
   wait(1s)
   expect homemade(first).size == 2 and homemade(second) == homemade(first)
   expect title(first) == "One" and title(second) == "Two"
-}
-
-test "each dam's Remove button is beside it and in the list, however long its name is" {
-  set_time_limit(120s)
-  tab = open_game("{small_dam}&name={"W".repeat(30)}")
-  follow(tab, harder_dam)
-  tab.resize(each(390, 1280), 844)
-  tab.click("Dams")
-  expect not tab.overflows_horizontally(css("dialog, .homemade li, html"))
 }

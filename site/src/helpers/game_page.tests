@@ -2,6 +2,7 @@
 import test_tabs { BrowserTab, becomes_true, css, open_blank_tab }
 
 pub const small_dam = "/?dam=own-HEART-.....-PLANT-L3"
+pub const harder_dam = "/?dam=own-HEART-.....-PLANT-L2"
 
 // A tab that hasn't loaded the page yet, whose storage has these keys and texts. The scene is slow
 // to paint without a graphics card, so it has few frames.
