@@ -48,3 +48,14 @@ test "Back keeps what can be undone and redone, if nothing else has been saved" 
   tab.click("Redo")
   expect score(tab)[0] == "2"
 }
+
+test "Back catches up after a Cancel too, which is a step back of the page's own" {
+  set_time_limit(120s)
+  (tab, other) = (open_game("/?dam=2"), open_game("/?dam=2"))
+  pick(tab, "Torrent")
+  tab.click("Cancel")
+  open_workshop(tab)
+  melt(other, "13")
+  tab.back()
+  expect score(tab)[0] == "1"
+}

@@ -1,7 +1,8 @@
 // Edit a copy, on the page.
 import test_tabs { css }
 import ./helpers/game_page {
-  best, homemade, melt, open_game, pick, score, small_dam, storage_of, title, wait_for_dam,
+  best, follow, homemade, melt, message, open_game, pick, score, small_dam, storage_of, title,
+  wait_for_dam,
 }
 import ./helpers/workshop_page { final_verdict, open_workshop, shape, small_draft, squares }
 
@@ -157,4 +158,19 @@ test "whatever the draft is, a copy takes its letters only after asking" {
 
   expect squares(tab) == "HEART ..... PLANT" and shape(tab) == "5 3 Left 3"
   expect tab.value("Name") == "Thaw"
+}
+
+test "the game's keys do nothing while Edit a copy is asking" {
+  set_time_limit(120s)
+  tab = small_draft()
+  follow(tab, "/?dam=2")
+  melt(tab, "13")
+  before = message(tab)
+  tab.click("Edit a copy")
+  for key in ["r", "h", "z"] { tab.press(key) }
+  expect tab.is_visible(question)
+  tab.press("escape")
+  expect score(tab)[0] == "1" and message(tab) == before
+  open_workshop(tab)
+  expect squares(tab) == "HEART ..... PLANT"
 }

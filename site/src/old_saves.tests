@@ -101,3 +101,19 @@ test "dams that an earlier version listed keep their order, and can be moved up 
   tab.click("Dams")
   expect tab.texts(css(".homemade .name")) == ["Thaw", "Ice", "Sleet"]
 }
+
+test "new moves and the dam that was opened last take over from an earlier version's" {
+  set_time_limit(120s)
+  saved = `{"best":{"1":2},"attempt":{"dam":"2","melts":[[1,2]],"had_help":false},`
+    + `"set_aside":{"1":{"dam":"1","melts":[[1,1]],"had_help":true}}}`
+  tab = open_game(stored: [("crossword-dam", saved)])
+  expect tab.address() == "/?dam=2" and score(tab)[0] == "1"
+  melt(tab, "31")
+  follow(tab, "/?dam=1")
+  follow(tab, "/")
+  expect tab.address() == "/?dam=1" and score(tab)[0] == "1" and best(tab) == "2 of 3 stars"
+  melt(tab, "24 35")
+  expect tab.has_text(css(".news"), "3 melts, right on par, with help.")
+  follow(tab, "/?dam=2")
+  expect score(tab)[0] == "2" and tab.stored(:local, "crossword-dam") == saved
+}

@@ -2,7 +2,7 @@ import json
 import test_tabs { BrowserTab, css, wait }
 import ./fact { Fact }
 import ./helpers/game_page {
-  best, melt, message, open_game, pick, score, square, storage_of, watch_it,
+  best, melt, message, open_game, pick, score, square, storage_of, wait_for_dam, watch_it,
 }
 
 with test_tabs
@@ -123,4 +123,41 @@ test "after any move, what's saved is the game that's shown, unless the safe ord
       expect saved is :game(game) and "{move}: {game.melts.size}" == "{move}: {score(tab)[0]}"
     }
   }
+}
+
+// Players have facts in just this layout, so these texts must never be brought up to date.
+test "a win, a game, a hint's way, a listing and the last dam all open from their stored texts" {
+  set_time_limit(120s)
+  maze = "own-LADDER.AT-......O.R-A.O.....A-.D.BAD..D-HAS..I.WE-IMPACT...-V.A..CLAP-ENRICH.T.-R5"
+  way = `[{"row":1,"column":0},{"row":4,"column":4},{"row":4,"column":5},{"row":5,"column":2},`
+    + `{"row":5,"column":1},{"row":6,"column":1},{"row":7,"column":2},{"row":7,"column":5},`
+    + `{"row":7,"column":7},{"row":7,"column":6}]`
+  no_hint = `"had_help":false,"route":{"melts":[]}}}`
+  tab = open_game(stored: [
+    ("crossword-dam/game/1", `{"game":{"dam":"1","melts":[[1,1],[1,0],[2,3],[3,4]],` + no_hint),
+    ("crossword-dam/game/2", `{"game":{"dam":"2","melts":[[1,2]],` + no_hint),
+    (
+      "crossword-dam/game/{maze}",
+      `{"game":{"dam":"`
+        + maze
+        + `","melts":[[1,0]],"had_help":true,"route":{"melts":`
+        + way
+        + `}}}`,
+    ),
+    (
+      "crossword-dam/homemade/{maze}",
+      `{"homemade":{"dam":"` + maze + `","name":"Maze","par":10,"is_listed":true,"rank":1}}`,
+    ),
+    ("crossword-dam/last", `{"last_open":"2"}`),
+    ("crossword-dam/won/2/1", `{"won":["1",2]}`),
+  ])
+
+  expect tab.address() == "/?dam=2" and score(tab)[0] == "1"
+  tab.click("Dams")
+  expect tab.name_of(css(".levels li:nth-child(1) .stars")) == "2 of 3 stars"
+  tab.press("escape")
+  pick(tab, "Maze")
+  wait_for_dam(tab)
+  tab.click("Hint")
+  expect message(tab) == "Melt the A in row 4, column 5. That leaves 8 to go."
 }

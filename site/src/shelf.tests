@@ -78,3 +78,20 @@ test "two tabs that open dams at the same time both get them listed" {
   expect homemade(first).size == 2 and homemade(second) == homemade(first)
   expect title(first) == "One" and title(second) == "Two"
 }
+
+test "Back to the game doesn't list a removed dam again, and a reload or the browser's Back does" {
+  set_time_limit(120s)
+  tab = open_game("{small_dam}&name=Thaw")
+  melt(tab, "12")
+  for button in ["Dams", "Remove Thaw", "Make a dam", "Back to the game"] { tab.click(button) }
+  expect title(tab) == "Thaw" and score(tab)[0] == "1" and homemade(tab).is_empty()
+  if each(false, true) {
+    tab.back()
+    tab.back()
+  } else {
+    tab.reload()
+  }
+
+  wait_for_dam(tab)
+  expect homemade(tab) == ["Thaw Par 2, 0 of 3 stars"]
+}

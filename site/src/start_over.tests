@@ -1,6 +1,6 @@
 // Starting over as a step of the game's history, on the page.
-import test_tabs { BrowserTab, css, wait }
-import ./helpers/game_page { best, melt, message, open_game, pick, score, square, watch_it }
+import test_tabs { BrowserTab, css }
+import ./helpers/game_page { best, melt, message, open_game, pick, score, square, watch_to_the_end }
 
 with test_tabs
 
@@ -20,12 +20,6 @@ fn melts_after(tab: BrowserTab, button: Str, times: Size) -> List<Text> {
 fn expect_a_win_with_help(tab: BrowserTab) {
   expect tab.has_text(css(".news"), "3 melts, right on par, with help.")
   expect tab.name_of(css(".news .stars")) == "2 of 3 stars" and best(tab) == "2 of 3 stars"
-}
-
-fn watch_to_the_end(tab: BrowserTab) {
-  watch_it(tab)
-  wait(4s)
-  expect message(tab).starts_with("That’s the safe order.")
 }
 
 test "Undo brings back the melts that the R key cleared, even if it was pressed twice" {

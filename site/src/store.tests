@@ -1,7 +1,7 @@
-// What the page does when the storage won't take a save.
+// What the page does when the storage is full or damaged.
 import json
 import test_tabs { BrowserTab, wait }
-import ./helpers/game_page { best, melt, open_game, pick, score }
+import ./helpers/game_page { best, follow, melt, open_game, pick, score }
 import ./progress { Attempt }
 
 with test_tabs
@@ -47,4 +47,20 @@ test "a game that couldn't be saved never replaces a later one from another tab"
   melt(tab, "12")
   tab.back()
   expect score(tab)[0] == "2"
+}
+
+test "a damaged game costs only its own melts, and the next move replaces it" {
+  set_time_limit(120s)
+  tab = open_game()
+  melt(tab, "12 24 35")
+  tab.click("Next dam")
+  melt(tab, "13")
+  tab.store(:local, "crossword-dam/game/2", "[1")
+  tab.reload()
+  expect tab.address() == "/?dam=2" and score(tab)[0] == "0"
+  melt(tab, "13")
+  tab.reload()
+  expect score(tab)[0] == "1"
+  follow(tab, "/?dam=1")
+  expect score(tab)[0] == "3" and best(tab) == "3 of 3 stars"
 }

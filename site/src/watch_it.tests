@@ -1,6 +1,8 @@
 // Watch it, which plays the safe order, and taking over from it.
 import test_tabs { css, wait }
-import ./helpers/game_page { best, melt, message, open_game, pick, score, watch_it }
+import ./helpers/game_page {
+  best, melt, message, open_game, pick, score, watch_it, watch_to_the_end,
+}
 import ./helpers/workshop_page { open_workshop }
 
 with test_tabs
@@ -66,5 +68,20 @@ test "opening the workshop stops the safe order, and earns nothing by it" {
   tab.back()
   expect score(tab)[0] == "0" and best(tab) == "0 of 3 stars"
   melt(tab, "12 24 35")
+  expect best(tab) == "2 of 3 stars"
+}
+
+test "the workshop takes back the safe order's melts, and Undo then brings back the player's" {
+  set_time_limit(120s)
+  tab = open_game("/?dam=2")
+  melt(tab, "13 31")
+  watch_to_the_end(tab)
+  open_workshop(tab)
+  tab.click("Back to the game")
+  expect score(tab)[0] == "0" and best(tab) == "0 of 3 stars"
+  tab.click("Undo")
+  expect score(tab)[0] == "2"
+  melt(tab, "41")
+  expect tab.has_text(css(".news"), "3 melts, right on par, with help.")
   expect best(tab) == "2 of 3 stars"
 }

@@ -249,3 +249,16 @@ test "a dam can be made of nine-letter words, and won" {
   melt(tab, "16 35 31")
   expect best(tab) == "3 of 3 stars"
 }
+
+test "Clear leaves the size, the valley, the spur and the name, and can be undone" {
+  set_time_limit(120s)
+  tab = small_draft()
+  tab.click("Right")
+  tab.click("Spur in column 2")
+  tab.type("Name", "Thaw")
+  tab.click("Clear")
+  expect squares(tab) == "..... ..... ....." and shape(tab) == "5 3 Right 2"
+  expect tab.value("Name") == "Thaw" and final_verdict(tab) == "Water already reaches the village."
+  tab.click("Undo")
+  expect final_verdict(tab) == "It’s ready, with par 2."
+}

@@ -1,5 +1,5 @@
 // Steps and questions that the page tests share.
-import test_tabs { BrowserTab, becomes_true, css, open_blank_tab }
+import test_tabs { BrowserTab, becomes_true, css, open_blank_tab, wait }
 
 pub const small_dam = "/?dam=own-HEART-.....-PLANT-L3"
 pub const harder_dam = "/?dam=own-HEART-.....-PLANT-L2"
@@ -51,6 +51,13 @@ pub fn pick(tab: BrowserTab, name: Str) {
 pub fn watch_it(tab: BrowserTab) {
   tab.click("Watch it")
   tab.click("Show me")
+}
+
+// This is long enough for a par of 3.
+pub fn watch_to_the_end(tab: BrowserTab) {
+  watch_it(tab)
+  wait(4s)
+  expect message(tab).starts_with("That’s the safe order.")
 }
 
 // In every page test, rows and columns count from 1, as they do on the page.

@@ -38,3 +38,12 @@ test "each added word can be looked up, and no other form of one" {
   tab.type("Word", "lad")
   expect tab.texts(css(".matches")) == ["LAD LADE LADS LADY LADEN LADLE LADDER"]
 }
+
+test "a single letter may stand alone, and only the first 120 of its words are listed" {
+  tab = open_game()
+  tab.click("Look up a word")
+  tab.type("Word", "s")
+  expect tab.is_visible("A single letter may always stand alone.")
+  (words, rest) = tab.texts(css(".matches"))[0].cut_text(" and ")
+  expect words.words().list().size == 120 and rest == "419 more"
+}
