@@ -2,10 +2,10 @@
 import ./choice { Chosen, first_dam }
 import ./notice { Notice }
 import ./play { Play }
-import ./progress { stars_of }
 import ./rules/dam { Refusal }
 import ./rules/grid { Spot }
 import ./saved
+import ./scoring { stars_of }
 import ./sound
 
 var play = Play(first_dam)

@@ -1,11 +1,11 @@
 // What a hint says, what it costs, and where following the hints leads.
 import json
 import test_tabs { BrowserTab, css }
-import ./fact { Fact }
+import ./fact { Fact, facts_of }
 import ./helpers/dams { chosen_by }
 import ./helpers/game_page { follow, melt, message, open_game, score }
 import ./play { Play }
-import ./progress { Progress, facts_of }
+import ./progress { Progress }
 import ./rules/grid { Spot }
 import ./rules/helpers { at }
 

@@ -1,11 +1,11 @@
 // What earlier versions saved still opens.
 import json
 import test_tabs { css, wait }
+import ./fact { Entry }
 import ./helpers/game_page {
   best, follow, homemade, melt, open_game, score, small_dam, wait_for_dam,
 }
 import ./helpers/workshop_page { squares }
-import ./shelf { Entry }
 
 with test_tabs
 

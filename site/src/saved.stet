@@ -1,9 +1,11 @@
 // The player's progress, in this browser's storage.
 import storage
 import ./choice { Choice, Chosen }
+import ./fact { facts_of }
 import ./link { Link }
 import ./play { Play }
-import ./progress { Progress, Stars, facts_of }
+import ./progress { Progress }
+import ./scoring { Stars }
 import ./shelf { Shelf }
 import ./store
 

@@ -51,7 +51,7 @@ test "a win's stars and melts don't follow the player to the next dam" {
   ]
 }
 
-fn saved_attempt(tab: BrowserTab) -> Text {
+fn saved_game(tab: BrowserTab) -> Text {
   saved = tab.stored(:local, "crossword-dam/game/1") else ""
   (saved.cut_text(`"melts":`).1 else "").cut_text(`,"route"`).0
 }
@@ -60,17 +60,17 @@ test "undo, redo, a look at the safe order and starting over are each saved at o
   tab = open_game()
   melt(tab, "12 24")
   tab.click("Undo")
-  expect saved_attempt(tab) == `[[1,1]],"had_help":false`
+  expect saved_game(tab) == `[[1,1]],"had_help":false`
   tab.click("Redo")
-  expect saved_attempt(tab) == `[[1,1],[2,3]],"had_help":false`
+  expect saved_game(tab) == `[[1,1],[2,3]],"had_help":false`
   watch_it(tab)
-  expect saved_attempt(tab) == `[],"had_help":true`
+  expect saved_game(tab) == `[],"had_help":true`
   tab.click("Start over")
-  expect saved_attempt(tab) == `[],"had_help":false`
+  expect saved_game(tab) == `[],"had_help":false`
   tab.click("Undo")
-  expect saved_attempt(tab) == `[[1,1],[2,3]],"had_help":false`
+  expect saved_game(tab) == `[[1,1],[2,3]],"had_help":false`
   tab.click("Redo")
-  expect saved_attempt(tab) == `[],"had_help":false`
+  expect saved_game(tab) == `[],"had_help":false`
 }
 
 test "a game outlasts a look at another dam, in this tab or in another" {

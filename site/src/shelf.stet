@@ -1,11 +1,6 @@
 // The homemade dams that have been opened. Their stars and games are in the player's progress.
 import json { Json }
-import ./fact { Fact }
-
-// A dam that's been removed keeps its entry, since it needs its name if it's the last game. One
-// that was opened later has a higher rank, unless two tabs opened them at once.
-pub data Entry { key dam: Text, name: Text, par: Int, is_listed: Bool = true, rank: Int = 0 }
-pub Entry is Json
+import ./fact { Entry, Fact }
 
 // The latest is first. Earlier versions saved one of these whole, with no ranks.
 pub type Shelf { entries: List<Entry> = [] }

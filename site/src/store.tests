@@ -1,8 +1,8 @@
 // What the page does when the storage is full or damaged.
 import json
 import test_tabs { BrowserTab, wait }
+import ./fact { SavedGame }
 import ./helpers/game_page { best, follow, melt, open_game, pick, score }
-import ./progress { Attempt }
 
 with test_tabs
 
@@ -42,7 +42,7 @@ test "a game that couldn't be saved never replaces a later one from another tab"
   melt(tab, "15")
   pick(tab, "First Thaw")
   tab.set_storage_full(false)
-  later = Fact.game(Attempt { dam: "2", melts: [(1, 2), (3, 0)] })
+  later = Fact.game(SavedGame { dam: "2", melts: [(1, 2), (3, 0)] })
   tab.store(:local, later.key(), json.encode(later), is_heard: each(false, true))
   melt(tab, "12")
   tab.back()

@@ -2,7 +2,7 @@
 import widgets/dialog { Dialog }
 import widgets/shortcuts
 import ../commands
-import ../progress { leeway }
+import ../scoring { leeway }
 import ./dialogs { DialogTitle }
 
 pub view Help(on.close) {

@@ -4,11 +4,11 @@ import widgets/dialog { Dialog }
 import ../campaign { levels }
 import ../checking { check_aside }
 import ../choice { Choice, Wilderness }
+import ../fact { Entry }
 import ../link { Link }
 import ../rules/design { Design }
 import ../rules/runs { is_loosened_by_added_words }
 import ../saved
-import ../shelf { Entry }
 import ../travel
 import ./dialogs { DialogTitle }
 import ./stars { Stars }
