@@ -49,10 +49,6 @@ pub fn Fact.key(self) -> Text {
   }
 }
 
-pub fn Fact.dam_last_open(self) -> Text? {
-  if self is :last_open(dam) { copy dam } else { none }
-}
-
 // Whatever the storage holds, saving a fact there loses no win, and no other dam's game or listing.
 pub proof fn replaces_only_its_own(stored: Fact, saved: Fact) {
   require stored.key() == saved.key()

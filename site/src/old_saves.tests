@@ -1,7 +1,6 @@
 // What earlier versions saved still opens.
 import json
 import test_tabs { css, wait }
-import ./fact { Entry }
 import ./helpers/game_page {
   best, follow, homemade, melt, open_game, score, small_dam, wait_for_dam,
 }
@@ -90,9 +89,9 @@ test "a dam that was won before the words were added shows its new par, and keep
 test "dams that an earlier version listed keep their order, and can be moved up or removed" {
   set_time_limit(120s)
   entries = [("L2", "Ice"), ("L3", "Snow"), ("L4", "Hail"), ("R3", "Sleet")].map(
-    ((foot, name)) => json.encode(Entry { dam: "own-HEART-.....-PLANT-{foot}", name, par: 2 })
+    ((foot, name)) => json.encode(OldEntry { dam: "own-HEART-.....-PLANT-{foot}", name, par: 2 })
   )
-  old_list = `{"entries":[` + entries.join(",").replace(`,"rank":0`, "") + "]}"
+  old_list = `{"entries":[` + entries.join(",") + "]}"
   tab = open_game("{small_dam}&name=Thaw", stored: [("crossword-dam-homemade", old_list)])
   tab.click("Dams")
   expect tab.texts(css(".homemade .name")) == ["Thaw", "Ice", "Hail", "Sleet"]

@@ -1,37 +1,35 @@
-// The stars and games that are kept between visits.
-import json { Json }
+// The player's stars and games, as the facts add them up.
 import ./choice { Chosen }
 import ./fact { Fact, SavedGame, saved_game_of }
 import ./play { Play }
 import ./rules/grid { Spot }
 import ./scoring { Stars }
 
-// Earlier versions saved one of these whole. Other files can only add facts to one.
+// Other files can change one only by adding facts.
 pub type Progress {
-  best: Map<Text, Stars> = Map(),
-  // The game on the dam that an earlier version had open last.
-  pub readonly attempt: SavedGame = SavedGame {},
-  // The games on other dams.
-  set_aside: Map<Text, SavedGame> = Map(),
+  best: Map<Text, Stars>,
+  games: Map<Text, SavedGame>,
+  // The key of the dam that was open last.
+  pub readonly last_dam: Text,
 }
   // Nobody loses a star.
   claim every method {
     every key, earned in old @best { @stars(key) >= earned }
   }
 
-pub Progress is Json
+pub fn Progress.new(
+  take best: Map<Text, Stars> = Map(),
+  take games: Map<Text, SavedGame> = Map(),
+  take last_dam: Text = "1",
+) -> Progress {
+  claim every dam: Text { result.stars(dam) == (best.get(dam) else 0) }
 
-pub fn Progress.new() -> Progress {
-  claim every key: Text { result.stars(key) == 0 }
-
-  Progress {}
+  Progress { best, games, last_dam }
 }
 
 pub fn Progress.stars(self, dam: Str) -> Stars { @best.get(dam) else 0 }
 
-fn Progress.game_on(self, dam: Str) -> SavedGame {
-  if @attempt.dam == dam { copy @attempt } else { @set_aside.get(dam) else SavedGame { dam } }
-}
+pub fn Progress.game_on(self, dam: Str) -> SavedGame { @games.get(dam) else SavedGame { dam } }
 
 fn Progress.take_in(edit self, fact: Fact) {
   // Only a game on a dam changes that dam's melts or help, and only a win changes its stars.
@@ -47,9 +45,9 @@ fn Progress.take_in(edit self, fact: Fact) {
 
   match fact {
     :won(dam, stars) => @best[dam] = max(stars, @stars(dam))
-    :game(game) if game.dam == @attempt.dam => @attempt = game
-    :game(game) => @set_aside[game.dam] = game
-    :last_open(_) | :homemade(_) => {}
+    :game(game) => @games[game.dam] = game
+    :last_open(dam) => @last_dam = dam
+    :homemade(_) => {}
   }
 }
 
@@ -65,7 +63,7 @@ pub fn Progress.with_facts(take self, facts: [Fact]) -> Progress {
     result.stars(dam) == (old self).stars(dam) or facts.has(:won(dam, result.stars(dam)))
   }
 
-  // A dam's game is one that was saved for it, and an earlier version's only if there's none.
+  // A dam's game is one that was saved for it, and the one that it had only if there's none.
   claim every dam: Text {
     if facts.any(fact => fact is :game(game) and game.dam == dam) {
       facts.has(:game(result.game_on(dam))) and result.game_on(dam).dam == dam
@@ -86,9 +84,9 @@ pub fn Progress.open(self, take chosen: Chosen) -> Play {
   claim result.had_help == saved.had_help and result.has_resumed(saved.spots())
   claim result.route == saved.route
 
-  attempt = @game_on(chosen.choice.key())
-  melts = attempt.melts.map(((row, column)) => Spot { row, column })
-  Play.resume(chosen, melts, attempt.had_help, route: attempt.route)
+  game = @game_on(chosen.choice.key())
+  melts = game.melts.map(((row, column)) => Spot { row, column })
+  Play.resume(chosen, melts, game.had_help, route: game.route)
 }
 
 // The game that's saved for this one's dam, or none if it's just this one.
@@ -98,6 +96,6 @@ pub fn Progress.other_than(self, play: Play) -> Play? {
   claim identical(now.chosen, play.chosen)
   claim now.had_help == saved.had_help and now.has_resumed(saved.spots())
 
-  attempt = saved_game_of(play)
-  if attempt == @game_on(attempt.dam) { none } else { @open(play.chosen) }
+  game = saved_game_of(play)
+  if game == @game_on(game.dam) { none } else { @open(play.chosen) }
 }

@@ -3,24 +3,22 @@ import storage
 import ./choice { Choice, Chosen }
 import ./fact { facts_of }
 import ./link { Link }
+import ./old_saves { OldProgress, OldShelf }
 import ./play { Play }
-import ./progress { Progress }
 import ./scoring { Stars }
-import ./shelf { Shelf }
 import ./store
 
-// What earlier versions saved is never written again. The facts are laid over it.
-live old_progress = storage.slot("crossword-dam", Progress())
-live old_shelf = storage.slot("crossword-dam-homemade", Shelf())
+live old_progress = storage.slot("crossword-dam", OldProgress())
+live old_shelf = storage.slot("crossword-dam-homemade", OldShelf())
 
-live progress = @old_progress.value.with_facts(store.facts)
-live shelf = @old_shelf.value.with_facts(store.facts)
+// These are kept, so that a move doesn't convert the old saves again.
+live starting_progress = @old_progress.value.converted()
+live starting_shelf = @old_shelf.value.converted()
 
-// The dam that was open last.
-live last_key =
-  store.facts.filter_map(fact => fact.dam_last_open()).first() else @progress.attempt.dam
+live progress = @starting_progress.with_facts(store.facts)
+live shelf = @starting_shelf.with_facts(store.facts)
 
-pub live last_played = link_to(@last_key) else Link(:level(0))
+pub live last_played = link_to(@progress.last_dam) else Link(:level(0))
 
 pub live homemade = @shelf.listed()
 

@@ -1,12 +1,10 @@
 // The homemade dams that have been opened. Their stars and games are in the player's progress.
-import json { Json }
 import ./fact { Entry, Fact }
 
-// The latest is first. Earlier versions saved one of these whole, with no ranks.
-pub type Shelf { entries: List<Entry> = [] }
-pub Shelf is Json
+// The latest is first.
+pub type Shelf { entries: List<Entry> }
 
-pub fn Shelf.new() -> Shelf { Shelf {} }
+pub fn Shelf.new(take entries: List<Entry>) -> Shelf { Shelf { entries } }
 
 pub fn Shelf.listed(self) -> List<Entry> { @entries.filter(entry => entry.is_listed) }
 
