@@ -30,6 +30,7 @@ import ./workshop
 // Whatever a handler does, storage changes only in these ways.
 claim never uses Storage.set except [
   saved.record,
+  saved.record_opening,
   saved.list_homemade,
   saved.remove_homemade,
   sound.toggle,

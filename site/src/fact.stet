@@ -83,8 +83,19 @@ pub fn facts_of(play: Play) -> List<Fact> {
     }
   }
 
-  dam = play.chosen.choice.key()
+  win_of(play) + [Fact.game(saved_game_of(play)), :last_open(play.chosen.choice.key())]
+}
+
+// A dam that has only been opened has no new game to save, and another tab may have.
+pub fn facts_on_opening(play: Play) -> List<Fact> {
+  claim every fact: Fact {
+    result.has(fact) == (facts_of(play).has(fact) and fact is not :game(_))
+  }
+
+  win_of(play) + [Fact.last_open(play.chosen.choice.key())]
+}
+
+fn win_of(play: Play) -> List<Fact> {
   stars = stars_of(play)
-  game: List<Fact> = [:game(saved_game_of(play)), :last_open(dam)]
-  if stars > 0 { [Fact.won(dam, stars)] + game } else { game }
+  if stars > 0 { [:won(play.chosen.choice.key(), stars)] } else { [] }
 }

@@ -35,7 +35,7 @@ pub live subject = if @dam.outcome() != :holding {
 // The dam's saved melts are made again.
 pub fn open(chosen: Chosen) {
   take_up(saved.open(chosen))
-  saved.record(@play, is_move: false)
+  saved.record_opening(@play)
 }
 
 // Returns to the melts and help that were last saved. If they're these, Undo and Redo are kept.

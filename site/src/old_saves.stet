@@ -40,7 +40,14 @@ pub fn OldProgress.converted(self) -> Progress {
   }
 
   var games = Map<Text, SavedGame>()
-  for dam, game in @set_aside { games[dam] = game.converted(dam) }
+  for dam, game in @set_aside {
+    invariant every key: Text {
+      games.get(key) == if _rest.has(key) { none } else { @set_aside.get(key)?.converted(key) }
+    }
+
+    games[dam] = game.converted(dam)
+  }
+
   games[@attempt.dam] = @attempt.converted(@attempt.dam)
   Progress(best: @best, games: games, last_dam: @attempt.dam)
 }

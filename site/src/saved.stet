@@ -1,7 +1,7 @@
 // The player's progress, in this browser's storage.
 import storage
 import ./choice { Choice, Chosen }
-import ./fact { facts_of }
+import ./fact { facts_of, facts_on_opening }
 import ./link { Link }
 import ./old_saves { OldProgress, OldShelf }
 import ./play { Play }
@@ -37,10 +37,9 @@ pub fn in_place_of(play: Play) -> Play? {
   @progress.other_than(play)
 }
 
-// A dam that has only been opened has no new game to save, and another tab may have.
-pub fn record(play: Play, is_move: Bool = true) {
-  store.save(facts_of(play).filter(fact => is_move or fact is not :game(_)))
-}
+pub fn record(play: Play) { store.save(facts_of(play)) }
+
+pub fn record_opening(play: Play) { store.save(facts_on_opening(play)) }
 
 pub fn list_homemade(link: Link, par: Int) {
   store.save([:homemade(@shelf.listing(link.choice.key(), link.name, par))])
