@@ -8,6 +8,7 @@ import ./choice
 import ./commands
 import ./game
 import ./play
+import ./preparing
 import ./rules/puzzle
 import ./saved
 import ./search/advice
@@ -47,7 +48,11 @@ claim never uses solver.solve except [play.Play.hint, choice.Making.work, verdic
 
 // A verdict on a half-melted dam would be a free hint, so only a draft, a link or a listed dam gets
 // one.
-claim never uses verdict.check_design except [travel.prepare, workshop.search, picker.current_par]
+claim never uses verdict.check_design except [
+  preparing.prepare,
+  workshop.search,
+  picker.current_par,
+]
 
 // That help counts against the player's own game, and not a spare one.
 claim never uses play.Play.hint except [game.ask_for_hint]
@@ -92,7 +97,7 @@ view Page() {
         :help => <Help on.close={@overlay = none}/>
       }
     }
-    if travel.delay is some(delay) {
+    if preparing.delay is some(delay) {
       match delay {
         :freezing(share) => <Freezing share={share} on.cancel={travel.cancel()}/>
         :checking => <Checking on.cancel={travel.cancel()}/>

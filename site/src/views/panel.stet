@@ -3,6 +3,7 @@ import browser
 import icons { Icon }
 import widgets/dialog
 import widgets/toasts
+import ../fresh_dams { new_seed }
 import ../game
 import ../link { Link }
 import ../notice { result_text }
@@ -47,7 +48,7 @@ pub view News() {
 
 view Onward() {
   <div class="onward">
-    <button class="primary" on.click={travel.go_to(Link(game.choice.next(travel.new_seed())))}>
+    <button class="primary" on.click={travel.go_to(Link(game.choice.next(new_seed())))}>
       "Next dam" <Icon name={icons.arrow_right}/>
     </button>
     if game.notice != :demonstration {

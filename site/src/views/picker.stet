@@ -5,6 +5,7 @@ import ../campaign { levels }
 import ../checking { check_aside }
 import ../choice { Choice, Wilderness }
 import ../fact { Entry }
+import ../fresh_dams { new_seed, todays_dam }
 import ../link { Link }
 import ../rules/design { Design }
 import ../rules/runs { is_loosened_by_added_words }
@@ -14,7 +15,7 @@ import ./dialogs { DialogTitle }
 import ./stars { Stars }
 
 pub view Picker(on.close) {
-  var today = travel.todays_dam()
+  var today = todays_dam()
 
   fn pick(choice: Choice, name: Str = "") {
     travel.go_to(Link(choice, name))
@@ -31,7 +32,7 @@ pub view Picker(on.close) {
         <small><Stars count={saved.best_on(@today)}/></small>
       </button>
       for kind in Wilderness.all {
-        <button class="plain dam" on.click={pick(:wild(kind, travel.new_seed()))}>
+        <button class="plain dam" on.click={pick(:wild(kind, new_seed()))}>
           <span class="ordinal"><Icon name={icons.dices}/></span>
           <span class="name">{kind.title}</span>
           <small>
