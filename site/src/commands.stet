@@ -19,8 +19,8 @@ pub const alternatives: List<Command<Action>> = [
 
 pub fn run(action: Action) {
   match action {
-    :undo => game.go_back()
-    :redo => game.go_forward()
+    :undo => game.undo()
+    :redo => game.redo()
     :start_over => game.start_over()
     :hint => game.ask_for_hint()
   }

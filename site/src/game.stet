@@ -23,6 +23,10 @@ pub live can_undo = @play.can_undo()
 pub live can_redo = @play.can_redo()
 pub live can_start_over = @play.can_start_over()
 
+// Whether the melts on the dam are Watch it's, even after its last one. They aren't saved, and earn
+// no stars, until the player takes over by making a move.
+pub live is_watching = @notice == :demonstration
+
 // The letter whose melt is being previewed. A finger can't point, so a refused letter counts too.
 pub live subject = if @dam.outcome() != :holding {
   none
@@ -40,7 +44,7 @@ pub fn open(chosen: Chosen) {
 
 // Returns to the melts and help that were last saved. If they're these, Undo and Redo are kept.
 pub fn catch_up() {
-  if @notice == :demonstration { put_aside() }
+  if @is_watching { put_aside() }
   if saved.in_place_of(@play) is some(play) { take_up(play) }
 }
 
@@ -51,11 +55,10 @@ fn take_up(take play: Play) {
   @pointed = none
 }
 
-// The game waits while the workshop is open. The safe order's melts aren't saved until the player
-// takes over, so any that have been shown are taken back.
+// The game waits while the workshop is open. Any melts that aren't the player's are taken back.
 pub fn put_aside() {
   demonstrate.stop()
-  while @notice == :demonstration and not @dam.melted.is_empty() { _ = @play.undo() }
+  while @is_watching and not @dam.melted.is_empty() { _ = @play.undo() }
   @notice = :nothing
   @pointed = none
 }
@@ -85,19 +88,19 @@ fn sound_the_melt() {
 pub action refuse(spot: Spot, reason: Refusal) {
   restart if running
 
-  // The melts that have been shown are the player's from here on.
-  if demonstrate.running { saved.record(@play) }
+  // Even a refused melt takes over, so the melts that have been shown are now the player's.
+  if @is_watching { saved.record(@play) }
   demonstrate.stop()
   @notice = :refused(spot, reason)
   sound.play(:knock)
   await sleep(300ms)
 }
 
-pub fn go_back() {
+pub fn undo() {
   if @play.undo() { after_move() }
 }
 
-pub fn go_forward() {
+pub fn redo() {
   if @play.redo() { after_move() }
 }
 

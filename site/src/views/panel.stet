@@ -28,7 +28,7 @@ pub view News() {
     <div role="status">
       match @outcome {
         :holding => <p>{game.notice.text(game.dam) else game.choice.tip(@has_begun)}</p>
-        :drained if game.notice == :demonstration => {
+        :drained if game.is_watching => {
           <h3>"That’s the safe order."</h3>
           <p>"The numbers show it. Start over to try it yourself."</p>
         }
@@ -51,7 +51,7 @@ view Onward() {
     <button class="primary" on.click={travel.go_to(Link(game.choice.next(new_seed())))}>
       "Next dam" <Icon name={icons.arrow_right}/>
     </button>
-    if game.notice != :demonstration {
+    if not game.is_watching {
       <button on.click={await share()}><Icon name={icons.link}/>"Challenge a friend"</button>
     }
   </div>
@@ -73,10 +73,10 @@ fn share() {
 
 pub view Controls() {
   <div class="controls">
-    <button disabled={not game.can_undo} on.click={game.go_back()}>
+    <button disabled={not game.can_undo} on.click={game.undo()}>
       <Icon name={icons.undo_2}/>"Undo"
     </button>
-    <button disabled={not game.can_redo} on.click={game.go_forward()}>
+    <button disabled={not game.can_redo} on.click={game.redo()}>
       <Icon name={icons.redo_2}/>"Redo"
     </button>
     <button disabled={not game.can_start_over} on.click={game.start_over()}>
