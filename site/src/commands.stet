@@ -1,6 +1,7 @@
 // What the buttons and the keyboard shortcuts do.
 import widgets/shortcuts { Command }
 import ./game
+import ./undo_keys { undo_keys }
 
 pub type Action = undo | redo | start_over | hint
 
@@ -12,10 +13,7 @@ pub const all: List<Command<Action>> = [
 ]
 
 // These work too, but the help doesn't list them.
-pub const alternatives: List<Command<Action>> = [
-  Command { id: Action.undo, label: "Undo", keys: "mod+z" },
-  Command { id: Action.redo, label: "Redo", keys: "mod+shift+z" },
-]
+pub const alternatives: List<Command<Action>> = undo_keys(Action.undo, Action.redo)
 
 pub fn run(action: Action) {
   match action {

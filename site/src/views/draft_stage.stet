@@ -5,17 +5,15 @@ import ../paint/marks { Marks }
 import ../rules/dam { Dam }
 import ../rules/design { Symbol }
 import ../rules/grid { Grid, Spot }
+import ../undo_keys { undo_keys }
 import ../workshop
 import ./picture { Picture }
-import ./stage { arrow_from, square_id }
+import ./squares { Square, arrow_from, square_id }
 
 type Action = undo | redo
 
 // A letter by itself is for typing.
-const commands: List<Command<Action>> = [
-  Command { id: Action.undo, label: "Undo", keys: "mod+z" },
-  Command { id: Action.redo, label: "Redo", keys: "mod+shift+z" },
-]
+const commands: List<Command<Action>> = undo_keys(Action.undo, Action.redo)
 
 var listener = shortcuts.Listener()
 
@@ -93,19 +91,17 @@ pub view DraftStage() {
     label="The draft"
   >
     for spot in @grid.spots().filter(it => workshop.design.has(it)) key square_id(spot) {
-      <button
-        id="square-{spot.row}-{spot.column}"
-        class="plain square {workshop.direction.name}"
-        style.grid-row={spot.row}
-        style.grid-column={spot.column + 1}
-        aria-label="{describe(spot)}, row {spot.row}, column {spot.column + 1}"
+      <Square
+        spot={spot}
+        content={describe(spot)}
+        is_cursor={spot == workshop.cursor}
+        class="square {workshop.direction.name}"
         aria-description={if @marked.has(spot) { "Not in the word list" }}
         aria-current={spot == workshop.cursor}
-        tabindex={if spot == workshop.cursor { 0 } else { -1 }}
         on.focus={workshop.move_to(spot)}
         on.click={workshop.move_to(spot)}
         on.keydown={press_on_square(event)}
-      ></button>
+      />
     }
   </Picture>
 }

@@ -1,5 +1,4 @@
-// The picture, with an invisible button over each square for the pointer, the keyboard and screen
-// readers.
+// The game's picture, with a button over each square.
 import ../game
 import ../notice { letter_at }
 import ../paint/marks { Marks, verdicts_for }
@@ -7,6 +6,7 @@ import ../rules/dam { Dam }
 import ../rules/grid { Spot }
 import ../rules/water { flood }
 import ./picture { Picture }
+import ./squares { Square, arrow_from, square_id }
 
 // The one square that Tab stops at. The arrow keys move it.
 var cursor = Spot { row: 1, column: 0 }
@@ -32,20 +32,6 @@ pub fn move_by_arrow(event: KeyEvent) {
   Window.focus(square_id(@cursor))
 }
 
-// Where this key leads, if it's an arrow.
-pub fn arrow_from(from: Spot, event: KeyEvent) -> Spot? {
-  if event.alt or event.ctrl or event.meta { return none }
-  (rows, columns) = match event.key {
-    "ArrowUp" => (-1, 0)
-    "ArrowDown" => (1, 0)
-    "ArrowLeft" => (0, -1)
-    "ArrowRight" => (0, 1)
-    else => return none
-  }
-
-  Spot { row: from.row + rows, column: from.column + columns }
-}
-
 pub view Stage() {
   live grid = game.dam.grid
   live spots = @grid.spots().filter(spot => 0 < spot.row < @grid.height() - 1)
@@ -58,15 +44,12 @@ pub view Stage() {
     label="The dam"
   >
     for spot in @spots key square_id(spot) {
-      <button
-        id="square-{spot.row}-{spot.column}"
-        class="plain"
+      <Square
+        spot={spot}
+        content={describe(game.dam, spot)}
+        is_cursor={spot == inside_the_ice(@cursor)}
         class.ice={@grid.at(spot).is_letter()}
-        style.grid-row={spot.row}
-        style.grid-column={spot.column + 1}
-        aria-label="{describe(game.dam, spot)}, row {spot.row}, column {spot.column + 1}"
         aria-description={where_it_leads(spot)}
-        tabindex={if spot == inside_the_ice(@cursor) { 0 } else { -1 }}
         on.focus={
           @cursor = spot
           game.point_at(spot)
@@ -75,12 +58,10 @@ pub view Stage() {
         on.pointerenter={game.point_at(spot)}
         on.pointerleave={game.point_at(none)}
         on.click={game.melt(spot)}
-      ></button>
+      />
     }
   </Picture>
 }
-
-pub fn square_id(spot: Spot) -> Text { "square-{spot.row}-{spot.column}" }
 
 fn describe(dam: Dam, spot: Spot) -> Text {
   if dam.water.has(spot) { return "Water" }
