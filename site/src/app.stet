@@ -7,6 +7,7 @@ import widgets/tooltips { Tooltips }
 import ./choice
 import ./commands
 import ./game
+import ./listed_par
 import ./play
 import ./preparing
 import ./rules/puzzle
@@ -48,11 +49,7 @@ claim never uses solver.solve except [play.Play.hint, choice.Making.work, verdic
 
 // A verdict on a half-melted dam would be a free hint, so only a draft, a link or a listed dam gets
 // one.
-claim never uses verdict.check_design except [
-  preparing.prepare,
-  workshop.search,
-  picker.current_par,
-]
+claim never uses verdict.check_design except [preparing.prepare, workshop.search, listed_par.search]
 
 // That help counts against the player's own game, and not a spare one.
 claim never uses play.Play.hint except [game.ask_for_hint]

@@ -2,13 +2,11 @@
 import icons { Icon }
 import widgets/dialog { Dialog }
 import ../campaign { levels }
-import ../checking { check_aside }
 import ../choice { Choice, Wilderness }
 import ../fact { Entry }
 import ../fresh_dams { new_seed, todays_dam }
 import ../link { Link }
-import ../rules/design { Design }
-import ../rules/runs { is_loosened_by_added_words }
+import ../listed_par { todays_par }
 import ../saved
 import ../travel
 import ./dialogs { DialogTitle }
@@ -26,21 +24,23 @@ pub view Picker(on.close) {
     <DialogTitle text="Choose a dam" on.close={on.close()}/>
     <h3>"Freshly frozen"</h3>
     <div class="fresh">
-      <button class="plain dam" aria-current={travel.is_playing(@today)} on.click={pick(@today)}>
-        <span class="ordinal"><Icon name={icons.sunrise}/></span>
-        <span class="name">"Today’s dam"</span>
-        <small><Stars count={saved.best_on(@today)}/></small>
-      </button>
+      <DamButton
+        name="Today’s dam"
+        aria-current={travel.is_playing(@today)}
+        on.click={pick(@today)}
+      >
+        view badge() { <Icon name={icons.sunrise}/> }
+        view details() { <Stars count={saved.best_on(@today)}/> }
+      </DamButton>
       for kind in Wilderness.all {
-        <button class="plain dam" on.click={pick(:wild(kind, new_seed()))}>
-          <span class="ordinal"><Icon name={icons.dices}/></span>
-          <span class="name">{kind.title}</span>
-          <small>
+        <DamButton name={kind.title} on.click={pick(:wild(kind, new_seed()))}>
+          view badge() { <Icon name={icons.dices}/> }
+          view details() {
             <span>
               "Random, " <span class="size">"{kind.recipe.width} × {kind.recipe.height}"</span>
             </span>
-          </small>
-        </button>
+          }
+        </DamButton>
       }
     </div>
     <div class="title">
@@ -58,25 +58,7 @@ pub view Picker(on.close) {
     <ul class="homemade" tabindex="-1">
       for entry in saved.homemade {
         link = saved.link_to(entry.dam) else continue
-        <li>
-          <button
-            class="plain dam"
-            aria-current={travel.is_playing(link.choice)}
-            on.click={pick(link.choice, link.name)}
-          >
-            <span class="ordinal"><Icon name={icons.hammer}/></span>
-            <span class="name">{link.title()}</span>
-            <small><HomemadePar entry={entry}/> <Stars count={saved.best_on(link.choice)}/></small>
-          </button>
-          <button
-            class="ghost icon"
-            aria-label="Remove {link.title()}"
-            data-tip="Remove from the list"
-            on.click={saved.remove_homemade(entry.dam)}
-          >
-            <Icon name={icons.trash_2}/>
-          </button>
-        </li>
+        <HomemadeRow entry={entry} link={link} on.pick={pick(link.choice, link.name)}/>
       }
     </ul>
     if saved.homemade.is_empty() {
@@ -87,46 +69,53 @@ pub view Picker(on.close) {
       for i, level in levels key i {
         choice = Choice.level(i)
         <li>
-          <button
-            class="plain dam"
+          <DamButton
+            name={level.name}
             aria-current={travel.is_playing(choice)}
             autofocus={travel.is_playing(choice)}
             on.click={pick(choice)}
           >
-            <span class="ordinal">{i + 1}</span>
-            <span class="name">{level.name}</span>
-            <small>"Par {level.puzzle.par()}" <Stars count={saved.best_on(choice)}/></small>
-          </button>
+            view badge() { "{i + 1}" }
+            view details() {
+              "Par {level.puzzle.par()}" <Stars count={saved.best_on(choice)}/>
+            }
+          </DamButton>
         </li>
       }
     </ol>
   </Dialog>
 }
 
-// The stored par may date from before words were added, so where they could lower it, it's found
-// again.
-view HomemadePar(entry: Entry) {
-  var found: Int? = none
+view HomemadeRow(entry: Entry, link: Link, on.pick) {
+  live par = todays_par(entry)
 
-  live design = Design.from_key(entry.dam)
-  live is_in_doubt = @design is some(it) and is_loosened_by_added_words(it.grid())
-
-  task recheck {
-    run while @is_in_doubt
-
-    @found = await current_par(@design else return)
-  }
-
-  if not @is_in_doubt {
-    "Par {entry.par}"
-  } else if @found is some(par) {
-    "Par {par}"
-  } else {
-    "Par …"
-  }
+  <li>
+    <DamButton
+      name={link.title()}
+      aria-current={travel.is_playing(link.choice)}
+      on.click={on.pick()}
+    >
+      view badge() { <Icon name={icons.hammer}/> }
+      view details() {
+        if @par.value is some(melts) { "Par {melts}" } else { "Par …" }
+        <Stars count={saved.best_on(link.choice)}/>
+      }
+    </DamButton>
+    <button
+      class="ghost icon"
+      aria-label="Remove {link.title()}"
+      data-tip="Remove from the list"
+      on.click={saved.remove_homemade(entry.dam)}
+    >
+      <Icon name={icons.trash_2}/>
+    </button>
+  </li>
 }
 
-fn current_par(take design: Design) -> Int? {
-  :ready(puzzle) = (await check_aside(design)).verdict else return none
-  puzzle.par()
+view DamButton(name: Str, badge: view(), details: view(), ...button) {
+  <button class="plain dam" ...>
+    <span class="ordinal">badge()</span>
+    <span class="name">{name}</span>
+    <small>details()</small>
+  </button>
 }
