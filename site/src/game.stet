@@ -28,7 +28,7 @@ pub live can_start_over = @play.can_start_over()
 pub live is_watching = @notice == :demonstration
 
 // The letter whose melt is being previewed. A finger can't point, so a refused letter counts too.
-pub live subject = if @dam.outcome() != :holding {
+pub live previewed = if @dam.outcome() != :holding {
   none
 } else if @pointed is some(spot) and @dam.grid.at(spot).is_letter() {
   some(spot)

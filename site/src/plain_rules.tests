@@ -3,7 +3,7 @@
 import random
 import ./campaign { levels }
 import ./notice { Notice }
-import ./paint/marks { verdicts_for }
+import ./paint/marks { tints_for }
 import ./rules/dam { Dam, Outcome, Refusal }
 import ./rules/grid { Spot }
 import ./rules/words { all_words }
@@ -79,7 +79,7 @@ fn expect_same_at(dam: Dam, picture: Picture, spot: Spot) {
 
   // The ice is tinted red on just the letters of the pieces that aren't words.
   broken = picture.non_words_without(index)
-  tinted_red = verdicts_for(dam.grid, spot).filter((_, is_allowed) => not is_allowed).keys()
+  tinted_red = tints_for(dam.grid, spot).filter((_, is_allowed) => not is_allowed).keys()
   expect tinted_red.map(it => picture.squares[picture.index(it)]).utf8_lossy() == broken.join("")
   if dam.refusal(spot) == :breaks_a_word {
     expect named_in(Notice.refused(spot, :breaks_a_word).text(dam) else "") == broken

@@ -27,7 +27,7 @@ pub fn paint(pen: Pen, whole: Grid, motion: Motion, marks: Marks, time: F64) {
     pen.scale(size, size)
     if marks.shaking == spot { pen.rotate(0.09 * (time * 55.0).sin()) }
     block(pen, spot, letter, finish_of(spot, motion, marks))
-    if marks.subject == spot { outline(pen, "#1583d6") }
+    if marks.previewed == spot { outline(pen, "#1583d6") }
     pen.restore()
   }
 
@@ -43,7 +43,7 @@ pub fn paint(pen: Pen, whole: Grid, motion: Motion, marks: Marks, time: F64) {
 
 fn finish_of(spot: Spot, motion: Motion, marks: Marks) -> Finish {
   if marks.hinted == spot { return :hinted }
-  if marks.verdicts.get(spot) is some(is_allowed) {
+  if marks.tints.get(spot) is some(is_allowed) {
     return if is_allowed { :allowed } else { :broken }
   }
 

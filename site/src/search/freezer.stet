@@ -13,10 +13,10 @@ import ./solver { solve }
 // The size of the ice, and the par to aim for.
 pub data Recipe { width: Size, height: Size, par: Int }
 
-data Draft { grid: Grid, puzzle: Puzzle?, score: Int }
+data Candidate { grid: Grid, puzzle: Puzzle?, score: Int }
 
 // The work is done a round at a time, so that a page can go on drawing.
-pub type Freezer { recipe: Recipe, rng: Rng, best: Draft, rounds: Int = 0 }
+pub type Freezer { recipe: Recipe, rng: Rng, best: Candidate, rounds: Int = 0 }
 
 const usual_rounds = 250
 const solver_patience = 1500
@@ -27,7 +27,7 @@ const worst_score = -1000
 pub fn Freezer.new(recipe: Recipe, seed: Int) -> Freezer {
   var rng = random.new(seed)
   grid = empty_grid(recipe, edit rng)
-  Freezer { recipe, rng, best: Draft { grid, puzzle: none, score: worst_score } }
+  Freezer { recipe, rng, best: Candidate { grid, puzzle: none, score: worst_score } }
 }
 
 // Returns the dam once it's ready.
@@ -35,8 +35,8 @@ pub fn Freezer.work(edit self) -> Puzzle? {
   center = Spot { row: 1 + @rng.below(@recipe.height), column: @rng.below(@recipe.width) }
   var grid = crossword.thaw(@best.grid, center)
   crossword.fill(edit grid, edit @rng, @recipe.width * @recipe.height * 16)
-  draft = judge(grid, @recipe)
-  if draft.score >= @best.score { @best = draft }
+  candidate = judge(grid, @recipe)
+  if candidate.score >= @best.score { @best = candidate }
   @rounds += 1
   if @rounds < usual_rounds { none } else { with_current_par(try @best.puzzle) }
 }
@@ -62,10 +62,10 @@ fn empty_grid(recipe: Recipe, edit rng: Rng) -> Grid {
   Grid.read("{"~".repeat(recipe.width)} {ice} {foot}") else panic("the rows are all one width")
 }
 
-fn judge(take grid: Grid, recipe: Recipe) -> Draft {
+fn judge(take grid: Grid, recipe: Recipe) -> Candidate {
   puzzle = solved(grid)
   score = if puzzle is some(it) { interest(it, recipe) + looks(grid) } else { worst_score }
-  Draft { grid, puzzle, score }
+  Candidate { grid, puzzle, score }
 }
 
 fn solved(grid: Grid) -> Puzzle? {

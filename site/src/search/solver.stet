@@ -9,10 +9,10 @@ import ./model { Model }
 pub type Answer = found(List<Spot>) | impossible | gave_up
 
 // Some melts, and a number that the rest can't be fewer than.
-data Attempt { order: List<Size>, at_least: Int }
+data Branch { order: List<Size>, at_least: Int }
 
-// Of two attempts that look equally good, the one that's further along goes first.
-fn is_more_promising(a: Attempt, b: Attempt) -> Bool {
+// Of two branches that look equally good, the one that's further along goes first.
+fn is_more_promising(a: Branch, b: Branch) -> Bool {
   (total_a, total_b) = (a.order.size + a.at_least, b.order.size + b.at_least)
   if total_a == total_b { a.at_least < b.at_least } else { total_a < total_b }
 }
@@ -43,17 +43,17 @@ fn search(dam: Dam, patience: Int, edition: Edition) -> Answer {
   }
 
   model = Model(dam, edition)
-  var attempts = Heap<Attempt>(), seen = Set<Text>()
-  attempts.push(Attempt { order: [], at_least: model.fewest_to_cross() }, is_more_promising)
+  var branches = Heap<Branch>(), seen = Set<Text>()
+  branches.push(Branch { order: [], at_least: model.fewest_to_cross() }, is_more_promising)
   for _ in 0..patience {
-    attempt = attempts.pop(is_more_promising) else return :impossible
-    if attempt.at_least > model.blocks.size { return :impossible }
-    if attempt.at_least == 0 { return :found(attempt.order.map(i => model.blocks[i].spot)) }
-    for (block, letters_beyond) in safe_melts(model, attempt.order) {
-      order = attempt.order + [block]
+    branch = branches.pop(is_more_promising) else return :impossible
+    if branch.at_least > model.blocks.size { return :impossible }
+    if branch.at_least == 0 { return :found(branch.order.map(i => model.blocks[i].spot)) }
+    for (block, letters_beyond) in safe_melts(model, branch.order) {
+      order = branch.order + [block]
       if not seen.add(position_key(order)) { continue }
-      at_least = min(attempt.at_least, letters_beyond)
-      attempts.push(Attempt { order, at_least }, is_more_promising)
+      at_least = min(branch.at_least, letters_beyond)
+      branches.push(Branch { order, at_least }, is_more_promising)
     }
   }
 

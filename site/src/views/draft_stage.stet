@@ -84,10 +84,10 @@ pub view DraftStage() {
   }
 
   <Picture
-    subject="draft"
+    dam_key="draft"
     whole={@grid}
     dam={@leaks}
-    marks={Marks { verdicts: Map.of(@marked, spot => (spot, false)) }}
+    marks={Marks { tints: Map.of(@marked, spot => (spot, false)) }}
     label="The draft"
   >
     for spot in @grid.spots().filter(it => workshop.design.has(it)) key square_id(spot) {

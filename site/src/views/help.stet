@@ -10,8 +10,8 @@ pub view Help(on.close) {
     <DialogTitle text="How to play" on.close={on.close()}/>
     <p>"Open a channel from the lake to the valley, and keep the village dry."</p>
     <div class="examples">
-      <Example word="STONE" gone={1} verdict="S and ONE can both stay." is_allowed={true}/>
-      <Example word="STONE" gone={2} verdict="ST and NE aren’t words." is_allowed={false}/>
+      <Example word="STONE" gone={1} caption="S and ONE can both stay." is_allowed={true}/>
+      <Example word="STONE" gone={2} caption="ST and NE aren’t words." is_allowed={false}/>
     </div>
     <ul>
       <li>"Only the white letters, which are touching the water, can melt."</li>
@@ -30,13 +30,13 @@ pub view Help(on.close) {
   </Dialog>
 }
 
-view Example(word: Str, gone: Int, verdict: Str, is_allowed: Bool) {
+view Example(word: Str, gone: Int, caption: Str, is_allowed: Bool) {
   <figure class.allowed={is_allowed}>
     <div class="blocks">
       for i, letter in word.bytes key i {
         if i == gone { <del>"{Char(letter)}"</del> } else { <span>"{Char(letter)}"</span> }
       }
     </div>
-    <figcaption>{verdict}</figcaption>
+    <figcaption>{caption}</figcaption>
   </figure>
 }

@@ -9,8 +9,8 @@ import ../rules/dam { Dam }
 import ../rules/grid { Grid }
 
 // `whole` is the grid as it was before anything melted. The water starts afresh with each
-// `subject`.
-pub view Picture(subject: Str, whole: Grid, dam: Dam, marks: Marks, label: Str, children: view()) {
+// `dam_key`.
+pub view Picture(dam_key: Str, whole: Grid, dam: Dam, marks: Marks, label: Str, children: view()) {
   var width = 0.0
   var height = 0.0
 
@@ -32,7 +32,7 @@ pub view Picture(subject: Str, whole: Grid, dam: Dam, marks: Marks, label: Str, 
   }
 
   task animate {
-    restart on subject
+    restart on dam_key
 
     var motion = Motion(), last_frame = await Window.next_frame()
     loop {

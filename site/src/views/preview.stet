@@ -7,7 +7,7 @@ import ../rules/runs { Direction, pieces_left }
 
 pub view Preview() {
   <section class="preview" aria-label="What a melt would leave">
-    if game.subject is some(spot) {
+    if game.previewed is some(spot) {
       letter = letter_at(game.dam.grid, spot)
       <h3>
         if game.dam.touches_water(spot) {

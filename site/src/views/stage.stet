@@ -1,7 +1,7 @@
 // The game's picture, with a button over each square.
 import ../game
 import ../notice { letter_at }
-import ../paint/marks { Marks, verdicts_for }
+import ../paint/marks { Marks, tints_for }
 import ../rules/dam { Dam }
 import ../rules/grid { Spot }
 import ../rules/water { flood }
@@ -15,8 +15,8 @@ live village_side = flood(game.puzzle.dam.grid, :village)
 live valley_side = flood(game.puzzle.dam.grid, :valley)
 
 live marks = Marks {
-  subject: game.subject,
-  verdicts: verdicts_for(game.dam.grid, game.subject),
+  previewed: game.previewed,
+  tints: tints_for(game.dam.grid, game.previewed),
   hinted: game.notice.hinted_spot(),
   shaking: if game.refuse.running { game.notice.refused_spot() } else { none },
 }
@@ -37,7 +37,7 @@ pub view Stage() {
   live spots = @grid.spots().filter(spot => 0 < spot.row < @grid.height() - 1)
 
   <Picture
-    subject={game.choice.key()}
+    dam_key={game.choice.key()}
     whole={game.puzzle.dam.grid}
     dam={game.dam}
     marks={@marks}

@@ -30,7 +30,7 @@ pub view WordList(on.close) {
       "Word"
       <input autofocus autocomplete="off" spellcheck="false" value={edit @typed}/>
     </label>
-    <p role="status">{verdict(@wanted)}</p>
+    <p role="status">{status_line(@wanted)}</p>
     <p class="words matches">
       {@shown}
       if @matches.size > most_shown { " and {(@matches.size - most_shown).with_commas()} more" }
@@ -38,7 +38,7 @@ pub view WordList(on.close) {
   </Dialog>
 }
 
-fn verdict(wanted: Str) -> Text {
+fn status_line(wanted: Str) -> Text {
   match wanted.char_count() {
     0 => "The list has {all_words.size.with_commas()} words."
     1 => "A single letter may always stand alone."
