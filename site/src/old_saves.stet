@@ -65,6 +65,9 @@ pub fn OldShelf.new() -> OldShelf { OldShelf {} }
 
 // These all have the lowest rank, so they stay in their order, below any that's opened since.
 pub fn OldShelf.converted(self) -> Shelf {
+  claim result.listed().map(it => (it.dam, it.name, it.par))
+    == @entries.filter(it => it.is_listed).map(it => (it.dam, it.name, it.par))
+
   Shelf(@entries.map(it => Entry {
     dam: it.dam,
     name: it.name,
