@@ -165,7 +165,6 @@ proof fn others_keep_their_order(entries: [Entry], facts: [Fact], dam: Str) {
     spec last = facts[facts.size - 1]
     spec so_far = after_facts(entries, earlier)
     others_keep_their_order(entries, earlier, dam)
-    prove of_other_dams(facts, dam) == of_other_dams(earlier, dam) + of_other_dams([last], dam)
     if last is :homemade(entry) {
       filters_commute(so_far, dam, entry.dam)
       inserting_commutes(without(so_far, entry.dam), entry, dam)
@@ -181,9 +180,9 @@ proof fn inserting_commutes(entries: [Entry], entry: Entry, dam: Str) {
   spec place = entries.find_where(it => it.rank <= entry.rank) else entries.size
   spec higher = without(entries[..place], dam)
   spec lower = without(entries[place..], dam)
-  prove entries == entries[..place] + entries[place..]
+
+  // Leaving a dam out on each side of the entry's place keeps that place between them.
   prove without(entries, dam) == higher + lower
-  prove without(inserted(entries, entry), dam) == higher + without([entry], dam) + lower
   goes_between(higher, entry, lower)
 }
 
@@ -216,7 +215,6 @@ proof fn highest_is_first(entries: [Entry], entry: Entry) {
   require entries.has(entry) and entries.count(it => it.dam == entry.dam) == 1
   claim entries == [entry] + without(entries, entry.dam)
 
-  prove entries[0].dam == entry.dam
   prove entries == [entries[0]] + entries[1..]
   prove entries[1..].all(it => it.dam != entry.dam)
 }
