@@ -39,16 +39,20 @@ pub fn OldProgress.converted(self) -> Progress {
     result.game_on(dam) == SavedGame { dam, melts: game.melts, had_help: game.had_help }
   }
 
+  // After a move, the page compares the games in order until one has changed, so the likeliest goes
+  // first.
   var games = Map<Text, SavedGame>()
+  games[@attempt.dam] = @attempt.converted(@attempt.dam)
   for dam, game in @set_aside {
+    invariant games.get(@attempt.dam) == @attempt.converted(@attempt.dam)
     invariant every key: Text {
-      games.get(key) == if _rest.has(key) { none } else { @set_aside.get(key)?.converted(key) }
+      key == @attempt.dam
+        or games.get(key) == if _rest.has(key) { none } else { @set_aside.get(key)?.converted(key) }
     }
 
-    games[dam] = game.converted(dam)
+    if dam != @attempt.dam { games[dam] = game.converted(dam) }
   }
 
-  games[@attempt.dam] = @attempt.converted(@attempt.dam)
   Progress(best: @best, games: games, last_dam: @attempt.dam)
 }
 

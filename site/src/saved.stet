@@ -22,7 +22,7 @@ pub live last_played = link_to(@progress.last_dam) else Link(:level(0))
 
 pub live homemade = @shelf.listed()
 
-pub fn link_to(key: Str) -> Link? { Link(try Choice.from_key(key), @shelf.name_of(key)) }
+fn link_to(key: Str) -> Link? { Link(try Choice.from_key(key), @shelf.name_of(key)) }
 
 pub fn best_on(choice: Choice) -> Stars { @progress.stars(choice.key()) }
 

@@ -57,7 +57,7 @@ pub view Picker(on.close) {
     </div>
     <ul class="homemade" tabindex="-1">
       for entry in saved.homemade {
-        link = saved.link_to(entry.dam) else continue
+        link = Link(Choice.from_key(entry.dam) else continue, entry.name)
         <HomemadeRow entry={entry} link={link} on.pick={pick(link.choice, link.name)}/>
       }
     </ul>
