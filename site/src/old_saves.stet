@@ -8,7 +8,7 @@ import ./shelf { Shelf }
 
 data OldGame { dam: Text = "1", melts: List<(Int, Int)> = [], had_help: Bool = false }
 
-// saved/ records this field too, but it came after the last version that wrote an OldGame.
+// saved/ records a route here, but routes came after the last version that wrote this layout.
 OldGame is Json { removed = ["route"] }
 
 fn OldGame.converted(self, dam: Str) -> SavedGame {
@@ -58,7 +58,7 @@ pub fn OldProgress.converted(self) -> Progress {
 
 data OldEntry { dam: Text, name: Text, par: Int, is_listed: Bool = true }
 
-// Nor was this field ever written.
+// saved/ records a rank here, but ranks came after the last version that wrote this layout.
 OldEntry is Json { removed = ["rank"] }
 
 // The latest is first.
