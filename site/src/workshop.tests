@@ -1,7 +1,7 @@
 import test_tabs { BrowserTab, css, wait }
 import ./helpers/game_page {
   best, follow, homemade, melt, message, open_game, pick, score, small_dam, square, storage_of,
-  title, wait_for_dam, wait_for_squares,
+  title, wait_for_dam,
 }
 import ./helpers/workshop_page {
   can_play, final_verdict, make_small_dam, open_workshop, shape, small_draft, squares, type_at,
@@ -188,7 +188,6 @@ test "a dam can be made, won and removed by touch alone, on a phone" {
   expect squares(tab) == "HEART ..... PLANT" and final_verdict(tab) == "It’s ready, with par 2."
   tab.tap("Play")
   wait_for_dam(tab)
-  wait_for_squares(tab)
   tap_each(tab, [square(1, 2), square(3, 2)])
   expect best(tab) == "3 of 3 stars"
 

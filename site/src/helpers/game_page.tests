@@ -39,6 +39,7 @@ pub fn follow(tab: BrowserTab, address: Str) {
 pub fn wait_for_dam(tab: BrowserTab) {
   expect becomes_true(5s, () => tab.count(css(".freezing, .checking")) == 0)
   expect tab.count(css("dialog")) == 0
+  wait_for_squares(tab)
 }
 
 // Chooses a dam from the list of dams, and doesn't wait for it.
@@ -63,9 +64,9 @@ pub fn watch_to_the_end(tab: BrowserTab) {
 // In every page test, rows and columns count from 1, as they do on the page.
 pub fn square(row: Int, column: Int) -> Text { css("#square-{row}-{column - 1}") }
 
-// A new picture's squares have no size until its first frame.
+// Until a new picture is measured, its squares are one pixel wide, and some are off the screen.
 pub fn wait_for_squares(tab: BrowserTab) {
-  expect becomes_true(5s, () => tab.bounding_box(square(1, 1)).width > 0.0)
+  expect becomes_true(5s, () => tab.bounding_box(square(1, 1)).width > 1.0)
 }
 
 // Clicks each square in turn. A square is written as its row and its column, as in "12 24".
